@@ -1,0 +1,20 @@
+# Notes
+
+## Open questions
+- **What do the two servers' APIs look like?** SPEC.md doesn't say, so they're made up here, and
+  have to be compared with the real ones.
+- **Should a time ever count as the day before its reference?** SPEC.md only moves a time forward,
+  and so does the program. So if a flight's reference is 00:05 and it leaves early at `2358`, that
+  reads as almost a day late.
+
+## Rules that must always hold
+1. An HHMM time becomes exactly that minute on the reference's date, or on the next day if it would
+   be more than twelve hours before the reference.
+2. An actual time is never replaced by an estimate, in a timeline or on the movements server.
+3. A message that comes twice changes nothing, and one that comes late counts as if it were on time.
+4. A flight whose actuals aren't in the order off-block, airborne, landed, on-block is reported as a
+   conflict, and isn't posted.
+5. A correction is only posted after a fetch of that flight's latest revision, and names that
+   revision as the one that it supersedes.
+6. The movements server is never asked faster than its limit.
+7. A flight is only reported as corrected if the server has taken its times.
