@@ -1,0 +1,71 @@
+// Movement times, which are whole minutes in UTC, and the two ways that a feed writes them.
+import time
+
+const minutes_per_day = 24 * 60
+
+// A count of minutes since the start of 1970. The range is the years 0 to 9999, which is all that a
+// timestamp can express.
+pub type Minute = distinct Int where time.min_millis / 60_000 <= it <= time.max_millis / 60_000
+
+pub Minute is Shown, FromText {
+  misfit = "must be a timestamp such as 2027-03-01T23:30:00Z"
+
+  fn text(self) -> Text { "{time.Timestamp.of(@moment())}" }
+
+  // Drops any seconds, so that 10:05:30 doesn't seem to come after a time written as 1005.
+  fn read(text: Str) -> Minute? {
+    moment = try time.parse(text)
+    Minute.of(moment.seconds().floor_div(60))
+  }
+}
+
+pub fn Minute.moment(self) -> Moment { Moment.from_seconds(Int(self) * 60) }
+
+// A count of minutes since midnight.
+pub type ClockTime = Int where 0 <= it < minutes_per_day
+
+// Reads exactly four digits, from 0000 to 2359.
+pub fn parse_hhmm(text: [u8]) -> ClockTime? {
+  claim (result is not none) == is_hhmm(text)
+  claim if result is some(clock) {
+    clock / 60 == two_digits(text, 0) and clock % 60 == two_digits(text, 2)
+  }
+
+  if text.size != 4 { return none }
+  hour = try parse_pair(text[0], text[1])
+  minute = try parse_pair(text[2], text[3])
+  if hour < 24 and minute < 60 { hour * 60 + minute } else { none }
+}
+
+fn parse_pair(tens: u8, ones: u8) -> Int? {
+  if tens.is_digit() and ones.is_digit() { Int(tens - '0') * 10 + Int(ones - '0') } else { none }
+}
+
+spec fn two_digits(text: [u8], at: Int) -> Int { (text[at] - 48) * 10 + (text[at + 1] - 48) }
+
+spec fn is_hhmm(text: [u8]) -> Bool {
+  text.size == 4
+    and text.all(byte => '0' <= byte <= '9')
+    and two_digits(text, 0) <= 23
+    and two_digits(text, 2) <= 59
+}
+
+// Places a clock time on the reference's date, or on the next day if it would otherwise be more
+// than twelve hours before the reference. Returns none if that's after the year 9999.
+pub fn resolve(clock: ClockTime, reference: Minute) -> Minute? {
+  spec is_next_day = Int(reference).floor_mod(1440) - clock > 720
+  spec day = Int(reference).floor_div(1440) + if is_next_day { 1 } else { 0 }
+  claim if result is some(minute) { Int(minute) == day * 1440 + clock }
+  claim (result is none) == (day * 1440 * 60_000 > time.max_millis)
+
+  midnight = Int(reference) - Int(reference).floor_mod(minutes_per_day)
+  same_day = midnight + clock
+  Minute.of(if Int(reference) - same_day > 12 * 60 { same_day + minutes_per_day } else { same_day })
+}
+
+// A flight that's up to twelve hours late keeps its true time, even across midnight.
+pub proof fn a_delay_keeps_its_day(reference: Minute, true_time: Minute) {
+  require 0 <= Int(true_time) - Int(reference) < 720
+
+  claim resolve(Int(true_time).floor_mod(1440), reference) == some(true_time)
+}
