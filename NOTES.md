@@ -18,3 +18,6 @@
    revision as the one that it supersedes.
 6. The movements server is never asked faster than its limit.
 7. A flight is only reported as corrected if the server has taken its times.
+
+## Other rules
+- Of two estimates for an event that were issued at the same instant, the later time wins.

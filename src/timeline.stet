@@ -1,0 +1,125 @@
+// Merges a flight's messages into one timeline, which has the best report of each event.
+import ./minutes { Minute }
+
+// The events of a flight, in the order that they happen.
+pub table Event | label: Str {
+  off_block     | "off-block"
+  airborne      | "airborne"
+  landed        | "landed"
+  on_block      | "on-block"
+}
+
+pub type Kind = estimate | actual
+
+// What someone said about the time of an event, and when they said it.
+pub data Report { kind: Kind, time: Minute, issued: Moment }
+
+pub data Message { event: Event, report: Report }
+
+pub data Timeline {
+  off_block: Report? = none,
+  airborne: Report? = none,
+  landed: Report? = none,
+  on_block: Report? = none,
+}
+
+pub fn Timeline.at(self, event: Event) -> Report? {
+  match event {
+    :off_block => @off_block
+    :airborne => @airborne
+    :landed => @landed
+    :on_block => @on_block
+  }
+}
+
+// Returns the event's report, unless there's none or it's an estimate.
+pub fn Timeline.actual(self, event: Event) -> Report? {
+  claim result == if @at(event) is some(Report { kind: :estimate, .. }) { none } else { @at(event) }
+
+  report = try @at(event)
+  if report.kind is :actual { report } else { none }
+}
+
+// An actual beats an estimate, and otherwise the one that was issued later wins. The time breaks a
+// tie, so that the order of arrival never matters.
+fn Report.outranks(self, other: Report) -> Bool {
+  if @kind != other.kind { return @kind is :actual }
+  if @issued != other.issued { return @issued > other.issued }
+  @time > other.time
+}
+
+// Returns the best report of an event, out of the one that's already held and the messages.
+fn best_report(event: Event, held: Report?, messages: [Message]) -> Report? {
+  claim is_best(result, event, held, messages)
+
+  var best = held
+  for at, message in messages {
+    invariant is_best(best, event, held, messages[..at])
+
+    if message.event != event { continue }
+    if best is some(so_far) and not message.report.outranks(so_far) { continue }
+    best = message.report
+  }
+
+  best
+}
+
+// Returns `base` brought up to date by the messages, which may be in any order.
+pub fn merge(base: Timeline, messages: [Message]) -> Timeline {
+  claim every event: Event { is_best(result.at(event), event, base.at(event), messages) }
+  claim keeps_actuals(base, result)
+  claim every message in messages {
+    if message.report.kind is :actual { has_actual(result, message.event) }
+  }
+
+  Timeline {
+    off_block: best_report(:off_block, base.off_block, messages),
+    airborne: best_report(:airborne, base.airborne, messages),
+    landed: best_report(:landed, base.landed, messages),
+    on_block: best_report(:on_block, base.on_block, messages),
+  }
+}
+
+// ## What's proved
+
+spec fn is_at_least(report: Report, other: Report) -> Bool {
+  match (report.kind, other.kind) {
+    (:actual, :estimate) => true
+    (:estimate, :actual) => false
+    else =>
+      report.issued > other.issued or (report.issued == other.issued and report.time >= other.time)
+  }
+}
+
+// `best` is one of the event's reports and none of them beats it, or else there are none.
+spec fn is_best(best: Report?, event: Event, held: Report?, messages: [Message]) -> Bool {
+  report = best else return held is none and messages.all(message => message.event != event)
+  (best == held or messages.has(Message { event, report }))
+    and (if held is some(other) { is_at_least(report, other) })
+    and messages.all(message => message.event != event or is_at_least(report, message.report))
+}
+
+pub spec fn has_actual(timeline: Timeline, event: Event) -> Bool {
+  timeline.at(event) is some(report) and report.kind is :actual
+}
+
+// No actual has been dropped, or replaced by an estimate or by an actual that was issued earlier.
+pub spec fn keeps_actuals(earlier: Timeline, later: Timeline) -> Bool {
+  every event: Event {
+    if earlier.at(event) is some(was) and was.kind is :actual {
+      later.at(event) is some(now) and now.kind is :actual and now.issued >= was.issued
+    }
+  }
+}
+
+// Only which messages came matters, and not their order or how often each one came.
+pub proof fn order_and_repeats_are_ignored(base: Timeline, a: [Message], b: [Message]) {
+  require a.all(message => b.has(message)) and b.all(message => a.has(message))
+
+  claim merge(base, a) == merge(base, b)
+}
+
+// Running again with the same messages finds nothing more to change.
+pub proof fn merging_again_changes_nothing(base: Timeline, messages: [Message]) {
+  claim merge(merge(base, messages), messages) == merge(base, messages)
+}
