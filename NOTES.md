@@ -5,7 +5,10 @@
   have to be compared with the real ones.
 - **Should a time ever count as the day before its reference?** SPEC.md only moves a time forward,
   and so does the program. So if a flight's reference is 00:05 and it leaves early at `2358`, that
-  reads as almost a day late.
+  reads as almost a day late. Such an actual is held back as a conflict, since it's over twelve
+  hours after its own message. Such an estimate can't be told from a long delay, and is posted.
+- **Is a second, different actual a correction or a conflict?** Here the one that was issued later
+  wins. They only conflict if both were issued at the same instant.
 
 ## Rules that must always hold
 1. An HHMM time becomes exactly that minute on the reference's date, or on the next day if it would
@@ -21,3 +24,5 @@
 
 ## Other rules
 - Of two estimates for an event that were issued at the same instant, the later time wins.
+- Two actuals may be in the same minute. Estimates may be in any order, and never conflict.
+- A flight with several conflicts is reported with the first that's found.

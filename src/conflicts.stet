@@ -1,0 +1,105 @@
+// Finds the reasons not to trust a merged timeline. Only actuals can conflict, since an estimate
+// that has been overtaken is just out of date.
+import ./minutes { Minute }
+import ./timeline { Event, Message, Report, Timeline }
+
+pub type Conflict =
+  | out_of_order(Event, Event)   // The second event has an earlier time than the first.
+  | disputed(Event, Minute)      // An actual with this other time was issued at the same instant.
+  | ahead_of_its_message(Event)  // It was reported long before it happened, so its day is wrong.
+
+// Returns the first conflict in `merged`, which was made from `base` and the messages.
+pub fn find(merged: Timeline, base: Timeline, messages: [Message]) -> Conflict? {
+  claim (result is none) == is_sound(merged, base, messages)
+
+  find_wrong_day(merged) else find_disorder(merged) else find_dispute(merged, base, messages)
+}
+
+fn find_disorder(merged: Timeline) -> Conflict? {
+  claim (result is none) == is_in_order(merged)
+
+  for first in Event.all {
+    earlier = merged.actual(first) else continue
+    for second in Event.all {
+      later = merged.actual(second) else continue
+      if Int(first) < Int(second) and later.time < earlier.time {
+        return :out_of_order(first, second)
+      }
+    }
+  }
+
+  none
+}
+
+// An HHMM time never counts as the day before its reference. So a flight that leaves just before
+// midnight, when it was due just after, seems to leave almost a day after its message was issued.
+fn find_wrong_day(merged: Timeline) -> Conflict? {
+  claim (result is none) == has_no_wrong_day(merged)
+
+  for event in Event.all {
+    report = merged.actual(event) else continue
+    if report.time.moment() - report.issued > 12h { return :ahead_of_its_message(event) }
+  }
+
+  none
+}
+
+fn find_dispute(merged: Timeline, base: Timeline, messages: [Message]) -> Conflict? {
+  claim (result is none) == is_undisputed(merged, base, messages)
+
+  for event in Event.all {
+    if base.at(event) is some(report) and is_rival(report, merged.actual(event)) {
+      return :disputed(event, report.time)
+    }
+  }
+
+  rival =
+    try messages.first_where(message => is_rival(message.report, merged.actual(message.event)))
+  :disputed(rival.event, rival.report.time)
+}
+
+fn is_rival(report: Report, winner: Report?) -> Bool {
+  chosen = winner else return false
+  report.kind is :actual and report.issued == chosen.issued and report.time != chosen.time
+}
+
+// ## What's proved
+
+pub spec fn is_sound(merged: Timeline, base: Timeline, messages: [Message]) -> Bool {
+  is_in_order(merged) and has_no_wrong_day(merged) and is_undisputed(merged, base, messages)
+}
+
+// The actuals that are present keep the order off-block, airborne, landed, on-block.
+pub spec fn is_in_order(merged: Timeline) -> Bool {
+  may_precede(merged.off_block, merged.airborne)
+    and may_precede(merged.off_block, merged.landed)
+    and may_precede(merged.off_block, merged.on_block)
+    and may_precede(merged.airborne, merged.landed)
+    and may_precede(merged.airborne, merged.on_block)
+    and may_precede(merged.landed, merged.on_block)
+}
+
+spec fn may_precede(first: Report?, second: Report?) -> Bool {
+  if first is some(a) and second is some(b) and a.kind is :actual and b.kind is :actual {
+    a.time <= b.time
+  }
+}
+
+spec fn has_no_wrong_day(merged: Timeline) -> Bool {
+  every event: Event {
+    if merged.at(event) is some(report) and report.kind is :actual {
+      (Int(report.time) - 720) * 60_000_000 <= report.issued.micros()
+    }
+  }
+}
+
+spec fn is_undisputed(merged: Timeline, base: Timeline, messages: [Message]) -> Bool {
+  (every event: Event { may_coexist(merged.at(event), base.at(event)) })
+    and (every message in messages { may_coexist(merged.at(message.event), message.report) })
+}
+
+spec fn may_coexist(first: Report?, second: Report?) -> Bool {
+  if first is some(a) and second is some(b) and a.kind is :actual and b.kind is :actual {
+    a.issued != b.issued or a.time == b.time
+  }
+}

@@ -1,0 +1,49 @@
+import ./samples { actual, estimate }
+import ./timeline { merge }
+
+fn conflict(messages: [Message], base: Timeline = Timeline {}) -> Conflict? {
+  find(merge(base, messages), base, messages)
+}
+
+test "actuals in order don't conflict, even in the same minute" {
+  messages = [
+    actual(:off_block, "10:00"),
+    actual(:airborne, "10:00"),
+    actual(:landed, "11:00"),
+    actual(:on_block, "11:05"),
+  ]
+  expect conflict(messages) is none
+  expect conflict([]) is none
+}
+
+test "any two actuals conflict if they're the wrong way round, whatever is missing between" {
+  first = each(Event.all)
+  second = each(Event.all)
+  if Int(first) >= Int(second) { return }
+  expect conflict([actual(first, "10:01"), actual(second, "10:00")]) == :out_of_order(first, second)
+}
+
+test "an estimate that's out of order isn't a conflict" {
+  expect conflict([actual(:off_block, "10:30"), estimate(:airborne, "10:10")]) is none
+}
+
+test "an actual conflicts with one that was already held" {
+  base = Timeline { off_block: actual(:off_block, "10:30").report }
+  expect conflict([actual(:airborne, "10:10")], base) == :out_of_order(:off_block, :airborne)
+}
+
+test "two different actuals that were issued at once are disputed until a later one comes" {
+  one = actual(:landed, "11:00", issued: "11:10")
+  other = actual(:landed, "11:05", issued: "11:10")
+  expect conflict([one, other]) == :disputed(:landed, one.report.time)
+  expect conflict([other], Timeline { landed: one.report }) == :disputed(:landed, one.report.time)
+  expect conflict([one, one]) is none
+  expect conflict([one, other, actual(:landed, "11:02", issued: "11:30")]) is none
+}
+
+test "an actual can't be more than twelve hours after its message" {
+  expect conflict([actual(:off_block, "12:00", issued: "00:00")]) is none
+  expect conflict([actual(:off_block, "12:01", issued: "00:00")])
+    == :ahead_of_its_message(:off_block)
+  expect conflict([estimate(:off_block, "23:00", issued: "00:00")]) is none
+}
