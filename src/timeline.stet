@@ -1,5 +1,13 @@
 // Merges a flight's messages into one timeline, which has the best report of each event.
+import json { Json }
 import ./minutes { Minute }
+
+// The name that both servers have for one of a day's flights. It goes in addresses and is printed.
+pub type Flight = Text
+  where not it.is_empty() and it.bytes.all(byte => is_name_byte(byte)),
+    "must be letters, digits and hyphens"
+
+fn is_name_byte(byte: u8) -> Bool { byte.is_letter() or byte.is_digit() or byte == '-' }
 
 // The events of a flight, in the order that they happen.
 pub table Event | label: Str {
@@ -9,7 +17,11 @@ pub table Event | label: Str {
   on_block      | "on-block"
 }
 
+pub Event is Json
+
 pub type Kind = estimate | actual
+
+pub Kind is Json
 
 // What someone said about the time of an event, and when they said it.
 pub data Report { kind: Kind, time: Minute, issued: Moment }

@@ -1,0 +1,63 @@
+// The feed server, which has every movement message for a day's flights.
+import json { Json }
+import system
+import time
+import web
+import ./minutes { Minute }
+import ./timeline { Event, Flight, Kind, Message, Report }
+
+// What the feed has for one day. The flights are in the order of their first messages.
+pub data Day {
+  flights: Map<Flight, List<Message>> = Map(),
+  unreadable: List<Text> = [],  // what's wrong with each message that was left out
+}
+
+data FeedMessage is Json {
+  flight: Flight,
+  event: Event,
+  kind: Kind,
+  time: Text,  // HHMM or a timestamp
+  reference: Minute?,
+  issued: Moment,
+}
+
+pub fn fetch_day(site: web.Site, date: time.Date) -> Day {
+  api = web.Client { site, timeout: 1m, retry: web.Retry { first_delay: 1s } }
+  response = api.request("/days/{date}/messages", web.Request { max_body: system.no_limit })
+  parse_day(response.full_body())
+}
+
+// A message that can't be read is left out, so that it doesn't hold up the whole day. The rest then
+// merge as they would if it hadn't come yet.
+pub fn parse_day(body: [u8]) -> Day fails json.Error {
+  var day = Day {}
+  document = json.parse(body)
+  for item in document.at("messages").items() {
+    (flight, message) = parse_message(item) catch e {
+      day.unreadable.push(describe_unreadable(item, e))
+      continue
+    }
+
+    day.flights.get_or_insert(flight, []).push(message)
+  }
+
+  day
+}
+
+fn parse_message(item: json.Node) -> (Flight, Message) fails json.Error {
+  sent = item.decode<FeedMessage>()
+  minute = if minutes.parse_hhmm(sent.time) is some(clock) {
+    reference = sent.reference else fail item.at("reference").error("is needed with an HHMM time")
+    minutes.resolve(clock, reference) else fail item.at("time").error("is after the year 9999")
+  } else {
+    Minute.read(sent.time) else fail item.at("time").error("must be HHMM or a timestamp")
+  }
+
+  report = Report { kind: sent.kind, time: minute, issued: sent.issued }
+  (sent.flight, Message { event: sent.event, report })
+}
+
+fn describe_unreadable(item: json.Node, problem: json.Error) -> Text {
+  flight = item.at("flight").decode<Flight>() catch _ { return "{problem}" }
+  "{problem} (flight {flight})"
+}

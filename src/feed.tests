@@ -1,0 +1,40 @@
+const airborne = `
+  {"flight": "RG1", "event": "airborne", "kind": "actual", "time": "0012",
+   "reference": "2027-03-01T23:30:00Z", "issued": "2027-03-02T00:13:00Z", "source": "tower"}
+  `
+
+fn day_of(messages: [Str]) -> Day { parse_day("\{\"messages\": [{messages.join(",")}]\}") }
+
+test "an HHMM time crosses midnight, and means the same as a timestamp" {
+  day = day_of([airborne, airborne.replace(`"0012"`, `"2027-03-02T01:12:30+01:00"`)])
+  [short, long] = day.flights["RG1"] else panic("expected two messages")
+  expect "{short.report.time}" == "2027-03-02T00:12:00Z"
+  expect short.event is :airborne and short.report.kind is :actual
+  expect short == long
+}
+
+test "messages are grouped by flight" {
+  day = day_of([airborne.replace("RG1", "RG2"), airborne, airborne.replace("RG1", "RG2")])
+  expect day.flights.map((flight, messages) => "{flight}: {messages.size}") == ["RG2: 2", "RG1: 1"]
+}
+
+// Returns what's said of a message with one part replaced, which follows a good one.
+fn complaint(part: Str, replacement: Str) -> Text {
+  day = day_of([airborne, airborne.replace(part, replacement)])
+  expect day.flights.size == 1 and day.flights["RG1"].size == 1
+  day.unreadable.join("\n")
+}
+
+test complaint {
+  "0012", "2460"             => `"messages[1].time": must be HHMM or a timestamp (flight RG1)`
+  "reference", "ref"         => `"messages[1].reference": is needed with an HHMM time (flight RG1)`
+  "2027-03-01", "9999-12-31" => `"messages[1].time": is after the year 9999 (flight RG1)`
+  "issued", "sent"           => `"messages[1].issued": is needed (flight RG1)`
+  "RG1", "../RG1"            => `"messages[1].flight": must be letters, digits and hyphens`
+}
+
+test "a reply that isn't a list of messages is refused" {
+  expect parse_day(each("<html>", "[]", `{"messages": 3}`, `{"messages": [`)) fails json.Error {
+    ..,
+  }
+}
