@@ -24,11 +24,11 @@ pub type Kind = estimate | actual
 pub Kind is Json
 
 // What someone said about the time of an event, and when they said it.
-pub data Report { kind: Kind, time: Minute, issued: Moment }
+pub data Report is Json { kind: Kind, time: Minute, issued: Moment }
 
 pub data Message { event: Event, report: Report }
 
-pub data Timeline {
+pub data Timeline is Json {
   off_block: Report? = none,
   airborne: Report? = none,
   landed: Report? = none,

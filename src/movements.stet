@@ -1,0 +1,61 @@
+// The movements server, which keeps a versioned record of each flight's times.
+import json { Json }
+import time
+import web
+import ./timeline { Flight, Timeline }
+
+pub data Record is Json { revision: Int, times: Timeline }
+
+// Replaces all of a flight's times, provided that its record is still at revision `supersedes`.
+pub data Correction is Json { supersedes: Int, times: Timeline }
+
+data Receipt is Json { revision: Int }
+
+// Each Text says what went wrong.
+pub port Movements {
+  fetch(flight: Flight) within forever -> found(Record) | failed(Text)
+
+  // After `outdated`, `busy` or `refused`, the record is as it was. After `in_doubt`, it may have
+  // changed, or may still change.
+  post(flight: Flight, correction: Correction) within forever
+    -> accepted(revision: Int) | outdated | busy(Text) | refused(Text) | in_doubt(Text)
+}
+
+// The records of one day's flights, over HTTP.
+pub type Server { api: web.Client, date: time.Date }
+
+pub fn Server.new(site: web.Site, date: time.Date) -> Server {
+  // The client only sends a POST again if it's certain that the last one wasn't carried out.
+  retry = web.Retry { statuses: [429, 500, 502, 503, 504], first_delay: 500ms }
+  Server { api: web.Client { site, retry }, date }
+}
+
+pub Server is Movements {
+  fn fetch(self, flight: Flight) -> Movements.fetch {
+    call = web.Request { headers: [("cache-control", "no-cache")] }
+    record = @api.request("/days/{@date}/flights/{flight}", call).parse_json<Record>() catch e {
+      return :failed(if e.cause is :missing { "the server has none" } else { e.operator_message() })
+    }
+
+    :found(record)
+  }
+
+  fn post(self, flight: Flight, correction: Correction) -> Movements.post {
+    call = web.Request { method: "POST", body: :json(json.encode(correction)) }
+    sent = @api.send("/days/{@date}/flights/{flight}/corrections", call)
+    match web.verdict(call, sent) {
+      :done(response) => read_receipt(response)
+      :give_up(e, _) if not e.had_no_effect() => :in_doubt(e.operator_message())
+      :give_up(_, some(response)) if response.status == 409 => :outdated
+      :give_up(e, _) => :refused(e.operator_message())
+      :retry(e) | :busy(e) if e.had_no_effect() => :busy(e.operator_message())
+      :retry(e) | :busy(e) | :outcome_unknown(e) => :in_doubt(e.operator_message())
+    }
+  }
+}
+
+// A 2xx without a receipt may have come from a proxy, so it doesn't show that the record changed.
+fn read_receipt(response: web.Response) -> Movements.post {
+  receipt = response.parse_json<Receipt>() catch e { return :in_doubt(e.operator_message()) }
+  :accepted(receipt.revision)
+}

@@ -1,0 +1,57 @@
+import client
+import fake_net
+import ./samples { actual }
+import ./scripted { Exchange, Reply, with_replies }
+
+with fake_net, Http = client.new_pool(quiet: true)
+
+const landed_json =
+  `{"landed":{"kind":"actual","time":"2027-03-01T11:00:00Z","issued":"2027-03-01T11:00:00.000Z"}}`
+
+fn landed() -> Timeline { Timeline { landed: actual(:landed, "11:00").report } }
+
+fn fetch_with(replies: [Reply]) -> Exchange<Movements.fetch> {
+  with_replies(replies, server => with Movements = server { Movements.fetch("RG1") })
+}
+
+fn post_with(replies: [Reply]) -> Exchange<Movements.post> {
+  correction = Correction { supersedes: 3, times: landed() }
+  with_replies(replies, server => with Movements = server { Movements.post("RG1", correction) })
+}
+
+test "a fetch reads the record, and tries again after an error" {
+  record = Reply.answer(200, "\{\"revision\":3,\"times\":{landed_json}\}")
+  exchange = fetch_with([:answer(500, ""), :answer(429, ""), record])
+  expect exchange.result == :found(Record { revision: 3, times: landed() })
+  expect exchange.requests.all(request => request == "GET /days/2027-03-01/flights/RG1")
+}
+
+test "a record that's missing or can't be read isn't taken for an empty one" {
+  expect fetch_with([:answer(404, "")]).result == :failed("the server has none")
+  body = each("<html>", `{"revision":3}`, `{"times":{}}`, `{"revision":3,"times":{"landed":1}}`)
+  expect fetch_with([:answer(200, body)]).result is :failed(_)
+}
+
+test "a correction names the revision that it supersedes" {
+  exchange = post_with([:answer(201, `{"revision":4}`)])
+  expect exchange.result == :accepted(4)
+  expect exchange.requests == [
+    "POST /days/2027-03-01/flights/RG1/corrections \{\"supersedes\":3,\"times\":{landed_json}\}",
+  ]
+}
+
+test "a correction that's rejected isn't sent again" {
+  expect post_with([:answer(409, "")]).result is :outdated
+  expect post_with([:answer(each(400, 403, 404), "")]).result is :refused(_)
+}
+
+test "a correction that may have been taken is in doubt, and isn't sent again" {
+  reply = each(Reply.hang_up, :answer(500, ""), :answer(504, ""), :answer(200, "<html>"))
+  expect post_with([reply]).result is :in_doubt(_)
+}
+
+test "a correction that's turned away for coming too fast is sent again" {
+  too_fast = Reply.answer(429, "")
+  expect post_with([too_fast, :answer(201, `{"revision":4}`)]).result == :accepted(4)
+  expect post_with(List.filled(4, too_fast)).result is :busy(_)
+}
