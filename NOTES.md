@@ -26,3 +26,7 @@
 - Of two estimates for an event that were issued at the same instant, the later time wins.
 - Two actuals may be in the same minute. Estimates may be in any order, and never conflict.
 - A flight with several conflicts is reported with the first that's found.
+- The server's record is merged like more messages, so a report there that's better than the feed's
+  is kept, and can conflict with the feed's. A conflict within the feed is reported without a fetch.
+- Nothing is posted if only the issue times would change.
+- A flight that the movements server has no record of fails, since there's no revision to supersede.

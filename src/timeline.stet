@@ -52,6 +52,13 @@ pub fn Timeline.actual(self, event: Event) -> Report? {
   if report.kind is :actual { report } else { none }
 }
 
+// Returns true if the two differ at most in when their reports were issued.
+pub fn Timeline.has_same_times(self, other: Timeline) -> Bool {
+  Event.all.all(event => {
+    @at(event)?.kind == other.at(event)?.kind and @at(event)?.time == other.at(event)?.time
+  })
+}
+
 // An actual beats an estimate, and otherwise the one that was issued later wins. The time breaks a
 // tie, so that the order of arrival never matters.
 fn Report.outranks(self, other: Report) -> Bool {
