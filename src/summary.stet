@@ -1,0 +1,94 @@
+// What the analyst reads: a line for each flight, and the totals.
+import time
+import ./conflicts { Conflict }
+import ./minutes { Minute }
+import ./reconcile { Outcome }
+import ./timeline { Event, Flight, Timeline }
+
+pub data Totals {
+  corrected: Int = 0,
+  unchanged: Int = 0,
+  conflicting: Int = 0,
+  failed: Int = 0,
+  unconfirmed: Int = 0,
+  unreadable_messages: Int = 0,
+}
+
+pub fn Totals.add(edit self, outcome: Outcome) {
+  match outcome {
+    :corrected(_) => @corrected += 1
+    :unchanged(_) => @unchanged += 1
+    :conflicting(_, _) => @conflicting += 1
+    :failed(_) => @failed += 1
+    :unconfirmed(_) => @unconfirmed += 1
+  }
+}
+
+pub fn Totals.line(self) -> Text {
+  merged = @corrected + @unchanged
+  flights = merged + @conflicting + @failed + @unconfirmed
+  var line = "{flights.with_noun("flight", "flights")}: {merged} merged"
+  line.add(" ({@corrected} corrected, {@unchanged} unchanged), {@conflicting} conflicting")
+  if @failed > 0 { line.add(", {@failed} failed") }
+  if @unconfirmed > 0 { line.add(", {@unconfirmed} unconfirmed") }
+  if @unreadable_messages > 0 {
+    line.add("; {@unreadable_messages.with_noun("unreadable message", "unreadable messages")}")
+  }
+
+  line
+}
+
+// The lines are printed as the flights are done, so the columns are sized beforehand.
+pub type Layout { date: time.Date, flight_width: Size }
+
+const time_width = "~23:59+1".size + 1
+
+pub fn Layout.new(date: time.Date, flights: [Flight]) -> Layout {
+  longest = flights.map(flight => flight.size).max() else 0
+  Layout { date, flight_width: max(longest, "flight".size) }
+}
+
+pub fn Layout.heading(self) -> Text {
+  @row("flight", Event.all.map(event => "{event.label}"), "result")
+}
+
+pub fn Layout.line(self, flight: Flight, outcome: Outcome) -> Text {
+  (times, verdict) = match outcome {
+    :corrected(record) => (some(record.times), "corrected, now revision {record.revision}")
+    :unchanged(record) => (some(record.times), "unchanged at revision {record.revision}")
+    :conflicting(merged, conflict) => (some(merged), "CONFLICT: {@describe(conflict)}")
+    :failed(reason) => (none, "FAILED: {reason}")
+    :unconfirmed(reason) => (none, "UNCONFIRMED: the correction may have been taken: {reason}")
+  }
+
+  @row(flight, Event.all.map(event => times.map(known => @cell(known, event)) else ""), verdict)
+}
+
+fn Layout.row(self, flight: Str, cells: [Text], verdict: Str) -> Text {
+  times = cells.map(cell => cell.pad_end(time_width)).join("  ")
+  "{flight.pad_end(@flight_width)}  {times}  {verdict}"
+}
+
+fn Layout.cell(self, times: Timeline, event: Event) -> Text {
+  report = times.at(event) else return "-"
+  match report.kind {
+    :estimate => "~{@clock(report.time)}"
+    :actual => @clock(report.time)
+  }
+}
+
+// Writes HH:MM, with +1 or -1 if that's on the day after or before the one that's being reconciled.
+fn Layout.clock(self, minute: Minute) -> Text {
+  of_day = time.time_of_day(minute.moment())
+  days = time.days_between(@date, time.date(minute.moment()))
+  offset = if days > 0 { "+{days}" } else if days < 0 { "{days}" } else { "" }
+  "{of_day.hour.zero_pad(2)}:{of_day.minute.zero_pad(2)}{offset}"
+}
+
+fn Layout.describe(self, conflict: Conflict) -> Text {
+  match conflict {
+    :out_of_order(first, second) => "{second.label} is before {first.label}"
+    :disputed(event, other) => "{event.label} was also reported as {@clock(other)}"
+    :ahead_of_its_message(event) => "{event.label} is over 12 hours after its message was issued"
+  }
+}
