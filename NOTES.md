@@ -30,3 +30,4 @@
   is kept, and can conflict with the feed's. A conflict within the feed is reported without a fetch.
 - Nothing is posted if only the issue times would change.
 - A flight that the movements server has no record of fails, since there's no revision to supersede.
+- A message that can't be read is reported and left out, and its flight is merged without it.
