@@ -1,8 +1,9 @@
 // These tests run the real main against a fake feed and movements server, on a simulated network.
 import json
+import tasks
 import server/scenarios {
   Behavior, CommandResult, FakeResponse, PeerRequest, Peers, peer_address, run_command, set_peer,
-  set_peer_behavior,
+  set_peer_behavior, wait,
 }
 
 // ## The fake servers
@@ -156,5 +157,41 @@ test "a wrong date or a missing setting is refused" {
     expect run_command("2027-02-30").exit_code == 2
     expect run_command("2027-03-01")
       == CommandResult { exit_code: 2, stderr: "reconcile: FEED_URL isn't set\n" }
+  })
+}
+
+test "whatever fails, a flight is corrected once, and what's said of it is true" {
+  add_good_flight()
+  add_conflicting_flight()
+  with_servers(() => {
+    first = simulate(() => run_command("2027-03-01"))
+    if first.stdout.contains("corrected, now") { expect Peers.records["RG1"].revision == 2 }
+
+    wait(1m)  // A call that's still on its way has now arrived.
+    if first.stdout.contains("FAILED") { expect Peers.records["RG1"].revision == 1 }
+
+    expect run_command("2027-03-01").exit_code == 1
+    expect Peers.records["RG1"].revision == 2 and Peers.records["RG2"] == FakeRecord {}
+  })
+}
+
+test "when three analysts run it at once, one of them makes the correction" {
+  add_good_flight()
+  with_servers(() => {
+    runs = simulate(only: [], () => tasks.map_index(3, _ => run_command("2027-03-01")))
+    expect runs.all(run => run.exit_code == 0)
+    expect runs.count(run => run.stdout.contains("corrected, now revision 2")) == 1
+    expect Peers.records["RG1"].revision == 2
+  })
+}
+
+test "a correction that's refused is reported with the server's status" {
+  add_good_flight()
+  with_servers(() => {
+    path = "/days/2027-03-01/flights/RG1/corrections"
+    set_peer_behavior("movements", Behavior { path, response: :status(403) })
+    run = run_command("2027-03-01")
+    expect run.exit_code == 3 and run.stdout.contains("FAILED: the correction was refused: ")
+    expect run.stdout.contains("403")
   })
 }

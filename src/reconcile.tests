@@ -1,4 +1,8 @@
+import client
+import fake_net
+import json
 import ./samples { actual, estimate }
+import ./scripted { Exchange, Reply, with_replies }
 
 // A server that has one flight, and behaves.
 shared type FakeMovements { record: Record = Record { revision: 1, times: Timeline {} } }
@@ -71,5 +75,86 @@ test "nothing is posted without a record" {
 test "a correction that's refused is reported as failed" {
   Movements.post.answer_next(:refused("403"))
   expect reconcile_flight("RG1", [actual(:landed, "11:00")])
-    == :failed("the correction wasn't taken: 403")
+    == :failed("the correction was refused: 403")
+}
+
+test "a correction of an old revision is made again from a new fetch" {
+  off_block = actual(:off_block, "10:00")
+  landed = actual(:landed, "11:00")
+  Movements.record = record_of(5, [off_block])
+  Movements.fetch.answer_next(:found(record_of(4, [])))
+  expect reconcile_flight("RG1", [landed]) == :corrected(record_of(6, [off_block, landed]))
+  expect Movements.post.calls.map(call => call.args.correction.supersedes) == [4, 5]
+  expect_posts_to_follow_fetches()
+}
+
+test "a correction that was lost or put off is made again from a new fetch" {
+  Movements.post.answer_next(each(:in_doubt("lost"), :busy("503"), :timed_out))
+  landed = actual(:landed, "11:00")
+  expect reconcile_flight("RG1", [landed]) == :corrected(record_of(2, [landed]))
+  expect Movements.fetch.calls.size == 2
+  expect_posts_to_follow_fetches()
+}
+
+// ## Against a scripted server
+
+with fake_net, Http = client.new_pool(quiet: true)
+
+fn found(revision: Int, messages: [Message]) -> Reply {
+  :answer(200, json.encode(record_of(revision, messages)))
+}
+
+const outdated = Reply.answer(409, "")
+
+fn landing() -> Message { actual(:landed, "11:00") }
+
+fn reconcile_landing(replies: [Reply]) -> Exchange<Outcome> {
+  with_replies(replies, server => with Movements = server { reconcile_flight("RG1", [landing()]) })
+}
+
+// Lists the requests, as "fetch" or as "post N" for a correction that supersedes revision N.
+fn steps(exchange: Exchange<Outcome>) -> Text {
+  names = exchange.requests.map(request => {
+    (_, some(body)) = request.cut_text("/corrections ") else return "fetch"
+    "post {json.decode<Correction>(body).supersedes}"
+  })
+
+  names.join(", ")
+}
+
+test "a revision that's known to be stale isn't posted against" {
+  exchange = reconcile_landing([
+    found(3, []),
+    outdated,
+    found(3, []),
+    found(2, []),
+    found(4, []),
+    :answer(201, `{"revision":5}`),
+  ])
+  expect steps(exchange) == "fetch, post 3, fetch, fetch, fetch, post 4"
+  expect exchange.result == :corrected(record_of(5, [landing()]))
+}
+
+test "a record that keeps changing is given up on" {
+  var replies = List<Reply>()
+  for revision in 1..=5 { replies.extend([found(revision, []), outdated]) }
+  expect reconcile_landing(replies).result
+    == :failed("the server says that revision 5 is out of date")
+}
+
+test "a newer revision that conflicts stops the correction" {
+  exchange = reconcile_landing([found(3, []), outdated, found(4, [actual(:airborne, "11:30")])])
+  expect exchange.result is :conflicting(_, :out_of_order(:airborne, :landed))
+}
+
+test "when a reply is lost, the next fetch shows that the correction was taken" {
+  exchange = reconcile_landing([found(3, []), :hang_up, found(4, [landing()])])
+  expect steps(exchange) == "fetch, post 3, fetch"
+  expect exchange.result == :corrected(record_of(4, [landing()]))
+}
+
+test "a correction that stays in doubt isn't called failed" {
+  expect reconcile_landing([found(3, []), :hang_up, :answer(403, "")]).result is :unconfirmed(_)
+  expect reconcile_landing([found(3, []), :hang_up, found(3, []), :answer(403, "")]).result
+    is :unconfirmed(_)
 }
