@@ -35,3 +35,6 @@
   merged again, for up to five rounds. A revision that has been rejected isn't posted against again.
 - If a reply was lost and a later fetch shows the right times, the flight counts as corrected, even
   though someone else may have posted them.
+- A 429 pauses all requests for as long as its Retry-After says, up to a day. A correction that got
+  one is then sent again as it was, since a new fetch could use up the allowance every time.
+- Each run paces only itself, so analysts who run it at the same time have to share out the limit.

@@ -1,4 +1,4 @@
-// reconcile DATE
+// reconcile DATE [--requests N] [--per DURATION]
 //
 // Merges a day's movement messages into one timeline for each flight, and corrects the movements
 // server's records. FEED_URL and MOVEMENTS_URL say where the two servers are.
@@ -6,6 +6,7 @@ import cli
 import client
 import error
 import io
+import rate_limit
 import settings
 import time
 import web
@@ -16,8 +17,14 @@ import ./summary { Layout, Totals }
 
 // Reconciles a day's flight movements. Set FEED_URL and MOVEMENTS_URL to the two servers.
 data Options {
-  date: time.Date,  // the day of the flights, such as 2027-03-01
+  date: time.Date,             // the day of the flights, such as 2027-03-01
+  requests: RequestCount = 5,  // the most requests to send the movements server in one period
+  per: Period = 1s,            // the length of that period
 }
+
+// These are the ranges that a rate limiter takes.
+type RequestCount = Int where 1 <= it <= 0x7fff_ffff
+type Period = Duration where 0s < it <= 24h * 366, "must be more than 0s, and at most a year"
 
 Options is cli.Cli { date as "DATE" }
 
@@ -64,7 +71,8 @@ fn run(options: Options) -> u8 {
     return io.report(Exit.incomplete.code, "reconcile: can't read the feed: {e}")
   }
 
-  with Movements = movements.Server.new(movements_site, options.date) {
+  max_rate = rate_limit.WindowLimit { n: options.requests, per: options.per }
+  with Movements = movements.Server.new(movements_site, options.date, max_rate) {
     exit_for(reconcile_day(options.date, day)).code
   }
 }

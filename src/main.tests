@@ -15,10 +15,15 @@ shared type Servers {
   messages: List<Text> = [],
   records: Map<Text, FakeRecord> = Map(),
   fetched: Set<(Text, Int)> = Set(),  // each flight and revision that has been given out
+  limit: (Int, Duration)? = none,     // how many requests the movements server answers in a period
+  answered_at: List<Moment> = [],
+  turned_away: Int = 0,
 }
 
 Servers is Peers {
   fn respond(edit self, request: PeerRequest) -> FakeResponse {
+    if request.peer == "movements" and @turn_away(request.at) is some(refusal) { return refusal }
+
     match (request.peer, request.route) {
       ("feed", ["GET", "days", "2027-03-01", "messages"]) => FakeResponse {
         body: json.object().raw_list("messages", @messages).finish(),
@@ -29,6 +34,17 @@ Servers is Peers {
       else => FakeResponse { status: 404 }
     }
   }
+}
+
+fn Servers.turn_away(edit self, now: Moment) -> FakeResponse? {
+  (most, period) = try @limit
+  if @answered_at.count(at => now - at < period) < most {
+    @answered_at.push(now)
+    return none
+  }
+
+  @turned_away += 1
+  FakeResponse { status: 429, headers: [("retry-after", "{period.seconds()}")] }
 }
 
 fn Servers.fetch(edit self, flight: Str) -> FakeResponse {
@@ -193,5 +209,37 @@ test "a correction that's refused is reported with the server's status" {
     run = run_command("2027-03-01")
     expect run.exit_code == 3 and run.stdout.contains("FAILED: the correction was refused: ")
     expect run.stdout.contains("403")
+  })
+}
+
+fn add_flights(count: Int) {
+  for number in 0..count {
+    Peers.add_message("RG{number}", "off_block", "actual", "2341", issued: "01T23:42")
+  }
+}
+
+test "it stays under the server's limit, and isn't much slower" {
+  (options, most, period) = each(("", 5, 1s), ("--requests 3 --per 1m", 3, 1m))
+  Peers.limit = (most, period)
+  add_flights(15)
+  with_servers(() => {
+    expect run_command("2027-03-01 {options}").stdout.contains("15 corrected")
+    expect Peers.turned_away == 0 and Peers.answered_at.size == 30
+    expect Peers.answered_at[29] - Peers.answered_at[0] <= period * (30 / most)
+  })
+}
+
+test "if the server's limit is lower than it was told, it waits as long as it's asked to" {
+  Peers.limit = (1, 2m)
+  add_flights(3)
+  with_servers(() => {
+    expect run_command("2027-03-01").stdout.contains("3 corrected")
+    expect Peers.turned_away == 5  // once for each request after the first
+  })
+}
+
+test "a limit that allows nothing is refused" {
+  with_servers(() => {
+    expect run_command("2027-03-01 {each("--requests 0", "--per 0s")}").exit_code == 2
   })
 }

@@ -1,5 +1,6 @@
 // The movements server, which keeps a versioned record of each flight's times.
 import json { Json }
+import rate_limit
 import time
 import web
 import ./timeline { Flight, Timeline }
@@ -24,10 +25,13 @@ pub port Movements {
 // The records of one day's flights, over HTTP.
 pub type Server { api: web.Client, date: time.Date }
 
-pub fn Server.new(site: web.Site, date: time.Date) -> Server {
+// Fetches, posts and their retries all count toward `max_rate`, and a 429 pauses them all.
+pub fn Server.new(site: web.Site, date: time.Date, max_rate: rate_limit.WindowLimit) -> Server {
   // The client only sends a POST again if it's certain that the last one wasn't carried out.
-  retry = web.Retry { statuses: [429, 500, 502, 503, 504], first_delay: 500ms }
-  Server { api: web.Client { site, retry }, date }
+  // Without a `time_limit`, it wouldn't wait out a Retry-After of a minute. The next round's fetch
+  // would then use up a small allowance each time, and the correction would never get through.
+  retry = web.Retry { statuses: [429, 500, 502, 503, 504], first_delay: 500ms, time_limit: forever }
+  Server { api: web.Client { site, retry, max_rate }, date }
 }
 
 pub Server is Movements {

@@ -1,4 +1,5 @@
 // A movements server that gives the replies that a test lists, over a simulated network.
+import rate_limit
 import test_peers { Step, response_steps, with_peers }
 import time
 import web
@@ -15,7 +16,8 @@ pub fn with_replies<R: Owned>(
   program: concurrent fn(Server) -> R,
 ) -> Exchange<R> {
   date = time.Date.parse("2027-03-01") else panic("that's a date")
-  server = Server.new(web.site("http://movements:80"), date)
+  max_rate = rate_limit.WindowLimit { n: 5, per: 1s }
+  server = Server.new(web.site("http://movements:80"), date, max_rate)
   var requests = List<Text>()
   run = with_peers(
     1h,
