@@ -15,6 +15,9 @@ import ./movements { Movements }
 import ./reconcile
 import ./summary { Layout, Totals }
 
+// Every correction goes through the function that has the claims about them.
+claim never uses Movements.post except [reconcile.reconcile_flight]
+
 // Reconciles a day's flight movements. Set FEED_URL and MOVEMENTS_URL to the two servers.
 data Options {
   date: time.Date,             // the day of the flights, such as 2027-03-01

@@ -2,7 +2,7 @@
 import tasks
 import ./conflicts { Conflict }
 import ./movements { Correction, Movements, Record }
-import ./timeline { Flight, Message, Timeline, merge }
+import ./timeline { Flight, Message, Timeline, keeps_actuals, merge }
 
 const max_rounds = 5
 const first_pause = 500ms  // It doubles after each round.
@@ -15,6 +15,32 @@ pub type Outcome =
   | unconfirmed(reason: Text)  // A correction was posted, and may or may not have been taken.
 
 pub fn reconcile_flight(flight: Flight, messages: [Message]) -> Outcome {
+  // A correction is for this flight, and is its latest fetch brought up to date by the messages.
+  claim before Movements.post(posted, correction) {
+    posted == flight
+      and last Movements.fetch(flight) returned :found(record)
+      and correction.supersedes == record.revision
+      and correction.times == merge(record.times, messages)
+  }
+
+  // Whatever the merge does, the server never loses an actual or gets actuals that are out of
+  // order.
+  claim before Movements.post(_, correction) {
+    conflicts.is_in_order(correction.times)
+      and last Movements.fetch(flight) returned :found(record)
+      and keeps_actuals(record.times, correction.times)
+  }
+
+  // Messages whose actuals are out of order are reported as a conflict, and nothing is posted.
+  claim if not conflicts.is_in_order(merge(Timeline {}, messages)) {
+    result is :conflicting(_, _) and Movements.post never called
+  }
+
+  // A flight only counts as merged if the server accepted its times, or showed that it has them.
+  claim if result is :corrected(record) | :unchanged(record) {
+    is_settled(flight, messages, record)
+  }
+
   from_feed = merge(Timeline {}, messages)
   if conflicts.find(from_feed, Timeline {}, messages) is some(conflict) {
     return :conflicting(from_feed, conflict)
@@ -25,6 +51,10 @@ pub fn reconcile_flight(flight: Flight, messages: [Message]) -> Outcome {
 
 // Each round starts from a new fetch, so whatever happened to the record meanwhile is merged in.
 fn correct_record(flight: Flight, messages: [Message]) -> Outcome {
+  claim if result is :corrected(record) | :unchanged(record) {
+    is_settled(flight, messages, record)
+  }
+
   var rejected_revision: Int? = none
   var may_have_posted = false
   var problem = ""
@@ -75,4 +105,18 @@ fn correct_record(flight: Flight, messages: [Message]) -> Outcome {
 
 fn give_up(reason: Str, may_have_posted: Bool) -> Outcome {
   if may_have_posted { :unconfirmed(reason) } else { :failed(reason) }
+}
+
+// The record is sound, the messages have nothing to add to it, and the server has it.
+spec fn is_settled(flight: Flight, messages: [Message], record: Record) -> Bool {
+  conflicts.is_in_order(record.times)
+    and record.times.has_same_times(merge(record.times, messages))
+    and is_on_server(flight, record)
+}
+
+spec fn is_on_server(flight: Flight, record: Record) -> Bool {
+  last Movements.fetch(flight) returned :found(record)
+    or any Movements.post(_, correction) returned :accepted(revision) {
+      revision == record.revision and correction.times == record.times
+    }
 }

@@ -54,6 +54,8 @@ pub fn Timeline.actual(self, event: Event) -> Report? {
 
 // Returns true if the two differ at most in when their reports were issued.
 pub fn Timeline.has_same_times(self, other: Timeline) -> Bool {
+  claim result == every event: Event { says_the_same(@at(event), other.at(event)) }
+
   Event.all.all(event => {
     @at(event)?.kind == other.at(event)?.kind and @at(event)?.time == other.at(event)?.time
   })
@@ -118,7 +120,15 @@ spec fn is_best(best: Report?, event: Event, held: Report?, messages: [Message])
     and messages.all(message => message.event != event or is_at_least(report, message.report))
 }
 
-pub spec fn has_actual(timeline: Timeline, event: Event) -> Bool {
+spec fn says_the_same(first: Report?, second: Report?) -> Bool {
+  match (first, second) {
+    (some(a), some(b)) => a.kind == b.kind and a.time == b.time
+    (none, none) => true
+    else => false
+  }
+}
+
+spec fn has_actual(timeline: Timeline, event: Event) -> Bool {
   timeline.at(event) is some(report) and report.kind is :actual
 }
 
