@@ -27,16 +27,19 @@ pub fn Totals.add(edit self, outcome: Outcome) {
 pub fn Totals.line(self) -> Text {
   merged = @corrected + @unchanged
   flights = merged + @conflicting + @failed + @unconfirmed
-  var line = "{flights.with_noun("flight", "flights")}: {merged} merged"
+  var line = "{counted(flights, "flight")}: {merged} merged"
   line.add(" ({@corrected} corrected, {@unchanged} unchanged), {@conflicting} conflicting")
   if @failed > 0 { line.add(", {@failed} failed") }
   if @unconfirmed > 0 { line.add(", {@unconfirmed} unconfirmed") }
   if @unreadable_messages > 0 {
-    line.add("; {@unreadable_messages.with_noun("unreadable message", "unreadable messages")}")
+    line.add("; {counted(@unreadable_messages, "unreadable message")}")
   }
 
   line
 }
+
+// Unlike `with_noun`, this writes 5000 without a comma, as the line's other numbers are written.
+fn counted(count: Int, noun: Str) -> Text { "{count} {noun}{if count == 1 { "" } else { "s" }}" }
 
 // The lines are printed as the flights are done, so the columns are sized beforehand.
 pub type Layout { date: time.Date, flight_width: Size }
