@@ -1,8 +1,9 @@
 # Notes
 
 ## Open questions
-- **What do the two servers' APIs look like?** SPEC.md doesn't say, so they're made up here, and
-  have to be compared with the real ones.
+- **What do the two servers' APIs look like?** SPEC.md doesn't say, so the ones in README.md are
+  made up, and have to be compared with the real ones. They have no sign-in, and they depend on each
+  message and each recorded time saying when it was issued. The default rate is a guess too.
 - **Should a time ever count as the day before its reference?** SPEC.md only moves a time forward,
   and so does the program. So if a flight's reference is 00:05 and it leaves early at `2358`, that
   reads as almost a day late. Such an actual is held back as a conflict, since it's over twelve
@@ -19,7 +20,7 @@
    conflict, and isn't posted.
 5. A correction is only posted after a fetch of that flight's latest revision, and names that
    revision as the one that it supersedes.
-6. The movements server is never asked faster than its limit.
+6. The movements server is never asked faster than the limit that the analyst gives.
 7. A flight is only reported as corrected if the server has taken its times.
 
 ## Other rules
@@ -38,3 +39,5 @@
 - A 429 pauses all requests for as long as its Retry-After says, up to a day. A correction that got
   one is then sent again as it was, since a new fetch could use up the allowance every time.
 - Each run paces only itself, so analysts who run it at the same time have to share out the limit.
+- A timestamp's seconds are dropped from a movement time.
+- Every flight is tried in turn, even if the server has stopped answering. A fetch gets four tries.
