@@ -243,3 +243,13 @@ test "a limit that allows nothing is refused" {
     expect run_command("2027-03-01 {each("--requests 0", "--per 0s")}").exit_code == 2
   })
 }
+
+test "a flight that's due just after midnight and leaves just before isn't posted a day late" {
+  Peers.add_message("RG1", "off_block", "actual", "2358", issued: "01T23:59")
+  Peers.messages[0] = Peers.messages[0].replace("2027-03-01T23:30", "2027-03-02T00:05")
+  with_servers(() => {
+    run = run_command("2027-03-01")
+    expect run.stdout.contains("CONFLICT: off-block is over 12 hours after its message was issued")
+    expect run.exit_code == 1 and Peers.records["RG1"] == FakeRecord {}
+  })
+}
