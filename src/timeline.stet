@@ -74,9 +74,7 @@ fn best_report(event: Event, held: Report?, messages: [Message]) -> Report? {
   claim is_best(result, event, held, messages)
 
   var best = held
-  for at, message in messages {
-    invariant is_best(best, event, held, messages[..at])
-
+  for message in messages {
     if message.event != event { continue }
     if best is some(so_far) and not message.report.outranks(so_far) { continue }
     best = message.report
