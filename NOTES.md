@@ -29,6 +29,8 @@
 - A flight with several conflicts is reported with the first that's found.
 - The server's record is merged like more messages, so a report there that's better than the feed's
   is kept, and can conflict with the feed's. A conflict within the feed is reported without a fetch.
+- What a record's `times` has under any other name, such as `deicing`, is sent back as it came, and
+  isn't printed or checked for order. So are a report's other fields, until a better one replaces it.
 - Nothing is posted if only the issue times would change.
 - A flight that the movements server has no record of fails, since there's no revision to supersede.
 - A message that can't be read is reported and left out, and its flight is merged without it.
@@ -39,5 +41,5 @@
 - A 429 pauses all requests for as long as its Retry-After says, up to a day. A correction that got
   one is then sent again as it was, since a new fetch could use up the allowance every time.
 - Each run paces only itself, so analysts who run it at the same time have to share out the limit.
-- A timestamp's seconds are dropped from a movement time.
+- A timestamp's seconds are dropped from a movement time, even one that's already in the record.
 - Every flight is tried in turn, even if the server has stopped answering. A fetch gets four tries.

@@ -130,6 +130,20 @@ test "a second run changes nothing" {
   })
 }
 
+test "a correction sends back the events and the fields that it doesn't know" {
+  deicing = `"deicing":{"kind":"actual","time":"2027-03-01T23:20:30Z","crew":[1,{"lead":null}]}`
+  report = `"kind":"actual","time":"2027-03-01T23:41:00Z","issued":"2027-03-01T23:42:00.000Z"`
+  off_block = "\"off_block\":\{{report},\"stand\":\"B4\"\}"  // The feed has this report too.
+  add_good_flight()
+  Peers.records["RG1"].times = "\{{deicing},{off_block}\}"
+  with_servers(() => {
+    expect run_command("2027-03-01").stdout.contains("corrected, now revision 2")
+    times = Peers.records["RG1"].times
+    expect times.contains(deicing) and times.contains(off_block) and times.contains(`"airborne"`)
+    expect run_command("2027-03-01").stdout.contains("unchanged at revision 2")
+  })
+}
+
 test "a day without messages has only totals" {
   stdout = "0 flights: 0 merged (0 corrected, 0 unchanged), 0 conflicting\n"
   with_servers(() => { expect run_command("2027-03-01") == CommandResult { stdout } })

@@ -29,6 +29,7 @@ pub fn reconcile_flight(flight: Flight, messages: [Message]) -> Outcome {
     conflicts.is_in_order(correction.times)
       and last Movements.fetch(flight) returned :found(record)
       and keeps_actuals(record.times, correction.times)
+      and correction.times.other_events == record.times.other_events
   }
 
   // Messages whose actuals are out of order are reported as a conflict, and nothing is posted.

@@ -24,15 +24,24 @@ pub type Kind = estimate | actual
 pub Kind is Json
 
 // What someone said about the time of an event, and when they said it.
-pub data Report is Json { kind: Kind, time: Minute, issued: Moment }
+pub data Report is Json {
+  kind: Kind,
+  time: Minute,
+  issued: Moment,
+  details: json.Unknown = json.Unknown.empty(),  // any other fields that the movements server has
+}
 
-pub data Message { event: Event, report: Report }
+// A message has no details, so two that rank the same are the same.
+pub data Message { event: Event, report: Report } where report.details == json.Unknown.empty()
 
+// The movements server may have times under other names too. They aren't merged or checked, but a
+// correction replaces all of a record's times, so it has to send them back.
 pub data Timeline is Json {
   off_block: Report? = none,
   airborne: Report? = none,
   landed: Report? = none,
   on_block: Report? = none,
+  other_events: json.Unknown = json.Unknown.empty(),
 }
 
 pub fn Timeline.at(self, event: Event) -> Report? {
@@ -87,11 +96,13 @@ fn best_report(event: Event, held: Report?, messages: [Message]) -> Report? {
 pub fn merge(base: Timeline, messages: [Message]) -> Timeline {
   claim every event: Event { is_best(result.at(event), event, base.at(event), messages) }
   claim keeps_actuals(base, result)
+  claim result.other_events == base.other_events
   claim every message in messages {
     if message.report.kind is :actual { has_actual(result, message.event) }
   }
 
   Timeline {
+    ..base,
     off_block: best_report(:off_block, base.off_block, messages),
     airborne: best_report(:airborne, base.airborne, messages),
     landed: best_report(:landed, base.landed, messages),
@@ -110,11 +121,12 @@ spec fn is_at_least(report: Report, other: Report) -> Bool {
   }
 }
 
-// `best` is one of the event's reports and none of them beats it, or else there are none.
+// `best` is one of the event's reports and none of them beats it, or else there are none. The held
+// report wins a tie, so a message that only repeats it doesn't take away its details.
 spec fn is_best(best: Report?, event: Event, held: Report?, messages: [Message]) -> Bool {
   report = best else return held is none and messages.all(message => message.event != event)
-  (best == held or messages.has(Message { event, report }))
-    and (if held is some(other) { is_at_least(report, other) })
+  (best == held or messages.any(message => message.event == event and message.report == report))
+    and (if held is some(other) { best == held or not is_at_least(other, report) })
     and messages.all(message => message.event != event or is_at_least(report, message.report))
 }
 
