@@ -11,6 +11,7 @@ pub type Conflict =
 // Returns the first conflict in `merged`, which was made from `base` and the messages.
 pub fn find(merged: Timeline, base: Timeline, messages: [Message]) -> Conflict? {
   claim (result is none) == is_sound(merged, base, messages)
+  claim if result is some(conflict) { is_real(conflict, merged, base, messages) }
 
   find_wrong_day(merged) else find_disorder(merged) else find_dispute(merged, base, messages)
 }
@@ -69,6 +70,37 @@ pub spec fn is_sound(merged: Timeline, base: Timeline, messages: [Message]) -> B
   is_in_order(merged) and has_no_wrong_day(merged) and is_undisputed(merged, base, messages)
 }
 
+// The conflict says what's so: it names the right events, and a time that was really reported.
+pub spec fn is_real(
+  conflict: Conflict,
+  merged: Timeline,
+  base: Timeline,
+  messages: [Message],
+) -> Bool {
+  match conflict {
+    :out_of_order(first, second) =>
+      happens_before(first, second) and not may_precede(merged.at(first), merged.at(second))
+    :disputed(event, time) => disputes(base.at(event), merged.at(event), time)
+      or messages.any(
+        message => message.event == event and disputes(message.report, merged.at(event), time)
+      )
+    :ahead_of_its_message(event) => is_ahead_of_its_message(merged.at(event))
+  }
+}
+
+spec fn happens_before(first: Event, second: Event) -> Bool {
+  match first {
+    :off_block => second is :airborne | :landed | :on_block
+    :airborne => second is :landed | :on_block
+    :landed => second is :on_block
+    :on_block => false
+  }
+}
+
+spec fn disputes(rival: Report?, chosen: Report?, time: Minute) -> Bool {
+  rival is some(report) and report.time == time and not may_coexist(chosen, rival)
+}
+
 // The actuals that are present keep the order off-block, airborne, landed, on-block.
 pub spec fn is_in_order(merged: Timeline) -> Bool {
   may_precede(merged.off_block, merged.airborne)
@@ -86,11 +118,13 @@ spec fn may_precede(first: Report?, second: Report?) -> Bool {
 }
 
 spec fn has_no_wrong_day(merged: Timeline) -> Bool {
-  every event: Event {
-    if merged.at(event) is some(report) and report.kind is :actual {
-      (Int(report.time) - 720) * 60_000_000 <= report.issued.micros()
-    }
-  }
+  every event: Event { not is_ahead_of_its_message(merged.at(event)) }
+}
+
+spec fn is_ahead_of_its_message(chosen: Report?) -> Bool {
+  chosen is some(report)
+    and report.kind is :actual
+    and (Int(report.time) - 720) * 60_000_000 > report.issued.micros()
 }
 
 spec fn is_undisputed(merged: Timeline, base: Timeline, messages: [Message]) -> Bool {

@@ -2,7 +2,7 @@
 import tasks
 import ./conflicts { Conflict }
 import ./movements { Correction, Movements, Record }
-import ./timeline { Flight, Message, Timeline, keeps_actuals, merge }
+import ./timeline { Event, Flight, Message, Timeline, keeps_actuals, merge }
 
 const max_rounds = 5
 const first_pause = 500ms  // It doubles after each round.
@@ -23,18 +23,32 @@ pub fn reconcile_flight(flight: Flight, messages: [Message]) -> Outcome {
       and correction.times == merge(record.times, messages)
   }
 
+  // No correction has a conflict of any kind, within the feed or between the feed and the record.
+  claim before Movements.post(_, correction) {
+    is_feed_sound(messages)
+      and last Movements.fetch(flight) returned :found(record)
+      and conflicts.is_sound(correction.times, record.times, messages)
+  }
+
   // Whatever the merge does, the server never loses an actual or gets actuals that are out of
-  // order.
+  // order, and an actual's time is only changed by one that was issued after it.
   claim before Movements.post(_, correction) {
     conflicts.is_in_order(correction.times)
       and last Movements.fetch(flight) returned :found(record)
       and keeps_actuals(record.times, correction.times)
+      and only_later_actuals_overrule(record.times, correction.times)
       and correction.times.other_events == record.times.other_events
   }
 
-  // Messages whose actuals are out of order are reported as a conflict, and nothing is posted.
-  claim if not conflicts.is_in_order(merge(Timeline {}, messages)) {
+  // Messages that conflict are reported as a conflict, and nothing is posted.
+  claim if not is_feed_sound(messages) {
     result is :conflicting(_, _) and Movements.post never called
+  }
+
+  // A conflict is only reported if it's a real one, within the feed or with the latest fetch.
+  claim if result is :conflicting(times, conflict) {
+    is_found_in(Timeline {}, messages, times, conflict)
+      or is_found_in_fetch(flight, messages, times, conflict)
   }
 
   // A flight only counts as merged if the server accepted its times, or showed that it has them.
@@ -54,6 +68,10 @@ pub fn reconcile_flight(flight: Flight, messages: [Message]) -> Outcome {
 fn correct_record(flight: Flight, messages: [Message]) -> Outcome {
   claim if result is :corrected(record) | :unchanged(record) {
     is_settled(flight, messages, record)
+  }
+
+  claim if result is :conflicting(times, conflict) {
+    is_found_in_fetch(flight, messages, times, conflict)
   }
 
   var rejected_revision: Int? = none
@@ -108,9 +126,45 @@ fn give_up(reason: Str, may_have_posted: Bool) -> Outcome {
   if may_have_posted { :unconfirmed(reason) } else { :failed(reason) }
 }
 
-// The record is sound, the messages have nothing to add to it, and the server has it.
+// ## What's proved
+
+spec fn is_feed_sound(messages: [Message]) -> Bool {
+  conflicts.is_sound(merge(Timeline {}, messages), Timeline {}, messages)
+}
+
+spec fn only_later_actuals_overrule(earlier: Timeline, later: Timeline) -> Bool {
+  every event: Event {
+    if earlier.at(event) is some(was) and was.kind is :actual and later.at(event) is some(now) {
+      now.time == was.time or now.issued > was.issued
+    }
+  }
+}
+
+spec fn is_found_in(
+  base: Timeline,
+  messages: [Message],
+  times: Timeline,
+  conflict: Conflict,
+) -> Bool {
+  times == merge(base, messages) and conflicts.is_real(conflict, times, base, messages)
+}
+
+spec fn is_found_in_fetch(
+  flight: Flight,
+  messages: [Message],
+  times: Timeline,
+  conflict: Conflict,
+) -> Bool {
+  last Movements.fetch(flight) returned :found(record)
+    and is_found_in(record.times, messages, times, conflict)
+}
+
+// The messages don't conflict with the latest fetch, and have nothing to add to this record, which
+// the server has.
 spec fn is_settled(flight: Flight, messages: [Message], record: Record) -> Bool {
   conflicts.is_in_order(record.times)
+    and last Movements.fetch(flight) returned :found(fetched)
+    and conflicts.is_sound(merge(fetched.times, messages), fetched.times, messages)
     and record.times.has_same_times(merge(record.times, messages))
     and is_on_server(flight, record)
 }

@@ -66,6 +66,23 @@ test "a conflict with the server's record isn't posted" {
   expect Movements.post never called
 }
 
+test "an actual on the server that disputes the feed's isn't posted over, or taken as settled" {
+  early = actual(:landed, "11:00", issued: "11:10")
+  late = actual(:landed, "11:05", issued: "11:10")
+  (on_record, in_feed) = each((early, late), (late, early))
+  Movements.record = record_of(7, [on_record])
+  expect reconcile_flight("RG1", [in_feed]) is :conflicting(_, :disputed(:landed, time))
+    and time == early.report.time
+  expect Movements.post never called
+}
+
+test "an actual on the server that's far ahead of its message holds the flight back" {
+  Movements.record = record_of(7, [actual(:on_block, "23:00", issued: "09:00")])
+  outcome = reconcile_flight("RG1", [actual(:landed, "11:00")])
+  expect outcome is :conflicting(_, :ahead_of_its_message(:on_block))
+  expect Movements.post never called
+}
+
 test "nothing is posted without a record" {
   Movements.fetch.answer_next(each(:failed("it's down"), :timed_out, :malformed))
   expect reconcile_flight("RG1", [actual(:landed, "11:00")]) is :failed(_)
