@@ -35,7 +35,8 @@
 - A flight that the movements server has no record of fails, since there's no revision to supersede.
 - A message that can't be read is reported and left out, and its flight is merged without it.
 - After a correction is rejected as out of date, or its reply is lost, the flight is fetched and
-  merged again, for up to five rounds. A revision that has been rejected isn't posted against again.
+  merged again, for up to five rounds. A fetch is ignored if its revision has been rejected, or is
+  older than one that was already fetched.
 - If a reply was lost and a later fetch shows the right times, the flight counts as corrected, even
   though someone else may have posted them.
 - A 429 pauses all requests for as long as its Retry-After says, up to a day. A correction that got

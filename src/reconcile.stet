@@ -23,6 +23,12 @@ pub fn reconcile_flight(flight: Flight, messages: [Message]) -> Outcome {
       and correction.times == merge(record.times, messages)
   }
 
+  // Each correction has a fetch of its own, and never names a revision that's known to be stale.
+  claim before Movements.post(_, correction) {
+    (after Movements.post(_, _) returned _ { Movements.fetch called })
+      and may_be_latest(correction.supersedes)
+  }
+
   // No correction has a conflict of any kind, within the feed or between the feed and the record.
   claim before Movements.post(_, correction) {
     is_feed_sound(messages)
@@ -74,7 +80,8 @@ fn correct_record(flight: Flight, messages: [Message]) -> Outcome {
     is_found_in_fetch(flight, messages, times, conflict)
   }
 
-  var rejected_revision: Int? = none
+  var newest_revision: Int? = none
+  var is_newest_rejected = false
   var may_have_posted = false
   var problem = ""
   for round in 0..max_rounds {
@@ -88,7 +95,12 @@ fn correct_record(flight: Flight, messages: [Message]) -> Outcome {
     }
 
     // A cache or a replica can still give out a revision that's known not to be the latest.
-    if rejected_revision is some(rejected) and record.revision <= rejected { continue }
+    if newest_revision is some(newest) {
+      if record.revision < newest or (record.revision == newest and is_newest_rejected) { continue }
+    }
+
+    newest_revision = record.revision
+    is_newest_rejected = false
 
     // The record may have reports that the feed doesn't, and a correction replaces all its times.
     times = merge(record.times, messages)
@@ -104,7 +116,7 @@ fn correct_record(flight: Flight, messages: [Message]) -> Outcome {
       :accepted(revision) => return :corrected(Record { revision, times })
       :refused(reason) => return give_up("the correction was refused: {reason}", may_have_posted)
       :outdated => {
-        rejected_revision = record.revision
+        is_newest_rejected = true
         problem = "the server says that revision {record.revision} is out of date"
       }
       :busy(reason) => problem = "the correction wasn't taken: {reason}"
@@ -130,6 +142,16 @@ fn give_up(reason: Str, may_have_posted: Bool) -> Outcome {
 
 spec fn is_feed_sound(messages: [Message]) -> Bool {
   conflicts.is_sound(merge(Timeline {}, messages), Timeline {}, messages)
+}
+
+// No fetch has shown a later revision, and neither this one nor a later one has been rejected.
+spec fn may_be_latest(revision: Int) -> Bool {
+  (every Movements.fetch(_) returned answer {
+    if answer is :found(seen) { seen.revision <= revision }
+  })
+    and (every Movements.post(_, correction) returned answer {
+      if answer is :outdated { correction.supersedes < revision }
+    })
 }
 
 spec fn only_later_actuals_overrule(earlier: Timeline, later: Timeline) -> Bool {
@@ -164,6 +186,7 @@ spec fn is_found_in_fetch(
 spec fn is_settled(flight: Flight, messages: [Message], record: Record) -> Bool {
   conflicts.is_in_order(record.times)
     and last Movements.fetch(flight) returned :found(fetched)
+    and may_be_latest(fetched.revision)
     and conflicts.is_sound(merge(fetched.times, messages), fetched.times, messages)
     and record.times.has_same_times(merge(record.times, messages))
     and is_on_server(flight, record)

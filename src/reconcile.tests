@@ -152,6 +152,18 @@ test "a revision that's known to be stale isn't posted against" {
   expect exchange.result == :corrected(record_of(5, [landing()]))
 }
 
+test "a revision that's older than one already fetched isn't posted against, or believed" {
+  exchange = reconcile_landing([
+    found(5, []),
+    :hang_up,
+    found(3, if each(false, true) { [landing()] } else { [] }),
+    found(5, []),
+    :answer(201, `{"revision":6}`),
+  ])
+  expect steps(exchange) == "fetch, post 5, fetch, fetch, post 5"
+  expect exchange.result == :corrected(record_of(6, [landing()]))
+}
+
 test "a record that keeps changing is given up on" {
   var replies = List<Reply>()
   for revision in 1..=5 { replies.extend([found(revision, []), outdated]) }
