@@ -62,6 +62,10 @@ pub fn reconcile_flight(flight: Flight, messages: [Message]) -> Outcome {
     is_settled(flight, messages, record)
   }
 
+  // The outcome is true to what became of the corrections.
+  claim fits_the_replies(result)
+  claim Movements.post.calls.size <= 5
+
   from_feed = merge(Timeline {}, messages)
   if conflicts.find(from_feed, Timeline {}, messages) is some(conflict) {
     return :conflicting(from_feed, conflict)
@@ -79,6 +83,8 @@ fn correct_record(flight: Flight, messages: [Message]) -> Outcome {
   claim if result is :conflicting(times, conflict) {
     is_found_in_fetch(flight, messages, times, conflict)
   }
+
+  claim fits_the_replies(result)
 
   var newest_revision: Int? = none
   var is_newest_rejected = false
@@ -197,4 +203,28 @@ spec fn is_on_server(flight: Flight, record: Record) -> Bool {
     or any Movements.post(_, correction) returned :accepted(revision) {
       revision == record.revision and correction.times == record.times
     }
+}
+
+spec fn fits_the_replies(outcome: Outcome) -> Bool {
+  match outcome {
+    :corrected(_) => was_accepted() or is_in_doubt()
+    :unchanged(_) => not was_accepted() and not is_in_doubt()
+    :conflicting(_, _) => not was_accepted()
+    :failed(_) => not was_accepted() and not is_in_doubt() and had_trouble()
+    :unconfirmed(_) => not was_accepted() and is_in_doubt()
+  }
+}
+
+spec fn was_accepted() -> Bool { Movements.post returned :accepted(_) }
+
+// A correction had no answer that says whether it was taken.
+spec fn is_in_doubt() -> Bool {
+  any Movements.post(_, _) returned answer {
+    answer is not :accepted(_) | :outdated | :busy(_) | :refused(_)
+  }
+}
+
+// Without this, giving up on every flight would meet the other claims.
+spec fn had_trouble() -> Bool {
+  Movements.post called or any Movements.fetch(_) returned answer { answer is not :found(_) }
 }

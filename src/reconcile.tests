@@ -113,6 +113,13 @@ test "a correction that was lost or put off is made again from a new fetch" {
   expect_posts_to_follow_fetches()
 }
 
+test "a correction that had no answer is unconfirmed, and not failed" {
+  Movements.post.answer_next(each(:in_doubt("lost"), :timed_out, :canceled, :malformed))
+  Movements.fetch.answer_next(:found(record_of(1, [])))
+  Movements.fetch.answer_next(each(:failed("it's down"), :timed_out))
+  expect reconcile_flight("RG1", [actual(:landed, "11:00")]) is :unconfirmed(_)
+}
+
 // ## Against a scripted server
 
 with fake_net, Http = client.new_pool(quiet: true)
@@ -173,6 +180,12 @@ test "a record that keeps changing is given up on" {
 
 test "a newer revision that conflicts stops the correction" {
   exchange = reconcile_landing([found(3, []), outdated, found(4, [actual(:airborne, "11:30")])])
+  expect exchange.result is :conflicting(_, :out_of_order(:airborne, :landed))
+}
+
+test "a conflict that turns up after a lost reply is reported, and nothing more is posted" {
+  newer = found(5, [landing(), actual(:airborne, "11:30")])
+  exchange = reconcile_landing([found(3, []), :hang_up, newer])
   expect exchange.result is :conflicting(_, :out_of_order(:airborne, :landed))
 }
 
