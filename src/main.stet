@@ -50,12 +50,26 @@ fn configured_sites() -> (web.Site, web.Site) {
 }
 
 fn reconcile_day(date: time.Date, day: feed.Day) -> Totals {
+  // Each flight is reconciled, with its own messages.
+  claim every flight, _ in day.flights { reconcile.reconcile_flight(flight) called }
+  claim before reconcile.reconcile_flight(flight, messages) {
+    day.flights.has(flight) and day.flights[flight] == messages
+  }
+
+  claim (result.failed > 0 or result.unconfirmed > 0) == has_unfinished_flight()
+  claim (result.conflicting > 0) == has_conflicting_flight()
+  claim result.unreadable_messages == day.unreadable.size
+
   for problem in day.unreadable { io.print_error("reconcile: left out {problem}") }
 
   var totals = Totals { unreadable_messages: day.unreadable.size }
   layout = Layout.new(date, day.flights.keys())
   if not day.flights.is_empty() { Console.print(layout.heading()) }
   for flight, messages in day.flights {
+    invariant totals.failed >= 0 and totals.unconfirmed >= 0 and totals.conflicting >= 0
+    invariant (totals.failed > 0 or totals.unconfirmed > 0) == has_unfinished_flight()
+    invariant (totals.conflicting > 0) == has_conflicting_flight()
+
     outcome = reconcile.reconcile_flight(flight, messages)
     Console.print(layout.line(flight, outcome))
     totals.add(outcome)
@@ -66,6 +80,13 @@ fn reconcile_day(date: time.Date, day: feed.Day) -> Totals {
 }
 
 fn run(options: Options) -> u8 {
+  claim after feed.fetch_day(_, _) returned day {
+    (every flight, _ in day.flights { reconcile.reconcile_flight(flight) called })
+      and result == due_exit_code(day)
+  }
+
+  claim feed.fetch_day returned _ or result is 2 | 3
+
   (feed_site, movements_site) = configured_sites() catch e {
     return io.report(Exit.bad_setting.code, "reconcile: {e}")
   }
@@ -85,4 +106,23 @@ fn main() -> u8 {
 
   // A call that fails is reported on its flight's line, so the client needn't log it too.
   with Http = client.new_pool(quiet: true) { run(options) }
+}
+
+// ## What's proved
+
+spec fn has_unfinished_flight() -> Bool {
+  reconcile.reconcile_flight returned :failed(_) | :unconfirmed(_)
+}
+
+spec fn has_conflicting_flight() -> Bool { reconcile.reconcile_flight returned :conflicting(_, _) }
+
+// The table in README.md, for a run that has read the feed.
+spec fn due_exit_code(day: feed.Day) -> Int {
+  if has_unfinished_flight() {
+    3
+  } else if has_conflicting_flight() or not day.unreadable.is_empty() {
+    1
+  } else {
+    0
+  }
 }

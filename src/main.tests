@@ -2,8 +2,8 @@
 import json
 import tasks
 import server/scenarios {
-  Behavior, CommandResult, FakeResponse, PeerRequest, Peers, peer_address, run_command, set_peer,
-  set_peer_behavior, wait,
+  Behavior, CommandResult, FakeResponse, PeerRequest, PeerResponse, Peers, peer_address,
+  run_command, set_peer, set_peer_behavior, wait,
 }
 
 // ## The fake servers
@@ -182,6 +182,14 @@ test "nothing is posted if the feed can't be read" {
   })
 }
 
+test "a missing MOVEMENTS_URL is refused" {
+  variables: [Str] = ["FEED_URL={peer_address("feed")}"]
+  scenarios.run(main, autostart: false, settings: variables, () => {
+    expect run_command("2027-03-01")
+      == CommandResult { exit_code: 2, stderr: "reconcile: MOVEMENTS_URL isn't set\n" }
+  })
+}
+
 test "a wrong date or a missing setting is refused" {
   scenarios.run(main, autostart: false, () => {
     expect run_command("2027-02-30").exit_code == 2
@@ -223,6 +231,19 @@ test "a correction that's refused is reported with the server's status" {
     run = run_command("2027-03-01")
     expect run.exit_code == 3 and run.stdout.contains("FAILED: the correction was refused: ")
     expect run.stdout.contains("403")
+  })
+}
+
+test "a correction that never gets an answer is unconfirmed, and the run is incomplete" {
+  add_good_flight()
+  if each(false, true) { add_conflicting_flight() }
+  with_servers(() => {
+    path = "/days/2027-03-01/flights/RG1/corrections"
+    response = each(PeerResponse.stall, :drop, :status(500))
+    set_peer_behavior("movements", Behavior { path, response })
+    run = run_command("2027-03-01")
+    expect run.stdout.contains("UNCONFIRMED: the correction may have been taken: ")
+    expect run.exit_code == 3 and run.stdout.ends_with(" conflicting, 1 unconfirmed\n")
   })
 }
 
