@@ -44,5 +44,6 @@
 - A 429 pauses all requests for as long as its Retry-After says, up to a day. A correction that got
   one is then sent again as it was, since a new fetch could use up the allowance every time.
 - Each run paces only itself, so analysts who run it at the same time have to share out the limit.
-- A timestamp's seconds are dropped from a movement time, even one that's already in the record.
+- A timestamp's seconds are dropped from a reference, and from a movement time, even one that's
+  already in the record.
 - Every flight is tried in turn, even if the server has stopped answering. A fetch gets four tries.

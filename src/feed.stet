@@ -30,6 +30,15 @@ pub fn fetch_day(site: web.Site, date: time.Date) -> Day {
 // A message that can't be read is left out, so that it doesn't hold up the whole day. The rest then
 // merge as they would if it hadn't come yet.
 pub fn parse_day(body: [u8]) -> Day fails json.Error {
+  // Each message that's read is filed under its own flight, and each that isn't is reported.
+  claim if succeeds {
+    (every parse_message(_) returned parsed { result.has(parsed.0, parsed.1) })
+      and (every flight, messages in result.flights {
+        every message in messages { parse_message returned (flight, message) }
+      })
+      and (parse_message failed _) == not result.unreadable.is_empty()
+  }
+
   var day = Day {}
   document = json.parse(body)
   for item in document.at("messages").items() {
@@ -45,6 +54,18 @@ pub fn parse_day(body: [u8]) -> Day fails json.Error {
 }
 
 fn parse_message(item: json.Node) -> (Flight, Message) fails json.Error {
+  // A message is read just if its time means something, and it then says what was sent.
+  claim if item.decode<FeedMessage>() returns sent {
+    if meant_minute(sent) is some(minute) {
+      report = Report { kind: sent.kind, time: minute, issued: sent.issued }
+      succeeds and result == (sent.flight, Message { event: sent.event, report })
+    } else {
+      fails
+    }
+  } else {
+    fails
+  }
+
   sent = item.decode<FeedMessage>()
   minute = if minutes.parse_hhmm(sent.time) is some(clock) {
     reference = sent.reference else fail item.at("reference").error("is needed with an HHMM time")
@@ -60,4 +81,15 @@ fn parse_message(item: json.Node) -> (Flight, Message) fails json.Error {
 fn describe_unreadable(item: json.Node, problem: json.Error) -> Text {
   flight = item.at("flight").decode<Flight>() catch _ { return "{problem}" }
   "{problem} (flight {flight})"
+}
+
+// ## What's proved
+
+spec fn meant_minute(sent: FeedMessage) -> Minute? {
+  clock = minutes.parse_hhmm(sent.time) else return Minute.read(sent.time)
+  minutes.resolve(clock, try sent.reference)
+}
+
+spec fn Day.has(self, flight: Flight, message: Message) -> Bool {
+  @flights.has(flight) and @flights[flight].has(message)
 }

@@ -38,3 +38,9 @@ test "a reply that isn't a list of messages is refused" {
     ..,
   }
 }
+
+test "an HHMM time is on its reference's date in UTC, whatever its offset or the day it was issued" {
+  sent =
+    airborne.replace("0012", "2310").replace("2027-03-01T23:30:00Z", "2027-03-02T00:30:45+01:00")
+  expect "{day_of([sent]).flights["RG1"][0].report.time}" == "2027-03-01T23:10:00Z"
+}

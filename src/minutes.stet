@@ -14,6 +14,12 @@ pub Minute is Shown, FromText {
 
   // Drops any seconds, so that 10:05:30 doesn't seem to come after a time written as 1005.
   fn read(text: Str) -> Minute? {
+    claim if time.parse(text) is some(moment) {
+      result is some(minute) and 0 <= moment.micros() - Int(minute) * 60_000_000 < 60_000_000
+    } else {
+      result is none
+    }
+
     moment = try time.parse(text)
     Minute.of(moment.seconds().floor_div(60))
   }
