@@ -33,6 +33,12 @@ test complaint {
   "RG1", "../RG1"            => `"messages[1].flight": must be letters, digits and hyphens`
 }
 
+// It would be posted as +010000-01-01…, which isn't an RFC 3339 timestamp.
+test "an issue time that's outside the years 0 to 9999 in UTC is refused" {
+  issued = each("9999-12-31T23:59:00-05:00", "0000-01-01T00:00:00+05:00")
+  expect complaint("2027-03-02T00:13:00Z", issued).starts_with(`"messages[1].issued": `)
+}
+
 test "a reply that isn't a list of messages is refused" {
   expect parse_day(each("<html>", "[]", `{"messages": 3}`, `{"messages": [`)) fails json.Error {
     ..,
