@@ -18,6 +18,9 @@ import ./summary { Layout, Totals }
 // Every correction goes through the function that has the claims about them.
 claim never uses Movements.post except [reconcile.reconcile_flight]
 
+// Apart from reading the feed, there's no way to make a request that the limit doesn't count.
+claim never uses web.Http.send except [feed.fetch_day, Movements.fetch, Movements.post]
+
 // Reconciles a day's flight movements. Set FEED_URL and MOVEMENTS_URL to the two servers.
 data Options {
   date: time.Date,             // the day of the flights, such as 2027-03-01
@@ -86,6 +89,10 @@ fn run(options: Options) -> u8 {
   }
 
   claim feed.fetch_day returned _ or result is 2 | 3
+
+  claim before movements.Server.new(_, date, limit) {
+    date == options.date and limit.n == options.requests and limit.per == options.per
+  }
 
   (feed_site, movements_site) = configured_sites() catch e {
     return io.report(Exit.bad_setting.code, "reconcile: {e}")

@@ -15,6 +15,7 @@ shared type Servers {
   messages: List<Text> = [],
   records: Map<Text, FakeRecord> = Map(),
   fetched: Set<(Text, Int)> = Set(),  // each flight and revision that has been given out
+  cached: Map<Text, Text> = Map(),    // the last reply for each flight, as a cache would keep it
   limit: (Int, Duration)? = none,     // how many requests the movements server answers in a period
   answered_at: List<Moment> = [],
   turned_away: Int = 0,
@@ -28,7 +29,7 @@ Servers is Peers {
       ("feed", ["GET", "days", "2027-03-01", "messages"]) => FakeResponse {
         body: json.object().raw_list("messages", @messages).finish(),
       }
-      ("movements", ["GET", "days", "2027-03-01", "flights", flight]) => @fetch(flight)
+      ("movements", ["GET", "days", "2027-03-01", "flights", flight]) => @fetch(flight, request)
       ("movements", ["POST", "days", "2027-03-01", "flights", flight, "corrections"]) =>
         @correct(flight, request)
       else => FakeResponse { status: 404 }
@@ -47,10 +48,15 @@ fn Servers.turn_away(edit self, now: Moment) -> FakeResponse? {
   FakeResponse { status: 429, headers: [("retry-after", "{period.seconds()}")] }
 }
 
-fn Servers.fetch(edit self, flight: Str) -> FakeResponse {
+fn Servers.fetch(edit self, flight: Str, request: PeerRequest) -> FakeResponse {
+  if request.header("cache-control") != "no-cache" and @cached.get(flight) is some(body) {
+    return FakeResponse { body }
+  }
+
   record = @records.get(flight) else return FakeResponse { status: 404 }
   @fetched.add((flight, record.revision))
-  FakeResponse { body: "\{\"revision\":{record.revision},\"times\":{record.times}\}" }
+  @cached[flight] = "\{\"revision\":{record.revision},\"times\":{record.times}\}"
+  FakeResponse { body: @cached[flight] }
 }
 
 fn Servers.correct(edit self, flight: Str, request: PeerRequest) -> FakeResponse {
@@ -127,6 +133,17 @@ test "a second run changes nothing" {
     again = run_command("2027-03-01")
     expect again.exit_code == 0 and again.stdout.contains("unchanged at revision 2")
     expect Peers.records["RG1"].revision == 2
+  })
+}
+
+test "a cache doesn't hide a change to a record" {
+  add_good_flight()
+  with_servers(() => {
+    _ = run_command("2027-03-01")
+    expect run_command("2027-03-01").stdout.contains("unchanged at revision 2")
+
+    Peers.records["RG1"] = FakeRecord { revision: 3 }  // Someone has cleared its times.
+    expect run_command("2027-03-01").stdout.contains("corrected, now revision 4")
   })
 }
 

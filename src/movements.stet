@@ -27,6 +27,8 @@ pub type Server { api: web.Client, date: time.Date }
 
 // Fetches, posts and their retries all count toward `max_rate`, and a 429 pauses them all.
 pub fn Server.new(site: web.Site, date: time.Date, max_rate: rate_limit.WindowLimit) -> Server {
+  claim result.api.max_rate == max_rate
+
   // The client only sends a POST again if it's certain that the last one wasn't carried out.
   // Without a `time_limit`, it wouldn't wait out a Retry-After of a minute. The next round's fetch
   // would then use up a small allowance each time, and the correction would never get through.
@@ -36,6 +38,12 @@ pub fn Server.new(site: web.Site, date: time.Date, max_rate: rate_limit.WindowLi
 
 pub Server is Movements {
   fn fetch(self, flight: Flight) -> Movements.fetch {
+    // It goes through the client that has the limit, and tells any cache to ask the server.
+    claim never uses web.Http.send except [web.Client.request]
+    claim before web.Client.request(api, _, request) {
+      api.max_rate == @api.max_rate and request.headers.has(("cache-control", "no-cache"))
+    }
+
     call = web.Request { headers: [("cache-control", "no-cache")] }
     record = @api.request("/days/{@date}/flights/{flight}", call).parse_json<Record>() catch e {
       return :failed(if e.cause is :missing { "the server has none" } else { e.operator_message() })
@@ -45,6 +53,14 @@ pub Server is Movements {
   }
 
   fn post(self, flight: Flight, correction: Correction) -> Movements.post {
+    claim never uses web.Http.send except [web.Client.send]
+    claim before web.Client.send(api, _, _) { api.max_rate == @api.max_rate }
+
+    // It only says that the record is as it was if none of its tries can have been carried out.
+    claim if result is :outdated | :busy(_) | :refused(_) {
+      every web.Http.send(_, _, _) returned answer { web.outcome_of(answer).denies_effect() }
+    }
+
     call = web.Request { method: "POST", body: :json(json.encode(correction)) }
     sent = @api.send("/days/{@date}/flights/{flight}/corrections", call)
     match web.verdict(call, sent) {
