@@ -11,6 +11,18 @@ import server/scenarios {
 // The times are kept as JSON, so that the fake shares nothing with the program.
 data FakeRecord { revision: Int = 1, times: Text = "\{\}" }
 
+// What can become of one request to the movements server.
+type Mishap =
+  | nothing
+  | error_before_work
+  | error_after_work
+  | unavailable  // a 503 that asks for a wait
+  | too_fast     // a 429 that doesn't say how long to wait
+  | lost_request
+  | lost_reply
+  | slow_reply  // later than the program will wait
+  | overtaken   // Someone else makes a new revision first, so a correction gets a 409.
+
 shared type Servers {
   messages: List<Text> = [],
   records: Map<Text, FakeRecord> = Map(),
@@ -19,21 +31,41 @@ shared type Servers {
   limit: (Int, Duration)? = none,     // how many requests the movements server answers in a period
   answered_at: List<Moment> = [],
   turned_away: Int = 0,
+  mishaps: List<Mishap> = [],    // one for each of the movements server's first requests
+  corrected: Set<Text> = Set(),  // each flight that it has taken a correction for
 }
 
 Servers is Peers {
   fn respond(edit self, request: PeerRequest) -> FakeResponse {
-    if request.peer == "movements" and @turn_away(request.at) is some(refusal) { return refusal }
+    if request.peer == "feed" { return @serve(request) }
+    if @turn_away(request.at) is some(refusal) { return refusal }
 
-    match (request.peer, request.route) {
-      ("feed", ["GET", "days", "2027-03-01", "messages"]) => FakeResponse {
-        body: json.object().raw_list("messages", @messages).finish(),
+    match if @mishaps.is_empty() { Mishap.nothing } else { @mishaps.remove(0) } {
+      :nothing => @serve(request)
+      :error_before_work => FakeResponse { status: 502 }
+      :error_after_work => FakeResponse { ..@serve(request), status: 500 }
+      :unavailable => FakeResponse { status: 503, headers: [("retry-after", "1")] }
+      :too_fast => FakeResponse { status: 429 }
+      :lost_request => FakeResponse { status: 0 }
+      :lost_reply => FakeResponse { ..@serve(request), status: 0 }
+      :slow_reply => FakeResponse { ..@serve(request), delay_ms: 15_000 }
+      :overtaken => {
+        @records[request.route[4]].revision += 1
+        @serve(request)
       }
-      ("movements", ["GET", "days", "2027-03-01", "flights", flight]) => @fetch(flight, request)
-      ("movements", ["POST", "days", "2027-03-01", "flights", flight, "corrections"]) =>
-        @correct(flight, request)
-      else => FakeResponse { status: 404 }
     }
+  }
+}
+
+fn Servers.serve(edit self, request: PeerRequest) -> FakeResponse {
+  match (request.peer, request.route) {
+    ("feed", ["GET", "days", "2027-03-01", "messages"]) => FakeResponse {
+      body: json.object().raw_list("messages", @messages).finish(),
+    }
+    ("movements", ["GET", "days", "2027-03-01", "flights", flight]) => @fetch(flight, request)
+    ("movements", ["POST", "days", "2027-03-01", "flights", flight, "corrections"]) =>
+      @correct(flight, request)
+    else => FakeResponse { status: 404 }
   }
 }
 
@@ -66,6 +98,7 @@ fn Servers.correct(edit self, flight: Str, request: PeerRequest) -> FakeResponse
 
   body = json.parse(request.body) catch _ { panic("a correction is JSON") }
   @records[flight] = FakeRecord { revision: supersedes + 1, times: body.at("times").json() }
+  @corrected.add(flight)
   FakeResponse { status: 201, body: "\{\"revision\":{supersedes + 1}\}" }
 }
 
@@ -279,6 +312,45 @@ test "it stays under the server's limit, and isn't much slower" {
     expect Peers.turned_away == 0 and Peers.answered_at.size == 30
     expect Peers.answered_at[29] - Peers.answered_at[0] <= period * (30 / most)
   })
+}
+
+// Runs on three flights, against a server that has these mishaps and a limit.
+fn run_with_mishaps(mishaps: [Mishap], most: Int, period: Duration) -> CommandResult {
+  Peers.limit = (most, period)
+  Peers.mishaps = copy mishaps
+  add_flights(3)
+  var run = CommandResult {}
+  with_servers(() => run = run_command("2027-03-01 --requests {most} --per {period}"))
+  run
+}
+
+test "retries count toward the limit, whatever they're for" {
+  mishap = each(Mishap.all)
+  (most, period) = each((1, 1m), (3, 10s))
+
+  // It strikes the first two fetches, or else the first correction and the request after it.
+  mishaps: List<Mishap> = each([mishap, mishap], [:nothing, mishap, mishap])
+  run = run_with_mishaps(mishaps, most, period)
+  expect Peers.turned_away == 0
+  expect run.exit_code == 0 and run.stdout.contains("3 corrected") and Peers.corrected.size == 3
+}
+
+test "after any mishaps, it has kept to the limit, and what it says is true" (
+  mishaps: List<Mishap>,
+) {
+  run = run_with_mishaps(mishaps, 2, 30s)
+  expect Peers.turned_away == 0
+
+  lines = run.stdout.lines().filter(line => line.starts_with("RG"))
+  expect lines.size == 3
+  for line in lines {
+    (flight, _) = line.cut(' ')
+    if not line.contains("UNCONFIRMED: ") {
+      expect line.contains(if Peers.corrected.has(flight) { "corrected, now" } else { "FAILED: " })
+    }
+  }
+
+  expect run.exit_code == if lines.all(line => line.contains("corrected, now")) { 0 } else { 3 }
 }
 
 test "if the server's limit is lower than it was told, it waits as long as it's asked to" {
