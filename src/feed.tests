@@ -18,6 +18,10 @@ test "messages are grouped by flight" {
   expect day.flights.map((flight, messages) => "{flight}: {messages.size}") == ["RG2: 2", "RG1: 1"]
 }
 
+test "a flight's name may have small letters and hyphens" {
+  expect day_of([airborne.replace("RG1", "rg-1a")]).flights.keys() == ["rg-1a"]
+}
+
 // Returns what's said of a message with one part replaced, which follows a good one.
 fn complaint(part: Str, replacement: Str) -> Text {
   day = day_of([airborne, airborne.replace(part, replacement)])
@@ -31,6 +35,7 @@ test complaint {
   "2027-03-01", "9999-12-31" => `"messages[1].time": is after the year 9999 (flight RG1)`
   "issued", "sent"           => `"messages[1].issued": is needed (flight RG1)`
   "RG1", "../RG1"            => `"messages[1].flight": must be letters, digits and hyphens`
+  "RG1", ""                  => `"messages[1].flight": must be letters, digits and hyphens`
 }
 
 // It would be posted as +010000-01-01…, which isn't an RFC 3339 timestamp.
@@ -49,4 +54,12 @@ test "an HHMM time is on its reference's date in UTC, whatever its offset or the
   sent =
     airborne.replace("0012", "2310").replace("2027-03-01T23:30:00Z", "2027-03-02T00:30:45+01:00")
   expect "{day_of([sent]).flights["RG1"][0].report.time}" == "2027-03-01T23:10:00Z"
+}
+
+test "the feed is asked again after an error" {
+  replies = [web.reply(503), web.reply(200, "\{\"messages\": [{airborne}]\}")]
+  date = time.Date.parse("2027-03-01") else panic("that's a date")
+  with web.Http = web.FakeHttp { replies } {
+    expect fetch_day(web.site("http://feed"), date).flights.keys() == ["RG1"]
+  }
 }

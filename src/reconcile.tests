@@ -113,6 +113,14 @@ test "a correction that was lost or put off is made again from a new fetch" {
   expect_posts_to_follow_fetches()
 }
 
+test "a replica that lags is given several seconds to catch up" {
+  Movements.record = record_of(5, [])
+  for _ in 0..4 { Movements.fetch.answer_next(:found(record_of(4, []))) }
+  start = Clock.monotonic()
+  expect reconcile_flight("RG1", [actual(:landed, "11:00")]) is :corrected(_)
+  expect Clock.monotonic() - start >= 7500ms
+}
+
 test "a correction that had no answer is unconfirmed, and not failed" {
   Movements.post.answer_next(each(:in_doubt("lost"), :timed_out, :canceled, :malformed))
   Movements.fetch.answer_next(:found(record_of(1, [])))

@@ -1,3 +1,4 @@
+import ./movements { Record }
 import ./samples { actual }
 
 fn line_on(date: Str, conflict: Conflict) -> Text {
@@ -28,4 +29,26 @@ test "the totals count each flight once, and only mention trouble if there was s
   expect totals.line()
     == "31 flights: 3 merged (1 corrected, 2 unchanged), 4 conflicting, 8 failed, 16 unconfirmed"
       + "; 5 unreadable messages"
+}
+
+test "each outcome is counted under its own name" {
+  record = Record { revision: 1, times: Timeline {} }
+  (outcome, expected) = each(
+    (Outcome.corrected(record), Totals { corrected: 2 }),
+    (Outcome.unchanged(record), Totals { unchanged: 2 }),
+    (Outcome.conflicting(Timeline {}, :ahead_of_its_message(:landed)), Totals { conflicting: 2 }),
+    (Outcome.failed("down"), Totals { failed: 2 }),
+    (Outcome.unconfirmed("lost"), Totals { unconfirmed: 2 }),
+  )
+  var totals = Totals {}
+  for _ in 0..2 { totals.add(outcome) }
+  expect totals == expected
+}
+
+test "the columns make room for the longest flight name" {
+  date = time.Date.parse("2027-03-01") else panic("that's a date")
+  layout = Layout.new(date, ["RG1", "RG1-POSITIONING"])
+  expect layout.heading() == "flight           off-block  airborne   landed     on-block   result"
+  expect layout.line("RG1", :failed("down")).bytes.find_bytes("FAILED")
+    == layout.heading().bytes.find_bytes("result")
 }

@@ -45,6 +45,9 @@ pub data Timeline is Json {
 }
 
 pub fn Timeline.at(self, event: Event) -> Report? {
+  // Most of the other claims read a timeline through this.
+  claim result == [@off_block, @airborne, @landed, @on_block][Int(event)]
+
   match event {
     :off_block => @off_block
     :airborne => @airborne

@@ -46,6 +46,7 @@ def make_flight(flight, has_conflict):
                 "time": rng.choice([hhmm, timestamp])(time),
                 "reference": timestamp(scheduled),
                 "issued": timestamp(issued),
+                "source": "the tower's electronic flight strips, by way of the airport's hub",
             }
             messages += [message] * rng.choice([1, 2])
 
@@ -60,6 +61,7 @@ for number in range(FLIGHT_COUNT):
     records[flight] = {"revision": 1, "times": {}}
 
 rng.shuffle(feed)
+assert len(json.dumps(feed)) > 16 << 20  # That's all that an HTTP client reads by default.
 
 
 class Servers(http.server.BaseHTTPRequestHandler):
