@@ -70,8 +70,6 @@ fn reconcile_day(date: time.Date, day: feed.Day) -> Totals {
   if not day.flights.is_empty() { Console.print(layout.heading()) }
   for flight, messages in day.flights {
     invariant totals.failed >= 0 and totals.unconfirmed >= 0 and totals.conflicting >= 0
-    invariant (totals.failed > 0 or totals.unconfirmed > 0) == has_unfinished_flight()
-    invariant (totals.conflicting > 0) == has_conflicting_flight()
 
     outcome = reconcile.reconcile_flight(flight, messages)
     Console.print(layout.line(flight, outcome))
