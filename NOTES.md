@@ -9,12 +9,16 @@
   reads as almost a day late. Such an actual is held back as a conflict, since it's over twelve
   hours after its own message. Such an estimate can't be told from a long delay, and is posted.
 - **Is a second, different actual a correction or a conflict?** Here the one that was issued later
-  wins. They only conflict if both were issued at the same instant.
+  wins. They only conflict if both were issued at the same instant. Issue times are trusted, so one
+  that's wrongly far in the future wins over every real correction.
+- **Should a record's other events, such as `deicing`, be checked?** SPEC.md gives only four, so
+  others are kept and nothing more. A correction could leave one out of order with the four.
 
 ## Rules that must always hold
 1. An HHMM time becomes exactly that minute on the reference's date, or on the next day if it would
    be more than twelve hours before the reference.
-2. An actual time is never replaced by an estimate, in a timeline or on the movements server.
+2. An actual time is never replaced by an estimate, in a timeline or on the movements server. A
+   correction never drops one, whatever its event is called.
 3. A message that comes twice changes nothing, and one that comes late counts as if it were on time.
 4. A flight whose actuals aren't in the order off-block, airborne, landed, on-block is reported as a
    conflict, and isn't posted.
@@ -31,10 +35,11 @@
 - The server's record is merged like more messages, so a report there that's better than the feed's
   is kept, and can conflict with the feed's. A conflict within the feed is reported without a fetch.
 - What a record's `times` has under any other name, such as `deicing`, is sent back as it came, and
-  isn't printed or checked for order. So are a report's other fields, until a better one replaces it.
+  isn't printed or checked for order. So are a report's other fields, until it's replaced.
 - Nothing is posted if only the issue times would change.
 - A flight that the movements server has no record of fails, since there's no revision to supersede.
-- A message that can't be read is reported and left out, and its flight is merged without it.
+- A message that can't be read is reported and left out, and its flight is merged without it. That
+  includes one with an unknown event, or with any time outside the years 0 to 9999 in UTC.
 - After a correction is rejected as out of date, or its reply is lost, the flight is fetched and
   merged again, for up to five rounds. A fetch is ignored if its revision has been rejected, or is
   older than one that was already fetched.

@@ -49,21 +49,52 @@ server at most 5 requests a second. For another limit, add `--requests 60 --per 
 
 ## What's proved
 
+**Times**
 - Just the texts 0000 to 2359 are read as HHMM. Each becomes exactly that minute on the reference's
   date, or on the next day if it would be more than twelve hours before the reference.
+- A message gets that minute, or the one that its timestamp falls in, and is filed under its own
+  flight. If it has neither, it's left out as unreadable.
+
+**Merging and conflicts**
 - A merge picks each event's best report, and never replaces an actual with an estimate. Its result
   doesn't depend on the messages' order or on duplicates.
-- A flight whose messages give actuals out of order is reported as a conflict, and nothing is posted
-  for it. No correction has actuals out of order, or drops one of the fetched record's actuals, or
-  replaces one with an estimate.
-- Each correction follows a fetch of that flight, names the revision from the latest fetch, and has
-  that record's times merged with the flight's messages.
+- A flight is reported as a conflict, with nothing posted, if its messages' merged actuals are out
+  of order, disputed, or over twelve hours after they were issued. If merging in the fetched record
+  gives any of those, it isn't posted, or counted as corrected or unchanged.
+- A conflict that's reported is a real one, with the right events and time.
+
+**Corrections**
+- Each follows its own fetch of that flight, names that fetch's revision, and has that record's
+  times merged with the flight's messages. The revision is never one that has been rejected, or
+  older than another that was fetched.
+- None drops one of the fetched record's actuals or replaces it with an estimate, and only an actual
+  that was issued later changes its time. Events under other names are kept as they were read.
+
+**Results**
 - A flight only counts as corrected or unchanged if the server accepted its times, or showed that it
   already has them.
+- `FAILED` and unchanged mean that every try at a correction, if there was one, was either not sent
+  or answered with a refusal. `UNCONFIRMED` means that one had no clear answer.
+- A flight is only given up on if a fetch failed or a correction wasn't accepted.
+- Once the feed has been read, every flight in it is reconciled, and the exit code is the one in the
+  table. If it hasn't been read, the code is 2 or 3.
+- The movements server is only called through a client that has the analyst's limit, and each fetch
+  says `cache-control: no-cache`.
 
-The proofs start from messages and replies that have been read. These are only tested: reading the
-feed and timestamps, the HTTP requests and what their replies mean, that a correction does get
-posted when one is needed, retries, pacing, the printed summary and the exit codes. The tests use
-fake servers that go stale, lose replies and limit requests, and one runs 5,000 flights through the
-built program. Only the server can know that a fetched revision is still the latest, and the
-program relies on its 409.
+### Where the proofs stop
+
+These are only tested:
+- reading and writing JSON, which includes going through all of the feed's messages, and getting
+  the unknown parts of a record into a correction's body
+- the requests' addresses and bodies, and which replies count as a record, an acceptance or a 409
+- that it tries again after a failure, and how long it waits
+- that the client keeps to its limit, even through errors, 409s and lost replies
+- the printed lines and totals, reading the command line, and that `main` returns the exit code
+
+The tests use fake servers that cache, go stale, lose replies and limit requests, and one runs 5,000
+flights through the built program.
+
+The rest depends on the server. Only it can know that a fetched revision is still the latest, so the
+program relies on its 409. A refusal, which is nearly any 4xx, or a 503 or 507 with Retry-After, is
+taken to mean that nothing was changed. Requests are counted as they're sent, so an uneven network
+can bunch them up at the server, and the program then relies on its 429.
