@@ -194,6 +194,21 @@ test "a correction sends back the events and the fields that it doesn't know" {
   })
 }
 
+test "a correction leaves the seconds on an actual that the record already has" {
+  report = `"kind":"actual","time":"2027-03-01T23:41:30Z","issued":"2027-03-01T23:42:00Z"`
+  if each(false, true) {
+    Peers.add_message("RG1", "off_block", "actual", "2341", issued: "01T23:42")  // the same report
+  }
+
+  Peers.add_message("RG1", "landed", "estimate", "0055", issued: "02T00:03")
+  Peers.records["RG1"].times = "\{\"off_block\":\{{report}\}\}"
+  with_servers(() => {
+    expect run_command("2027-03-01").stdout.contains("corrected, now revision 2")
+    expect Peers.records["RG1"].times.contains(`"time":"2027-03-01T23:41:30Z"`)
+    expect run_command("2027-03-01").stdout.contains("unchanged at revision 2")
+  })
+}
+
 test "a day without messages has only totals" {
   stdout = "0 flights: 0 merged (0 corrected, 0 unchanged), 0 conflicting\n"
   with_servers(() => { expect run_command("2027-03-01") == CommandResult { stdout } })

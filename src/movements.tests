@@ -32,6 +32,14 @@ test "a record that's missing or can't be read isn't taken for an empty one" {
   expect fetch_with([:answer(200, body)]).result is :failed(_)
 }
 
+// It would be sent back as +010000-01-01…, which isn't an RFC 3339 timestamp.
+test "a record with an issue time outside the years 0 to 9999 in UTC can't be read" {
+  issued = each("9999-12-31T23:59:00-05:00", "0000-01-01T00:00:00+05:00")
+  report = json.object().put("kind", "actual").put("time", "2027-03-01T11:00:00Z")
+  times = json.object().object("landed", report.put("issued", issued)).finish()
+  expect fetch_with([:answer(200, "\{\"revision\":3,\"times\":{times}\}")]).result is :failed(_)
+}
+
 test "a correction names the revision that it supersedes" {
   exchange = post_with([:answer(201, `{"revision":4}`)])
   expect exchange.result == :accepted(4)
