@@ -1,8 +1,10 @@
 import client
 import fake_net
 import json
+import time
 import ./samples { actual, estimate }
 import ./scripted { Exchange, Reply, with_replies }
+import ./timeline { Kind }
 
 // A server that has one flight, and behaves.
 shared type FakeMovements { record: Record = Record { revision: 1, times: Timeline {} } }
@@ -207,4 +209,35 @@ test "a correction that stays in doubt isn't called failed" {
   expect reconcile_landing([found(3, []), :hang_up, :answer(403, "")]).result is :unconfirmed(_)
   expect reconcile_landing([found(3, []), :hang_up, found(3, []), :answer(403, "")]).result
     is :unconfirmed(_)
+}
+
+// Any instant, as a server in any time zone might write it.
+data Instant { nanos: Int, offset: time.Offset }
+
+fn Instant.timestamp(self) -> time.Timestamp { time.Timestamp.from_nanos(@nanos) }
+fn Instant.written(self) -> Text { @timestamp().format_with_offset(@offset) }
+
+test "a report that no message replaces is sent back with the same kind and instants" (
+  event: Event,
+  kind: Kind,
+  one: Instant,
+  other: Instant,
+) {
+  (happened, issued) = if one.nanos <= other.nanos { (one, other) } else { (other, one) }
+  report =
+    json.object().put("kind", kind).put("time", happened.written()).put("issued", issued.written())
+  record =
+    json.object().put("revision", 1).object("times", json.object().object(event.name, report))
+  news = estimate(if event is :landed { :on_block } else { :landed }, "11:00")
+  exchange = with_replies(
+    [:answer(200, record.finish()), :answer(201, `{"revision":2}`)],
+    server => with Movements = server { reconcile_flight("RG1", [news]) },
+  )
+
+  (_, body) = exchange.requests[1].cut_text("/corrections ")
+  correction = json.parse(body else panic("the second request is a correction"))
+  sent = correction.at("times").at(event.name)
+  expect sent.at("kind").text() == kind.name
+  expect time.Timestamp.parse(sent.at("time").text()) == happened.timestamp()
+  expect time.Timestamp.parse(sent.at("issued").text()) == issued.timestamp()
 }
