@@ -36,7 +36,8 @@
   is kept, and can conflict with the feed's. A conflict within the feed is reported without a fetch.
 - What a record's `times` has under any other name, such as `deicing`, is sent back as it came, and
   isn't printed or checked for order. So are a report's other fields, until it's replaced.
-- Nothing is posted if only the issue times would change.
+- Nothing is posted if only the issue times or the seconds would change, unless that puts the
+  record's actuals in order.
 - A flight that the movements server has no record of fails, since there's no revision to supersede.
 - A message that can't be read is reported and left out, and its flight is merged without it. That
   includes one with an unknown event, or with any time outside the years 0 to 9999 in UTC.
@@ -49,6 +50,7 @@
 - A 429 pauses all requests for as long as its Retry-After says, up to a day. A correction that got
   one is then sent again as it was, since a new fetch could use up the allowance every time.
 - Each run paces only itself, so analysts who run it at the same time have to share out the limit.
-- A timestamp's seconds are dropped from a reference, and from a movement time, even one that's
-  already in the record.
+- A timestamp's seconds are dropped from a message's time and reference. A time that's already in
+  the record keeps them, and agrees with a message for the same minute. But they count for order: a
+  recorded off-block at 10:05:30 conflicts with an airborne message for 10:05.
 - Every flight is tried in turn, even if the server has stopped answering. A fetch gets four tries.

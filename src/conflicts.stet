@@ -16,7 +16,7 @@ pub fn find(merged: Timeline, base: Timeline, messages: [Message]) -> Conflict? 
   find_wrong_day(merged) else find_disorder(merged) else find_dispute(merged, base, messages)
 }
 
-fn find_disorder(merged: Timeline) -> Conflict? {
+pub fn find_disorder(merged: Timeline) -> Conflict? {
   claim (result is none) == is_in_order(merged)
 
   for first in Event.all {
@@ -39,7 +39,9 @@ fn find_wrong_day(merged: Timeline) -> Conflict? {
 
   for event in Event.all {
     report = merged.actual(event) else continue
-    if report.time.moment() - report.issued > 12h { return :ahead_of_its_message(event) }
+    if report.minute().moment() - report.issued.moment() > 12h {
+      return :ahead_of_its_message(event)
+    }
   }
 
   none
@@ -50,18 +52,18 @@ fn find_dispute(merged: Timeline, base: Timeline, messages: [Message]) -> Confli
 
   for event in Event.all {
     if base.at(event) is some(report) and is_rival(report, merged.actual(event)) {
-      return :disputed(event, report.time)
+      return :disputed(event, report.minute())
     }
   }
 
   rival =
     try messages.first_where(message => is_rival(message.report, merged.actual(message.event)))
-  :disputed(rival.event, rival.report.time)
+  :disputed(rival.event, rival.report.minute())
 }
 
 fn is_rival(report: Report, winner: Report?) -> Bool {
   chosen = winner else return false
-  report.kind is :actual and report.issued == chosen.issued and report.time != chosen.time
+  report.kind is :actual and report.issued == chosen.issued and report.minute() != chosen.minute()
 }
 
 // ## What's proved
@@ -98,7 +100,7 @@ spec fn happens_before(first: Event, second: Event) -> Bool {
 }
 
 spec fn disputes(rival: Report?, chosen: Report?, time: Minute) -> Bool {
-  rival is some(report) and report.time == time and not may_coexist(chosen, rival)
+  rival is some(report) and report.minute() == time and not may_coexist(chosen, rival)
 }
 
 // The actuals that are present keep the order off-block, airborne, landed, on-block.
@@ -124,7 +126,7 @@ spec fn has_no_wrong_day(merged: Timeline) -> Bool {
 spec fn is_ahead_of_its_message(chosen: Report?) -> Bool {
   chosen is some(report)
     and report.kind is :actual
-    and (Int(report.time) - 720) * 60_000_000 > report.issued.micros()
+    and (Int(report.minute()) - 720) * 60_000_000 > report.issued.moment().micros()
 }
 
 spec fn is_undisputed(merged: Timeline, base: Timeline, messages: [Message]) -> Bool {
@@ -134,6 +136,6 @@ spec fn is_undisputed(merged: Timeline, base: Timeline, messages: [Message]) -> 
 
 spec fn may_coexist(first: Report?, second: Report?) -> Bool {
   if first is some(a) and second is some(b) and a.kind is :actual and b.kind is :actual {
-    a.issued != b.issued or a.time == b.time
+    a.issued != b.issued or a.minute() == b.minute()
   }
 }

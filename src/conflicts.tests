@@ -1,3 +1,4 @@
+import time
 import ./samples { actual, estimate }
 import ./timeline { merge }
 
@@ -23,6 +24,14 @@ test "any two actuals conflict if they're the wrong way round, whatever is missi
   expect conflict([actual(first, "10:01"), actual(second, "10:00")]) == :out_of_order(first, second)
 }
 
+test "a record's seconds don't dispute a message, but can put the actuals out of order" {
+  off_block = actual(:off_block, "10:05")
+  exact = time.Timestamp.parse("2027-03-01T10:05:30Z")
+  base = Timeline { off_block: Report { ..off_block.report, time: exact } }
+  expect conflict([off_block, actual(:airborne, "10:06")], base) is none
+  expect conflict([actual(:airborne, "10:05")], base) == :out_of_order(:off_block, :airborne)
+}
+
 test "an estimate that's out of order isn't a conflict" {
   expect conflict([actual(:off_block, "10:30"), estimate(:airborne, "10:10")]) is none
 }
@@ -35,8 +44,9 @@ test "an actual conflicts with one that was already held" {
 test "two different actuals that were issued at once are disputed until a later one comes" {
   one = actual(:landed, "11:00", issued: "11:10")
   other = actual(:landed, "11:05", issued: "11:10")
-  expect conflict([one, other]) == :disputed(:landed, one.report.time)
-  expect conflict([other], Timeline { landed: one.report }) == :disputed(:landed, one.report.time)
+  expect conflict([one, other]) == :disputed(:landed, one.report.minute())
+  expect conflict([other], Timeline { landed: one.report })
+    == :disputed(:landed, one.report.minute())
   expect conflict([one, one]) is none
   expect conflict([one, other, actual(:landed, "11:02", issued: "11:30")]) is none
 }

@@ -18,7 +18,7 @@ data FeedMessage is Json {
   kind: Kind,
   time: Text,  // HHMM or a timestamp
   reference: Minute?,
-  issued: time.Timestamp,  // Unlike a Moment, this has a year that RFC 3339 can express.
+  issued: time.Timestamp,
 }
 
 pub fn fetch_day(site: web.Site, date: time.Date) -> Day {
@@ -57,7 +57,7 @@ fn parse_message(item: json.Node) -> (Flight, Message) fails json.Error {
   // A message is read just if its time means something, and it then says what was sent.
   claim if item.decode<FeedMessage>() returns sent {
     if meant_minute(sent) is some(minute) {
-      report = Report { kind: sent.kind, time: minute, issued: sent.issued.moment() }
+      report = Report { kind: sent.kind, time: minute.timestamp(), issued: sent.issued }
       succeeds and result == (sent.flight, Message { event: sent.event, report })
     } else {
       fails
@@ -74,7 +74,7 @@ fn parse_message(item: json.Node) -> (Flight, Message) fails json.Error {
     Minute.read(sent.time) else fail item.at("time").error("must be HHMM or a timestamp")
   }
 
-  report = Report { kind: sent.kind, time: minute, issued: sent.issued.moment() }
+  report = Report { kind: sent.kind, time: minute.timestamp(), issued: sent.issued }
   (sent.flight, Message { event: sent.event, report })
 }
 

@@ -182,7 +182,7 @@ test "a cache doesn't hide a change to a record" {
 
 test "a correction sends back the events and the fields that it doesn't know" {
   deicing = `"deicing":{"kind":"actual","time":"2027-03-01T23:20:30Z","crew":[1,{"lead":null}]}`
-  report = `"kind":"actual","time":"2027-03-01T23:41:00Z","issued":"2027-03-01T23:42:00.000Z"`
+  report = `"kind":"actual","time":"2027-03-01T23:41:00Z","issued":"2027-03-01T23:42:00Z"`
   off_block = "\"off_block\":\{{report},\"stand\":\"B4\"\}"  // The feed has this report too.
   add_good_flight()
   Peers.records["RG1"].times = "\{{deicing},{off_block}\}"

@@ -1,5 +1,5 @@
 // Movement times, which are whole minutes in UTC, and the two ways that a feed writes them.
-import time
+import time { Timestamp }
 
 const minutes_per_day = 24 * 60
 
@@ -10,7 +10,7 @@ pub type Minute = distinct Int where time.min_millis / 60_000 <= it <= time.max_
 pub Minute is Shown, FromText {
   misfit = "must be a timestamp such as 2027-03-01T23:30:00Z"
 
-  fn text(self) -> Text { "{time.Timestamp.of(@moment())}" }
+  fn text(self) -> Text { "{@timestamp()}" }
 
   // Drops any seconds, so that 10:05:30 doesn't seem to come after a time written as 1005.
   fn read(text: Str) -> Minute? {
@@ -26,6 +26,18 @@ pub Minute is Shown, FromText {
 }
 
 pub fn Minute.moment(self) -> Moment { Moment.from_seconds(Int(self) * 60) }
+
+pub fn Minute.timestamp(self) -> Timestamp {
+  claim result.to_parts() == (Int(self) * 60, 0)
+
+  Timestamp.of(@moment())
+}
+
+pub fn Minute.containing(instant: Timestamp) -> Minute {
+  claim 0 <= instant.to_parts().0 - Int(result) * 60 < 60
+
+  Minute(instant.to_parts().0.floor_div(60))
+}
 
 // A count of minutes since midnight.
 pub type ClockTime = Int where 0 <= it < minutes_per_day

@@ -6,7 +6,7 @@ import ./scripted { Exchange, Reply, with_replies }
 with fake_net, Http = client.new_pool(quiet: true)
 
 const landed_json =
-  `{"landed":{"kind":"actual","time":"2027-03-01T11:00:00Z","issued":"2027-03-01T11:00:00.000Z"}}`
+  `{"landed":{"kind":"actual","time":"2027-03-01T11:00:00Z","issued":"2027-03-01T11:00:00Z"}}`
 
 fn landed() -> Timeline { Timeline { landed: actual(:landed, "11:00").report } }
 

@@ -114,7 +114,8 @@ fn correct_record(flight: Flight, messages: [Message]) -> Outcome {
       return :conflicting(times, conflict)
     }
 
-    if times.has_same_times(record.times) {
+    // A record that has the right minutes can still be out of order by its seconds.
+    if times.has_same_times(record.times) and conflicts.find_disorder(record.times) is none {
       return if may_have_posted { :corrected(record) } else { :unchanged(record) }
     }
 

@@ -4,7 +4,7 @@ import json
 import time
 import ./samples { actual, estimate }
 import ./scripted { Exchange, Reply, with_replies }
-import ./timeline { Kind }
+import ./timeline { Kind, Report }
 
 // A server that has one flight, and behaves.
 shared type FakeMovements { record: Record = Record { revision: 1, times: Timeline {} } }
@@ -46,6 +46,20 @@ test "a time that's only been issued again isn't posted, but an estimate that ca
   expect reconcile_flight("RG1", [actual(:landed, "11:00")]) is :corrected(_)
 }
 
+test "a time that only lacks the record's seconds isn't posted" {
+  exact = time.Timestamp.parse("2027-03-01T11:00:30Z")
+  Movements.record.times.landed = Report { ..actual(:landed, "11:00").report, time: exact }
+  message = actual(:landed, "11:00", issued: each("11:00", "11:10"))
+  expect reconcile_flight("RG1", [message]) is :unchanged(_)
+}
+
+test "a record that's out of order by its seconds is corrected by a later message" {
+  exact = time.Timestamp.parse("2027-03-01T11:00:30Z")
+  Movements.record = record_of(1, [actual(:on_block, "11:00")])
+  Movements.record.times.landed = Report { ..actual(:landed, "11:00").report, time: exact }
+  expect reconcile_flight("RG1", [actual(:landed, "11:00", issued: "11:10")]) is :corrected(_)
+}
+
 test "the server's actuals survive a feed that only has estimates" {
   on_record = [actual(:off_block, "10:00"), actual(:airborne, "10:10")]
   Movements.record = record_of(7, on_record)
@@ -74,7 +88,7 @@ test "an actual on the server that disputes the feed's isn't posted over, or tak
   (on_record, in_feed) = each((early, late), (late, early))
   Movements.record = record_of(7, [on_record])
   expect reconcile_flight("RG1", [in_feed]) is :conflicting(_, :disputed(:landed, time))
-    and time == early.report.time
+    and time == early.report.minute()
   expect Movements.post never called
 }
 

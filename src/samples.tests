@@ -7,7 +7,12 @@ fn minute_at(clock: Str) -> Minute {
 }
 
 fn message(event: Event, kind: Kind, clock: Str, issued: Str) -> Message {
-  report = Report { kind, time: minute_at(clock), issued: minute_at(issued).moment() }
+  report = Report {
+    kind,
+    time: minute_at(clock).timestamp(),
+    issued: minute_at(issued).timestamp(),
+  }
+
   Message { event, report }
 }
 

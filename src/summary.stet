@@ -75,8 +75,8 @@ fn Layout.row(self, flight: Str, cells: [Text], verdict: Str) -> Text {
 fn Layout.cell(self, times: Timeline, event: Event) -> Text {
   report = times.at(event) else return "-"
   match report.kind {
-    :estimate => "~{@clock(report.time)}"
-    :actual => @clock(report.time)
+    :estimate => "~{@clock(report.minute())}"
+    :actual => @clock(report.minute())
   }
 }
 

@@ -7,7 +7,7 @@ fn line_on(date: Str, conflict: Conflict) -> Text {
 }
 
 test "a time on another day says how many days away it is" {
-  conflict = Conflict.disputed(:landed, actual(:landed, "09:00").report.time)
+  conflict = Conflict.disputed(:landed, actual(:landed, "09:00").report.minute())
   expect line_on("2027-02-28", conflict)
     == "RG1     -          -          09:05+1    -          CONFLICT: landed was also reported as 09:00+1"
   expect line_on("2027-03-02", conflict).ends_with(" 09:00-1")

@@ -1,5 +1,6 @@
 // Merges a flight's messages into one timeline, which has the best report of each event.
 import json { Json }
+import time { Timestamp }
 import ./minutes { Minute }
 
 // The name that both servers have for one of a day's flights. It goes in addresses and is printed.
@@ -23,16 +24,21 @@ pub type Kind = estimate | actual
 
 pub Kind is Json
 
-// What someone said about the time of an event, and when they said it.
+// What someone said about the time of an event, and when they said it. A correction sends the
+// record's reports back, so this has to hold all that one says, down to a fraction of a second.
 pub data Report is Json {
   kind: Kind,
-  time: Minute,
-  issued: Moment,
+  time: Timestamp,
+  issued: Timestamp,
   details: json.Unknown = json.Unknown.empty(),  // any other fields that the movements server has
 }
 
-// A message has no details, so two that rank the same are the same.
-pub data Message { event: Event, report: Report } where report.details == json.Unknown.empty()
+// Two reports agree if their times are in the same minute, since HHMM can't say more than that.
+pub fn Report.minute(self) -> Minute { Minute.containing(@time) }
+
+// A message has no seconds or details, so two that agree and were issued at once are the same.
+pub data Message { event: Event, report: Report }
+  where report.details == json.Unknown.empty() and report.time == report.minute().timestamp()
 
 // The movements server may have times under other names too. They aren't merged or checked, but a
 // correction replaces all of a record's times, so it has to send them back.
@@ -64,12 +70,12 @@ pub fn Timeline.actual(self, event: Event) -> Report? {
   if report.kind is :actual { report } else { none }
 }
 
-// Returns true if the two differ at most in when their reports were issued.
+// Returns true if each event has the same kind of report in both, for the same minute.
 pub fn Timeline.has_same_times(self, other: Timeline) -> Bool {
   claim result == every event: Event { says_the_same(@at(event), other.at(event)) }
 
   Event.all.all(event => {
-    @at(event)?.kind == other.at(event)?.kind and @at(event)?.time == other.at(event)?.time
+    @at(event)?.kind == other.at(event)?.kind and @at(event)?.minute() == other.at(event)?.minute()
   })
 }
 
@@ -135,7 +141,7 @@ spec fn is_best(best: Report?, event: Event, held: Report?, messages: [Message])
 
 spec fn says_the_same(first: Report?, second: Report?) -> Bool {
   match (first, second) {
-    (some(a), some(b)) => a.kind == b.kind and a.time == b.time
+    (some(a), some(b)) => a.kind == b.kind and a.minute() == b.minute()
     (none, none) => true
     else => false
   }
