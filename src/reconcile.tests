@@ -4,6 +4,7 @@ import json
 import time
 import ./samples { actual, estimate }
 import ./scripted { Exchange, Reply, with_replies }
+import ./summary
 import ./timeline { Kind, Report }
 
 // A server that has one flight, and behaves.
@@ -211,6 +212,16 @@ test "a conflict that turns up after a lost reply is reported, and nothing more 
   newer = found(5, [landing(), actual(:airborne, "11:30")])
   exchange = reconcile_landing([found(3, []), :hang_up, newer])
   expect exchange.result is :conflicting(_, :out_of_order(:airborne, :landed))
+}
+
+test "a conflict's line says so if a correction may have been taken before it turned up" {
+  (reply, may_be_taken) = each((Reply.hang_up, true), (outdated, false))
+  newer = found(5, [landing(), actual(:airborne, "11:30")])
+  outcome = reconcile_landing([found(3, []), reply, newer]).result
+  layout = summary.Layout.new(time.Date.parse("2027-03-01") else panic("that's a date"), ["RG1"])
+  line = layout.line("RG1", outcome)
+  expect line.contains("CONFLICT: landed is before airborne")
+  expect line.contains("may have been taken") == may_be_taken
 }
 
 test "when a reply is lost, the next fetch shows that the correction was taken" {
