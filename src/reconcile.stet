@@ -209,8 +209,7 @@ spec fn is_on_server(flight: Flight, record: Record) -> Bool {
 spec fn fits_the_replies(outcome: Outcome) -> Bool {
   match outcome {
     :corrected(_) => was_accepted() or is_in_doubt()
-    :unchanged(_) => not was_accepted() and not is_in_doubt()
-    :conflicting(_, _) => not was_accepted()
+    :unchanged(_) | :conflicting(_, _) => not was_accepted() and not is_in_doubt()
     :failed(_) => not was_accepted() and not is_in_doubt() and had_trouble()
     :unconfirmed(_) => not was_accepted() and is_in_doubt()
   }
