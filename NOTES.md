@@ -26,7 +26,7 @@
    revision as the one that it supersedes.
 6. The movements server is never asked faster than the limit that the analyst gives.
 7. A flight is only reported as corrected if the server has taken its times. It's only reported as
-   failed or unchanged if none of its corrections can have been taken.
+   failed, unchanged or a plain conflict if none of its corrections can have been taken.
 
 ## Other rules
 - Of two estimates for an event that were issued at the same instant, the later time wins.
@@ -45,8 +45,8 @@
   merged again, for up to five rounds. A fetch is ignored if its revision has been rejected, or is
   older than one that was already fetched.
 - If a reply was lost and a later fetch shows the right times, the flight counts as corrected, even
-  though someone else may have posted them. If it shows a conflict, that's what is reported, though
-  the earlier correction, which had none, may have been taken.
+  though someone else may have posted them. If it shows a conflict, the flight counts as
+  conflicting, and its line adds that an earlier correction may have been taken.
 - A 429 pauses all requests for as long as its Retry-After says, up to a day. A correction that got
   one is then sent again as it was, since a new fetch could use up the allowance every time.
 - Each run paces only itself, so analysts who run it at the same time have to share out the limit.

@@ -74,7 +74,8 @@ server at most 5 requests a second. For another limit, add `--requests 60 --per 
 - A flight only counts as corrected or unchanged if the server accepted its times, or showed that it
   already has them.
 - `FAILED` and unchanged mean that every try at a correction, if there was one, was either not sent
-  or answered with a refusal. `UNCONFIRMED` means that one had no clear answer.
+  or answered with a refusal. `UNCONFIRMED` means that one had no clear answer. If a conflict turns
+  up after such a try, its line says that an earlier correction may have been taken.
 - A flight is only given up on if a fetch failed or a correction wasn't accepted.
 - Once the feed has been read, every flight in it is reconciled, and the exit code is the one in the
   table. If it hasn't been read, the code is 2 or 3.

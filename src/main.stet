@@ -119,7 +119,9 @@ spec fn has_unfinished_flight() -> Bool {
   reconcile.reconcile_flight returned :failed(_) | :unconfirmed(_)
 }
 
-spec fn has_conflicting_flight() -> Bool { reconcile.reconcile_flight returned :conflicting(_, _) }
+spec fn has_conflicting_flight() -> Bool {
+  reconcile.reconcile_flight returned :conflicting(_, _) | :conflicting_in_doubt(_, _)
+}
 
 // The table in README.md, for a run that has read the feed.
 spec fn due_exit_code(day: feed.Day) -> Int {

@@ -11,7 +11,8 @@ pub type Outcome =
   | corrected(Record)
   | unchanged(Record)
   | conflicting(Timeline, Conflict)
-  | failed(reason: Text)       // The record is as it was.
+  | conflicting_in_doubt(Timeline, Conflict)  // An earlier correction may have been taken.
+  | failed(reason: Text)  // The record is as it was.
   | unconfirmed(reason: Text)  // A correction was posted, and may or may not have been taken.
 
 pub fn reconcile_flight(flight: Flight, messages: [Message]) -> Outcome {
@@ -52,7 +53,7 @@ pub fn reconcile_flight(flight: Flight, messages: [Message]) -> Outcome {
   }
 
   // A conflict is only reported if it's a real one, within the feed or with the latest fetch.
-  claim if result is :conflicting(times, conflict) {
+  claim if result is :conflicting(times, conflict) | :conflicting_in_doubt(times, conflict) {
     is_found_in(Timeline {}, messages, times, conflict)
       or is_found_in_fetch(flight, messages, times, conflict)
   }
@@ -80,7 +81,7 @@ fn correct_record(flight: Flight, messages: [Message]) -> Outcome {
     is_settled(flight, messages, record)
   }
 
-  claim if result is :conflicting(times, conflict) {
+  claim if result is :conflicting(times, conflict) | :conflicting_in_doubt(times, conflict) {
     is_found_in_fetch(flight, messages, times, conflict)
   }
 
@@ -111,6 +112,7 @@ fn correct_record(flight: Flight, messages: [Message]) -> Outcome {
     // The record may have reports that the feed doesn't, and a correction replaces all its times.
     times = merge(record.times, messages)
     if conflicts.find(times, record.times, messages) is some(conflict) {
+      if may_have_posted { return :conflicting_in_doubt(times, conflict) }
       return :conflicting(times, conflict)
     }
 
@@ -211,7 +213,7 @@ spec fn fits_the_replies(outcome: Outcome) -> Bool {
     :corrected(_) => was_accepted() or is_in_doubt()
     :unchanged(_) | :conflicting(_, _) => not was_accepted() and not is_in_doubt()
     :failed(_) => not was_accepted() and not is_in_doubt() and had_trouble()
-    :unconfirmed(_) => not was_accepted() and is_in_doubt()
+    :unconfirmed(_) | :conflicting_in_doubt(_, _) => not was_accepted() and is_in_doubt()
   }
 }
 

@@ -211,7 +211,7 @@ test "a newer revision that conflicts stops the correction" {
 test "a conflict that turns up after a lost reply is reported, and nothing more is posted" {
   newer = found(5, [landing(), actual(:airborne, "11:30")])
   exchange = reconcile_landing([found(3, []), :hang_up, newer])
-  expect exchange.result is :conflicting(_, :out_of_order(:airborne, :landed))
+  expect exchange.result is :conflicting_in_doubt(_, :out_of_order(:airborne, :landed))
 }
 
 test "a conflict's line says so if a correction may have been taken before it turned up" {

@@ -18,7 +18,7 @@ pub fn Totals.add(edit self, outcome: Outcome) {
   match outcome {
     :corrected(_) => @corrected += 1
     :unchanged(_) => @unchanged += 1
-    :conflicting(_, _) => @conflicting += 1
+    :conflicting(_, _) | :conflicting_in_doubt(_, _) => @conflicting += 1
     :failed(_) => @failed += 1
     :unconfirmed(_) => @unconfirmed += 1
   }
@@ -60,6 +60,8 @@ pub fn Layout.line(self, flight: Flight, outcome: Outcome) -> Text {
     :corrected(record) => (some(record.times), "corrected, now revision {record.revision}")
     :unchanged(record) => (some(record.times), "unchanged at revision {record.revision}")
     :conflicting(merged, conflict) => (some(merged), "CONFLICT: {@describe(conflict)}")
+    :conflicting_in_doubt(merged, conflict) =>
+      (some(merged), "CONFLICT: {@describe(conflict)}; an earlier correction may have been taken")
     :failed(reason) => (none, "FAILED: {reason}")
     :unconfirmed(reason) => (none, "UNCONFIRMED: the correction may have been taken: {reason}")
   }

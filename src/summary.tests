@@ -37,6 +37,10 @@ test "each outcome is counted under its own name" {
     (Outcome.corrected(record), Totals { corrected: 2 }),
     (Outcome.unchanged(record), Totals { unchanged: 2 }),
     (Outcome.conflicting(Timeline {}, :ahead_of_its_message(:landed)), Totals { conflicting: 2 }),
+    (
+      Outcome.conflicting_in_doubt(Timeline {}, :ahead_of_its_message(:landed)),
+      Totals { conflicting: 2 },
+    ),
     (Outcome.failed("down"), Totals { failed: 2 }),
     (Outcome.unconfirmed("lost"), Totals { unconfirmed: 2 }),
   )
