@@ -230,6 +230,13 @@ test "when a reply is lost, the next fetch shows that the correction was taken" 
   expect exchange.result == :corrected(record_of(4, [landing()]))
 }
 
+test "a receipt for a revision that isn't new doesn't count as a correction" {
+  stale = Reply.answer(200, each(`{"revision":3}`, `{"revision":2}`))
+  exchange = reconcile_landing([found(3, []), stale, found(3, []), :answer(201, `{"revision":4}`)])
+  expect steps(exchange) == "fetch, post 3, fetch, post 3"
+  expect exchange.result == :corrected(record_of(4, [landing()]))
+}
+
 test "a correction that stays in doubt isn't called failed" {
   expect reconcile_landing([found(3, []), :hang_up, :answer(403, "")]).result is :unconfirmed(_)
   expect reconcile_landing([found(3, []), :hang_up, found(3, []), :answer(403, "")]).result
