@@ -61,6 +61,9 @@ pub Server is Movements {
       every web.Http.send(_, _, _) returned answer { web.outcome_of(answer).denies_effect() }
     }
 
+    // A correction that was taken has made a new revision.
+    claim if result is :accepted(revision) { revision > correction.supersedes }
+
     call = web.Request { method: "POST", body: :json(json.encode(correction)) }
     sent = @api.send("/days/{@date}/flights/{flight}/corrections", call)
     match web.verdict(call, sent) {
