@@ -44,6 +44,7 @@
 - After a correction is rejected as out of date, or its reply is lost, the flight is fetched and
   merged again, for up to five rounds. A fetch is ignored if its revision has been rejected, or is
   older than one that was already fetched.
+- A 2xx that doesn't name a later revision than the one that it supersedes counts as a lost reply.
 - If a reply was lost and a later fetch shows the right times, the flight counts as corrected, even
   though someone else may have posted them. If it shows a conflict, the flight counts as
   conflicting, and its line adds that an earlier correction may have been taken.

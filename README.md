@@ -72,7 +72,7 @@ server at most 5 requests a second. For another limit, add `--requests 60 --per 
 
 **Results**
 - A flight only counts as corrected or unchanged if the server accepted its times, or showed that it
-  already has them.
+  already has them. A reply only counts as accepting them if it names a later revision.
 - `FAILED` and unchanged mean that every try at a correction, if there was one, was either not sent
   or answered with a refusal. `UNCONFIRMED` means that one had no clear answer. If a conflict turns
   up after such a try, its line says that an earlier correction may have been taken.

@@ -67,7 +67,7 @@ pub Server is Movements {
     call = web.Request { method: "POST", body: :json(json.encode(correction)) }
     sent = @api.send("/days/{@date}/flights/{flight}/corrections", call)
     match web.verdict(call, sent) {
-      :done(response) => read_receipt(response)
+      :done(response) => read_receipt(response, correction.supersedes)
       :give_up(e, _) if not e.had_no_effect() => :in_doubt(e.operator_message())
       :give_up(_, some(response)) if response.status == 409 => :outdated
       :give_up(e, _) => :refused(e.operator_message())
@@ -77,8 +77,13 @@ pub Server is Movements {
   }
 }
 
-// A 2xx without a receipt may have come from a proxy, so it doesn't show that the record changed.
-fn read_receipt(response: web.Response) -> Movements.post {
+// A 2xx without a receipt for a new revision may have come from a proxy, so it doesn't show that
+// the record changed.
+fn read_receipt(response: web.Response, supersedes: Int) -> Movements.post {
   receipt = response.parse_json<Receipt>() catch e { return :in_doubt(e.operator_message()) }
+  if receipt.revision <= supersedes {
+    return :in_doubt("the server's receipt is for revision {receipt.revision}, which isn't new")
+  }
+
   :accepted(receipt.revision)
 }
