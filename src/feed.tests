@@ -44,6 +44,18 @@ test "an issue time that's outside the years 0 to 9999 in UTC is refused" {
   expect complaint("2027-03-02T00:13:00Z", issued).starts_with(`"messages[1].issued": `)
 }
 
+test "a message that repeats a name doesn't hold up the day" {
+  expect complaint(`"source": "tower"`, `"time": "0013"`).starts_with(`"messages[1]`)
+
+  // It only matters if the name is one that's read.
+  day = day_of([airborne.replace(`"source": "tower"`, `"source": "tower", "source": "radar"`)])
+  expect day == day_of([airborne])
+}
+
+test "a reply that has two lists of messages is refused" {
+  expect parse_day("\{\"messages\": [{airborne}], \"messages\": []\}") fails json.Error { .. }
+}
+
 test "a reply that isn't a list of messages is refused" {
   expect parse_day(each("<html>", "[]", `{"messages": 3}`, `{"messages": [`)) fails json.Error {
     ..,
