@@ -52,6 +52,20 @@ test "a message that repeats a name doesn't hold up the day" {
   expect day == day_of([airborne])
 }
 
+type FieldName = flight | time | issued | source
+
+test "whatever fields one message has, and however deep, the others are read" (
+  fields: List<(FieldName, json.Sample)>,
+  depth: u8,
+) {
+  members = fields.map(((name, value)) => "\"{name.name}\": {value.tree().json()}")
+  odd = "\{{members.join(",")}\}"
+  for item in [odd, "[".repeat(depth) + odd + "]".repeat(depth)] {
+    day = day_of([airborne, item, airborne])
+    expect day.flights == day_of([airborne, airborne]).flights and day.unreadable.size == 1
+  }
+}
+
 test "a reply that has two lists of messages is refused" {
   expect parse_day("\{\"messages\": [{airborne}], \"messages\": []\}") fails json.Error { .. }
 }
