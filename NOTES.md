@@ -40,7 +40,8 @@
   record's actuals in order.
 - A flight that the movements server has no record of fails, since there's no revision to supersede.
 - A message that can't be read is reported and left out, and its flight is merged without it. That
-  includes one with an unknown event, or with any time outside the years 0 to 9999 in UTC.
+  includes one with an unknown event, with one of its fields twice, or with any time outside the
+  years 0 to 9999 in UTC. But if the feed's reply isn't JSON in UTF-8, none of it is used.
 - After a correction is rejected as out of date, or its reply is lost, the flight is fetched and
   merged again, for up to five rounds. A fetch is ignored if its revision has been rejected, or is
   older than one that was already fetched.

@@ -39,8 +39,13 @@ pub fn parse_day(body: [u8]) -> Day fails json.Error {
       and (parse_message failed _) == not result.unreadable.is_empty()
   }
 
+  // A repeated name is left for `decode` to refuse, so that it only costs the message that has it.
+  document = json.parse_with(body, json.Options { allow_duplicates: true, keep_deeper_raw: true })
+  if document.root().entries().filter(member => member.name == "messages").size > 1 {
+    fail document.at("messages").error("is given more than once")
+  }
+
   var day = Day {}
-  document = json.parse(body)
   for item in document.at("messages").items() {
     (flight, message) = parse_message(item) catch e {
       day.unreadable.push(describe_unreadable(item, e))
