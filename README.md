@@ -69,6 +69,7 @@ server at most 5 requests a second. For another limit, add `--requests 60 --per 
   older than another that was fetched.
 - None drops one of the fetched record's actuals or replaces it with an estimate, and only an actual
   that was issued later changes its time. Events under other names are kept as they were read.
+- None is posted if the fetched record already has the right times.
 
 **Results**
 - A flight only counts as corrected or unchanged if the server accepted its times, or showed that it

@@ -47,6 +47,13 @@ pub fn reconcile_flight(flight: Flight, messages: [Message]) -> Outcome {
       and correction.times.other_events == record.times.other_events
   }
 
+  // A record that's already right isn't posted to, so a duplicate or a second run changes nothing.
+  claim before Movements.post(_, correction) {
+    last Movements.fetch(flight) returned :found(record)
+      and not (correction.times.has_same_times(record.times)
+        and conflicts.is_in_order(record.times))
+  }
+
   // Messages that conflict are reported as a conflict, and nothing is posted.
   claim if not is_feed_sound(messages) {
     result is :conflicting(_, _) and Movements.post never called
