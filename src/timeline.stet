@@ -34,7 +34,12 @@ pub data Report is Json {
 }
 
 // Two reports agree if their times are in the same minute, since HHMM can't say more than that.
-pub fn Report.minute(self) -> Minute { Minute.containing(@time) }
+pub fn Report.minute(self) -> Minute {
+  // The claims about disputes and unchanged records read a time through this.
+  claim 0 <= @time.to_parts().0 - Int(result) * 60 < 60
+
+  Minute.containing(@time)
+}
 
 // A message has no seconds or details, so two that agree and were issued at once are the same.
 pub data Message { event: Event, report: Report }
