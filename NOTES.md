@@ -6,11 +6,26 @@
   message and each recorded time saying when it was issued. The default rate is a guess too.
 - **Should a time ever count as the day before its reference?** SPEC.md only moves a time forward,
   and so does the program. So if a flight's reference is 00:05 and it leaves early at `2358`, that
-  reads as almost a day late. Such an actual is held back as a conflict, since it's over twelve
-  hours after its own message. Such an estimate can't be told from a long delay, and is posted.
+  reads as almost a day late. Such an estimate can't be told from a long delay, and is posted. Such
+  an actual is held back as a conflict if it's over twelve hours after its own message, but one
+  that's issued at 12:30 is posted, as 23:58 that night. A limit of a few minutes would catch that,
+  if the feed's clocks are good enough.
+- **Should a time that's about a day before its message be held back?** By SPEC.md's rule, a flight
+  that's due at 18:00 and leaves 13 hours late, at `0700`, is posted as 11 hours early. Only another
+  actual that's out of order with it stops that.
 - **Is a second, different actual a correction or a conflict?** Here the one that was issued later
   wins. They only conflict if both were issued at the same instant. Issue times are trusted, so one
-  that's wrongly far in the future wins over every real correction.
+  that's wrongly far in the future, such as 2072 for 2027, wins over every real correction, without
+  a warning. It could be a conflict if there were a limit on how late a message may be issued.
+- **Should a flight with an unreadable message be held back?** It's merged without it. So if that
+  message corrected an actual, the old actual is posted, and only standard error names the flight.
+- **Should the record be able to settle a conflict within the feed?** It isn't fetched, so the
+  flight stays a conflict, and gets none of its other times, even after it's been mended by hand.
+- **Should a run give up on a server that's down or has asked for a long wait?** It doesn't. One
+  that never answers costs about 42 seconds a flight, and a Retry-After is waited out in silence.
+- **Does the real server forgive a request over its limit, and say how long to wait?** The program
+  allows a tenth of the period, up to a second, for delays on the way, so a slower request can still
+  lead to a 429. If 429s have no Retry-After and go on for a few seconds, flights fail.
 - **Should a record's other events, such as `deicing`, be checked?** SPEC.md gives only four, so
   others are kept and nothing more. A correction could leave one out of order with the four.
 
@@ -35,7 +50,8 @@
 - The server's record is merged like more messages, so a report there that's better than the feed's
   is kept, and can conflict with the feed's. A conflict within the feed is reported without a fetch.
 - What a record's `times` has under any other name, such as `deicing`, is sent back as it came, and
-  isn't printed or checked for order. So are a report's other fields, until it's replaced.
+  isn't printed or checked for order. So are a report's other fields and its seconds, until it's
+  replaced, which a message that was issued later does even if it's for the same minute.
 - Nothing is posted if only the issue times or the seconds would change, unless that puts the
   record's actuals in order.
 - A flight that the movements server has no record of fails, since there's no revision to supersede.
@@ -55,4 +71,5 @@
 - A timestamp's seconds are dropped from a message's time and reference. A time that's already in
   the record keeps them, and agrees with a message for the same minute. But they count for order: a
   recorded off-block at 10:05:30 conflicts with an airborne message for 10:05.
-- Every flight is tried in turn, even if the server has stopped answering. A fetch gets four tries.
+- Every flight is tried in turn, even if the server has stopped answering. A fetch gets four tries,
+  or fewer once the server has been failing for a while.

@@ -24,6 +24,8 @@ server at most 5 requests a second. For another limit, add `--requests 60 --per 
 | 2 | An option or a setting is wrong. |
 | 3 | The feed couldn't be read, or a flight is `FAILED` (its record wasn't changed) or `UNCONFIRMED` (it may have been). |
 
+If its output can't be written, it stops with 101, or with 141 for a closed pipe.
+
 ## The servers
 
 **`GET FEED_URL/days/DATE/messages`** returns all of the day's messages, in any order:
@@ -51,7 +53,7 @@ server at most 5 requests a second. For another limit, add `--requests 60 --per 
 
 **Times**
 - Just the texts 0000 to 2359 are read as HHMM. Each becomes exactly that minute on the reference's
-  date, or on the next day if it would be more than twelve hours before the reference.
+  date in UTC, or on the next day if it would be more than twelve hours before the reference.
 - A message gets that minute, or the one that its timestamp falls in, and is filed under its own
   flight. If it has neither, it's left out as unreadable.
 
@@ -87,7 +89,7 @@ server at most 5 requests a second. For another limit, add `--requests 60 --per 
 
 These are only tested:
 - reading and writing JSON, which includes going through all of the feed's messages, and getting
-  the unknown parts of a record into a correction's body
+  a record's exact times and its unknown parts into a correction's body
 - the requests' addresses and bodies, and which replies count as a record, an acceptance or a 409
 - that it tries again after a failure, and how long it waits
 - that the client keeps to its limit, even through errors, 409s and lost replies
