@@ -31,13 +31,16 @@ shared type Servers {
   limit: (Int, Duration)? = none,     // how many requests the movements server answers in a period
   answered_at: List<Moment> = [],
   turned_away: Int = 0,
-  mishaps: List<Mishap> = [],    // one for each of the movements server's first requests
-  corrected: Set<Text> = Set(),  // each flight that it has taken a correction for
+  mishaps: List<Mishap> = [],        // one for each of the movements server's first requests
+  corrected: Set<Text> = Set(),      // each flight that it has taken a correction for
+  requests: List<PeerRequest> = [],  // all that the movements server has been sent
 }
 
 Servers is Peers {
   fn respond(edit self, request: PeerRequest) -> FakeResponse {
     if request.peer == "feed" { return @serve(request) }
+
+    @requests.push(request)
     if @turn_away(request.at) is some(refusal) { return refusal }
 
     match if @mishaps.is_empty() { Mishap.nothing } else { @mishaps.remove(0) } {
@@ -104,14 +107,27 @@ fn Servers.correct(edit self, flight: Str, request: PeerRequest) -> FakeResponse
 
 // Adds a message to the feed, and gives its flight a record. `issued` is DDTHH:MM in March 2027.
 fn Servers.add_message(edit self, flight: Str, event: Str, kind: Str, time: Str, issued: Str) {
+  @add_referring("03-01T23:30", flight, event, kind, time, issued: "03-{issued}")
+}
+
+// The same with another reference. Here both it and `issued` are MM-DDTHH:MM in 2027.
+fn Servers.add_referring(
+  edit self,
+  reference: Str,
+  flight: Str,
+  event: Str,
+  kind: Str,
+  time: Str,
+  issued: Str,
+) {
   _ = @records.get_or_insert(flight, FakeRecord {})
   message = json.object()
     .put("flight", flight)
     .put("event", event)
     .put("kind", kind)
     .put("time", time)
-    .put("reference", "2027-03-01T23:30:00Z")
-    .put("issued", "2027-03-{issued}:00Z")
+    .put("reference", "2027-{reference}:00Z")
+    .put("issued", "2027-{issued}:00Z")
   @messages.push(message.finish())
 }
 
@@ -391,4 +407,66 @@ test "a flight that's due just after midnight and leaves just before isn't poste
     expect run.stdout.contains("CONFLICT: off-block is over 12 hours after its message was issued")
     expect run.exit_code == 1 and Peers.records["RG1"] == FakeRecord {}
   })
+}
+
+// ## Times on a doubtful day
+
+// Runs on a day of one flight, which has to be held back with these words on its line.
+fn expect_held_back(cell: Str, event: Str) {
+  run = run_command("2027-03-01")
+  line = run.stdout.lines()[1]
+  expect line.contains(" {cell} ") and line.ends_with("CONFLICT: {event} may be on the wrong day")
+  expect run.exit_code == 1 and Peers.requests.is_empty()
+}
+
+fn expect_corrected_to(cell: Str) {
+  run = run_command("2027-03-01")
+  line = run.stdout.lines()[1]
+  expect line.contains(" {cell} ") and line.ends_with("corrected, now revision 2")
+  expect run.exit_code == 0
+}
+
+test "an estimate for just before midnight is held back until an actual replaces it" {
+  Peers.add_referring("03-01T00:05", "RG1", "off_block", "estimate", "2358", issued: "02-28T23:30")
+  with_servers(() => {
+    expect_held_back("~23:58", "off-block")
+    Peers.add_referring("03-01T00:05", "RG1", "off_block", "actual", "0003", issued: "03-01T00:04")
+    expect_corrected_to("00:03")
+  })
+}
+
+test "a flight that's 13 hours late is held back until a timestamp settles its day" {
+  Peers.add_referring("03-01T18:00", "RG1", "off_block", "actual", "0700", issued: "03-02T07:01")
+  with_servers(() => {
+    expect_held_back("07:00", "off-block")
+    exact = "2027-03-02T07:00:00Z"
+    Peers.add_referring("03-01T18:00", "RG1", "off_block", "actual", exact, issued: "03-02T07:05")
+    expect_corrected_to("07:00+1")
+  })
+}
+
+test "HHMM is trusted from 6 hours before its reference until just under 18 hours after" {
+  Peers.add_referring("03-01T18:00", "RG1", "off_block", "estimate", "1200", issued: "03-01T01:00")
+  Peers.add_referring("03-01T18:00", "RG2", "off_block", "estimate", "1159", issued: "03-01T01:00")
+  Peers.add_referring("03-01T02:00", "RG3", "off_block", "estimate", "1959", issued: "03-01T01:00")
+  Peers.add_referring("03-01T02:00", "RG4", "off_block", "estimate", "2000", issued: "03-01T01:00")
+  stdout = """
+    flight  off-block  airborne   landed     on-block   result
+    RG1     ~12:00     -          -          -          corrected, now revision 2
+    RG2     ~11:59     -          -          -          CONFLICT: off-block may be on the wrong day
+    RG3     ~19:59     -          -          -          corrected, now revision 2
+    RG4     ~20:00     -          -          -          CONFLICT: off-block may be on the wrong day
+    4 flights: 2 merged (2 corrected, 0 unchanged), 2 conflicting
+
+    """
+  with_servers(() => {
+    expect run_command("2027-03-01") == CommandResult { exit_code: 1, stdout }
+    expect Peers.corrected.keys() == ["RG1", "RG3"]
+  })
+}
+
+test "a doubtful day is reported ahead of the disorder that it causes" {
+  Peers.add_referring("03-01T11:00", "RG1", "off_block", "actual", "1105", issued: "03-01T11:06")
+  Peers.add_referring("03-01T11:00", "RG1", "landed", "actual", "0010", issued: "03-02T00:11")
+  with_servers(() => expect_held_back("00:10", "landed"))
 }
