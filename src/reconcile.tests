@@ -2,6 +2,7 @@ import client
 import fake_net
 import json
 import time
+import ./feed
 import ./samples { actual, estimate }
 import ./scripted { Exchange, Reply, with_replies }
 import ./summary
@@ -143,6 +144,48 @@ test "a correction that had no answer is unconfirmed, and not failed" {
   Movements.fetch.answer_next(:found(record_of(1, [])))
   Movements.fetch.answer_next(each(:failed("it's down"), :timed_out))
   expect reconcile_flight("RG1", [actual(:landed, "11:00")]) is :unconfirmed(_)
+}
+
+// ## Whatever the true time was
+
+// A message as its sender knew it. `delay` is the true time, in minutes after the reference.
+data Sighting { event: Event, kind: Kind, delay: Delay, is_hhmm: Bool, issued: IssueOrder }
+
+type Delay = Int where -6 * 60 <= it < 18 * 60
+type IssueOrder = Int where 0 <= it < 3
+type MinuteOfDay = Int where 0 <= it < 24 * 60
+
+fn Sighting.true_time(self, reference: Moment) -> Moment { reference + 1m * @delay }
+
+fn Sighting.written(self, reference: Moment) -> Text {
+  clock = time.time_of_day(@true_time(reference))
+  hhmm = "{clock.hour.zero_pad(2)}{clock.minute.zero_pad(2)}"
+  json.object()
+    .put("flight", "RG1")
+    .put("event", @event)
+    .put("kind", @kind)
+    .put("time", if @is_hhmm { hhmm } else { "{@true_time(reference)}" })
+    .put("reference", "{reference}")
+    .put("issued", "{reference + 20h + 1m * @issued}")
+    .finish()
+}
+
+test "a time from 6 hours early to under 18 hours late is only ever posted as what it was" (
+  due: MinuteOfDay,
+  sightings: List<Sighting>,
+) {
+  reference = (time.parse("2027-03-01T00:00:00Z") else panic("that's a timestamp")) + 1m * due
+  written = sightings.map(sighting => sighting.written(reference))
+  day = feed.parse_day(json.object().raw_list("messages", written).finish())
+  expect day.unreadable.is_empty()
+
+  for flight, messages in day.flights { _ = reconcile_flight(flight, messages) }
+  for event in Event.all {
+    posted = Movements.record.times.at(event) else continue
+    expect sightings.any(sighting => {
+      sighting.event == event and sighting.true_time(reference) == posted.time.moment()
+    })
+  }
 }
 
 // ## Against a scripted server
