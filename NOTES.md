@@ -4,15 +4,6 @@
 - **What do the two servers' APIs look like?** SPEC.md doesn't say, so the ones in README.md are
   made up, and have to be compared with the real ones. They have no sign-in, and they depend on each
   message and each recorded time saying when it was issued. The default rate is a guess too.
-- **Should a time ever count as the day before its reference?** SPEC.md only moves a time forward,
-  and so does the program. So if a flight's reference is 00:05 and it leaves early at `2358`, that
-  reads as almost a day late. Such an estimate can't be told from a long delay, and is posted. Such
-  an actual is held back as a conflict if it's over twelve hours after its own message, but one
-  that's issued at 12:30 is posted, as 23:58 that night. A limit of a few minutes would catch that,
-  if the feed's clocks are good enough.
-- **Should a time that's about a day before its message be held back?** By SPEC.md's rule, a flight
-  that's due at 18:00 and leaves 13 hours late, at `0700`, is posted as 11 hours early. Only another
-  actual that's out of order with it stops that.
 - **Is a second, different actual a correction or a conflict?** Here the one that was issued later
   wins. They only conflict if both were issued at the same instant. Issue times are trusted, so one
   that's wrongly far in the future, such as 2072 for 2027, wins over every real correction, without
@@ -42,11 +33,17 @@
 6. The movements server is never asked faster than the limit that the analyst gives.
 7. A flight is only reported as corrected if the server has taken its times. It's only reported as
    failed, unchanged or a plain conflict if none of its corrections can have been taken.
+8. An HHMM time that was really between 6 hours before its reference and just under 18 hours after
+   it is never posted on the wrong day.
 
 ## Other rules
 - Of two estimates for an event that were issued at the same instant, the later time wins.
-- Two actuals may be in the same minute. Estimates may be in any order, and never conflict.
-- A flight with several conflicts is reported with the first that's found.
+- Messages tie for best if they're of one kind and were issued at the same instant, whatever their
+  times. So if either is doubtful, the flight is held back, even if the other is a full timestamp.
+- Two actuals may be in the same minute. Estimates may be in any order, and only conflict if their
+  day is doubtful.
+- A flight with several conflicts is reported with its first doubtful event, or else with the first
+  conflict that's found.
 - The server's record is merged like more messages, so a report there that's better than the feed's
   is kept, and can conflict with the feed's. A conflict within the feed is reported without a fetch.
 - What a record's `times` has under any other name, such as `deicing`, is sent back as it came, and

@@ -1,8 +1,8 @@
 # Flight movement reconciler
 
 Reads a day's movement messages from a feed server, merges them into one timeline for each flight,
-and posts corrections to a movements server. A flight whose actual times conflict is reported, and
-isn't posted. It's safe to stop it, or to run it again.
+and posts corrections to a movements server. A flight whose actual times conflict, or that has a
+time on a doubtful day, is reported, and isn't posted. It's safe to stop it, or to run it again.
 
     stet build
     FEED_URL=http://localhost:8001 MOVEMENTS_URL=http://localhost:8002 tmp/main 2027-03-01
@@ -25,6 +25,16 @@ server at most 5 requests a second. For another limit, add `--requests 60 --per 
 | 3 | The feed couldn't be read, or a flight is `FAILED` (its record wasn't changed) or `UNCONFIRMED` (it may have been). |
 
 If its output can't be written, it stops with 101, or with 141 for a closed pipe.
+
+## Limits
+
+**HHMM can't settle the day.** It's placed on its reference's date, or on the next day if it would be
+more than twelve hours before the reference. It's *doubtful* if that puts it more than 6 hours before
+the reference, or 18 hours or more after it, in whole minutes. If an event's best message is doubtful,
+or ties with one that is, the flight is held back with `CONFLICT: off-block may be on the wrong day`,
+even for an estimate. A better message clears that, such as a later one with a full timestamp, which
+is never doubtful. A time that was really outside that range can still be posted on the wrong day: a
+flight that's 20 hours late can look 4 hours early.
 
 ## The servers
 
@@ -56,6 +66,8 @@ If its output can't be written, it stops with 101, or with 141 for a closed pipe
   date in UTC, or on the next day if it would be more than twelve hours before the reference.
 - A message gets that minute, or the one that its timestamp falls in, and is filed under its own
   flight. If it has neither, it's left out as unreadable.
+- Just the HHMM messages that are placed outside the range above are doubtful. One whose true time
+  was inside it is doubtful just if it's placed on the wrong day.
 
 **Merging and conflicts**
 - A merge picks each event's best report, and never replaces an actual with an estimate. Its result
@@ -63,6 +75,9 @@ If its output can't be written, it stops with 101, or with 141 for a closed pipe
 - A flight is reported as a conflict, with nothing posted, if its messages' merged actuals are out
   of order, disputed, or over twelve hours after they were issued. If merging in the fetched record
   gives any of those, it isn't posted, or counted as corrected or unchanged.
+- A doubtful message that no better one has replaced makes its flight a conflict, ahead of any other
+  kind, and the first such event is named. Each time that's posted was already in the record, or is
+  from a message that isn't doubtful.
 - A conflict that's reported is a real one, with the right events and time.
 
 **Corrections**

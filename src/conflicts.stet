@@ -1,9 +1,10 @@
-// Finds the reasons not to trust a merged timeline. Only actuals can conflict, since an estimate
-// that has been overtaken is just out of date.
+// Finds the reasons not to trust a merged timeline. Any time can be on a doubtful day. Otherwise
+// only actuals conflict, since an estimate that has been overtaken is just out of date.
 import ./minutes { Minute }
 import ./timeline { Event, Message, Report, Timeline }
 
 pub type Conflict =
+  | doubtful_day(Event)          // Its best message is doubtful, or ties with one that is.
   | out_of_order(Event, Event)   // The second event has an earlier time than the first.
   | disputed(Event, Minute)      // An actual with this other time was issued at the same instant.
   | ahead_of_its_message(Event)  // It was reported long before it happened, so its day is wrong.
@@ -13,7 +14,30 @@ pub fn find(merged: Timeline, base: Timeline, messages: [Message]) -> Conflict? 
   claim (result is none) == is_sound(merged, base, messages)
   claim if result is some(conflict) { is_real(conflict, merged, base, messages) }
 
-  find_wrong_day(merged) else find_disorder(merged) else find_dispute(merged, base, messages)
+  find_doubtful_day(merged, messages)
+    else find_wrong_day(merged)
+    else find_disorder(merged)
+    else find_dispute(merged, base, messages)
+}
+
+// Messages of one kind that were issued at once are tied. Their times can't break that tie here,
+// since it's a time that's in doubt.
+fn find_doubtful_day(merged: Timeline, messages: [Message]) -> Conflict? {
+  claim (result is none) == has_no_doubtful_day(merged, messages)
+
+  for event in Event.all {
+    best = merged.at(event) else continue
+    is_doubtful = messages.any(message => {
+      message.is_doubtful
+        and message.event == event
+        and message.report.kind == best.kind
+        and message.report.issued == best.issued
+    })
+
+    if is_doubtful { return :doubtful_day(event) }
+  }
+
+  none
 }
 
 pub fn find_disorder(merged: Timeline) -> Conflict? {
@@ -32,8 +56,7 @@ pub fn find_disorder(merged: Timeline) -> Conflict? {
   none
 }
 
-// An HHMM time never counts as the day before its reference. So a flight that leaves just before
-// midnight, when it was due just after, seems to leave almost a day after its message was issued.
+// An actual that's long after its own message has the wrong day, even if it came as a timestamp.
 fn find_wrong_day(merged: Timeline) -> Conflict? {
   claim (result is none) == has_no_wrong_day(merged)
 
@@ -69,7 +92,10 @@ fn is_rival(report: Report, winner: Report?) -> Bool {
 // ## What's proved
 
 pub spec fn is_sound(merged: Timeline, base: Timeline, messages: [Message]) -> Bool {
-  is_in_order(merged) and has_no_wrong_day(merged) and is_undisputed(merged, base, messages)
+  has_no_doubtful_day(merged, messages)
+    and is_in_order(merged)
+    and has_no_wrong_day(merged)
+    and is_undisputed(merged, base, messages)
 }
 
 // The conflict says what's so: it names the right events, and a time that was really reported.
@@ -80,6 +106,8 @@ pub spec fn is_real(
   messages: [Message],
 ) -> Bool {
   match conflict {
+    :doubtful_day(event) =>
+      messages.any(message => message.event == event and casts_doubt(message, merged))
     :out_of_order(first, second) =>
       happens_before(first, second) and not may_precede(merged.at(first), merged.at(second))
     :disputed(event, time) => disputes(base.at(event), merged.at(event), time)
@@ -117,6 +145,16 @@ spec fn may_precede(first: Report?, second: Report?) -> Bool {
   if first is some(a) and second is some(b) and a.kind is :actual and b.kind is :actual {
     a.time <= b.time
   }
+}
+
+spec fn has_no_doubtful_day(merged: Timeline, messages: [Message]) -> Bool {
+  every message in messages { not casts_doubt(message, merged) }
+}
+
+spec fn casts_doubt(message: Message, merged: Timeline) -> Bool {
+  message.is_doubtful
+    and merged.at(message.event) is some(best)
+    and (best.kind, best.issued) == (message.report.kind, message.report.issued)
 }
 
 spec fn has_no_wrong_day(merged: Timeline) -> Bool {

@@ -57,3 +57,33 @@ test "an actual can't be more than twelve hours after its message" {
     == :ahead_of_its_message(:off_block)
   expect conflict([estimate(:off_block, "23:00", issued: "00:00")]) is none
 }
+
+fn doubtful(message: Message) -> Message { Message { ..message, is_doubtful: true } }
+
+test "a doubtful message does no harm once a better one has replaced it" {
+  guess = doubtful(estimate(:landed, "23:00", issued: "09:00"))
+  expect conflict([guess]) == :doubtful_day(:landed)
+  expect conflict([guess, estimate(:landed, "11:00", issued: "08:59")]) == :doubtful_day(:landed)
+  expect conflict([guess, estimate(:landed, "11:00", issued: "09:01")]) is none
+  expect conflict([guess, actual(:landed, "08:30", issued: each("08:30", "09:00"))]) is none
+}
+
+test "a message that ties with a doubtful one doesn't settle the day, whatever its time" {
+  clock = each("10:00", "11:00", "12:00")
+  (one, other) = each(
+    (estimate(:landed, "11:00"), estimate(:landed, clock)),
+    (actual(:landed, "11:00", issued: "12:00"), actual(:landed, clock, issued: "12:00")),
+  )
+  expect conflict([doubtful(one), other]) == :doubtful_day(:landed)
+  expect conflict([other, doubtful(one)]) == :doubtful_day(:landed)
+}
+
+test "the first doubtful event is named, ahead of any other conflict" {
+  messages = [
+    doubtful(actual(:on_block, "01:00")),
+    doubtful(estimate(:landed, "02:00")),
+    actual(:off_block, "23:00", issued: "09:00"),
+    actual(:airborne, "10:00"),
+  ]
+  expect conflict(messages) == :doubtful_day(:landed)
+}

@@ -63,7 +63,8 @@ fn parse_message(item: json.Node) -> (Flight, Message) fails json.Error {
   claim if item.decode<FeedMessage>() returns sent {
     if meant_minute(sent) is some(minute) {
       report = Report { kind: sent.kind, time: minute.timestamp(), issued: sent.issued }
-      succeeds and result == (sent.flight, Message { event: sent.event, report })
+      message = Message { event: sent.event, report, is_doubtful: is_doubtful_hhmm(sent, minute) }
+      succeeds and result == (sent.flight, message)
     } else {
       fails
     }
@@ -72,15 +73,18 @@ fn parse_message(item: json.Node) -> (Flight, Message) fails json.Error {
   }
 
   sent = item.decode<FeedMessage>()
-  minute = if minutes.parse_hhmm(sent.time) is some(clock) {
+  (minute, is_doubtful) = if minutes.parse_hhmm(sent.time) is some(clock) {
     reference = sent.reference else fail item.at("reference").error("is needed with an HHMM time")
-    minutes.resolve(clock, reference) else fail item.at("time").error("is after the year 9999")
+    placed =
+      minutes.resolve(clock, reference) else fail item.at("time").error("is after the year 9999")
+    (placed, minutes.is_doubtful(placed, reference))
   } else {
-    Minute.read(sent.time) else fail item.at("time").error("must be HHMM or a timestamp")
+    exact = Minute.read(sent.time) else fail item.at("time").error("must be HHMM or a timestamp")
+    (exact, false)
   }
 
   report = Report { kind: sent.kind, time: minute.timestamp(), issued: sent.issued }
-  (sent.flight, Message { event: sent.event, report })
+  (sent.flight, Message { event: sent.event, report, is_doubtful })
 }
 
 fn describe_unreadable(item: json.Node, problem: json.Error) -> Text {
@@ -93,6 +97,12 @@ fn describe_unreadable(item: json.Node, problem: json.Error) -> Text {
 spec fn meant_minute(sent: FeedMessage) -> Minute? {
   clock = minutes.parse_hhmm(sent.time) else return Minute.read(sent.time)
   minutes.resolve(clock, try sent.reference)
+}
+
+spec fn is_doubtful_hhmm(sent: FeedMessage, placed: Minute) -> Bool {
+  minutes.parse_hhmm(sent.time) is not none
+    and sent.reference is some(reference)
+    and minutes.is_doubtful(placed, reference)
 }
 
 spec fn Day.has(self, flight: Flight, message: Message) -> Bool {

@@ -13,6 +13,12 @@ test "an HHMM time crosses midnight, and means the same as a timestamp" {
   expect short == long
 }
 
+test "only an HHMM time can be doubtful" {
+  day = day_of([airborne.replace("0012", "1200"), airborne.replace("0012", "2027-03-01T12:00:00Z")])
+  [short, long] = day.flights["RG1"] else panic("expected two messages")
+  expect short.report == long.report and short.is_doubtful and not long.is_doubtful
+}
+
 test "messages are grouped by flight" {
   day = day_of([airborne.replace("RG1", "RG2"), airborne, airborne.replace("RG1", "RG2")])
   expect day.flights.map((flight, messages) => "{flight}: {messages.size}") == ["RG2: 2", "RG1: 1"]

@@ -404,6 +404,15 @@ test "a flight that's due just after midnight and leaves just before isn't poste
   Peers.messages[0] = Peers.messages[0].replace("2027-03-01T23:30", "2027-03-02T00:05")
   with_servers(() => {
     run = run_command("2027-03-01")
+    expect run.stdout.contains("CONFLICT: off-block may be on the wrong day")
+    expect run.exit_code == 1 and Peers.records["RG1"] == FakeRecord {}
+  })
+}
+
+test "a timestamp isn't doubtful, but an actual long after its message is still held back" {
+  Peers.add_message("RG1", "off_block", "actual", "2027-03-02T23:58:00Z", issued: "01T23:59")
+  with_servers(() => {
+    run = run_command("2027-03-01")
     expect run.stdout.contains("CONFLICT: off-block is over 12 hours after its message was issued")
     expect run.exit_code == 1 and Peers.records["RG1"] == FakeRecord {}
   })

@@ -81,6 +81,23 @@ pub fn resolve(clock: ClockTime, reference: Minute) -> Minute? {
   Minute.of(if Int(reference) - same_day > 12 * 60 { same_day + minutes_per_day } else { same_day })
 }
 
+// HHMM can't settle the day, so where `resolve` places it is only trusted near the reference.
+pub fn is_doubtful(placed: Minute, reference: Minute) -> Bool {
+  claim result == (Int(placed) < Int(reference) - 360 or Int(placed) >= Int(reference) + 1080)
+
+  delay = Int(placed) - Int(reference)
+  not (-6 * 60 <= delay < 18 * 60)
+}
+
+// A flight that's from 6 hours early to under 18 hours late is doubted just if its day is wrong.
+pub proof fn a_wrong_day_is_doubted(reference: Minute, true_time: Minute) {
+  require -360 <= Int(true_time) - Int(reference) < 1080
+
+  claim if resolve(Int(true_time).floor_mod(1440), reference) is some(placed) {
+    is_doubtful(placed, reference) == (placed != true_time)
+  }
+}
+
 // A flight that's up to twelve hours late keeps its true time, even across midnight.
 pub proof fn a_delay_keeps_its_day(reference: Minute, true_time: Minute) {
   require 0 <= Int(true_time) - Int(reference) < 720

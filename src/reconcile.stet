@@ -59,6 +59,25 @@ pub fn reconcile_flight(flight: Flight, messages: [Message]) -> Outcome {
     result is :conflicting(_, _) and Movements.post never called
   }
 
+  // Each time that's posted was already in the record, or is from a message that isn't doubtful.
+  claim before Movements.post(_, correction) {
+    last Movements.fetch(flight) returned :found(record) and every event: Event {
+      correction.times.at(event) == record.times.at(event) or messages.any(message => {
+        message.event == event
+          and not message.is_doubtful
+          and correction.times.at(event) == some(message.report)
+      })
+    }
+  }
+
+  // A doubtful message that hasn't been replaced is reported ahead of any other conflict, and of
+  // any later event's.
+  claim every message in messages {
+    if message.is_doubtful and not is_replaced(message, messages) {
+      result is :conflicting(_, :doubtful_day(event)) and Int(event) <= Int(message.event)
+    }
+  }
+
   // A conflict is only reported if it's a real one, within the feed or with the latest fetch.
   claim if result is :conflicting(times, conflict) | :conflicting_in_doubt(times, conflict) {
     is_found_in(Timeline {}, messages, times, conflict)
@@ -158,6 +177,17 @@ fn give_up(reason: Str, may_have_posted: Bool) -> Outcome {
 
 spec fn is_feed_sound(messages: [Message]) -> Bool {
   conflicts.is_sound(merge(Timeline {}, messages), Timeline {}, messages)
+}
+
+spec fn is_replaced(message: Message, messages: [Message]) -> Bool {
+  messages.any(other => {
+    other.event == message.event
+      and if other.report.kind == message.report.kind {
+        other.report.issued > message.report.issued
+      } else {
+        other.report.kind is :actual
+      }
+  })
 }
 
 // No fetch has shown a later revision, and neither this one nor a later one has been rejected.

@@ -92,6 +92,7 @@ fn Layout.clock(self, minute: Minute) -> Text {
 
 fn Layout.describe(self, conflict: Conflict) -> Text {
   match conflict {
+    :doubtful_day(event) => "{event.label} may be on the wrong day"
     :out_of_order(first, second) => "{second.label} is before {first.label}"
     :disputed(event, other) => "{event.label} was also reported as {@clock(other)}"
     :ahead_of_its_message(event) => "{event.label} is over 12 hours after its message was issued"

@@ -41,8 +41,9 @@ pub fn Report.minute(self) -> Minute {
   Minute.containing(@time)
 }
 
-// A message has no seconds or details, so two that agree and were issued at once are the same.
-pub data Message { event: Event, report: Report }
+// A message has no seconds or details, so two that agree and were issued at once have one report.
+// It's doubtful if its time was sent as HHMM, and may have been placed on the wrong day.
+pub data Message { event: Event, report: Report, is_doubtful: Bool = false }
   where report.details == json.Unknown.empty() and report.time == report.minute().timestamp()
 
 // The movements server may have times under other names too. They aren't merged or checked, but a
