@@ -23,6 +23,19 @@ type Mishap =
   | slow_reply  // later than the program will wait
   | overtaken   // Someone else makes a new revision first, so a correction gets a 409.
 
+// A limit whose 429 doesn't say how long to wait. A period begins with the first request in it.
+data Quota { most: Int, period: Duration, began: Moment? = none, used: Int = 0 }
+
+fn Quota.allows(edit self, now: Moment) -> Bool {
+  if not (@began is some(start) and now - start < @period) {
+    @began = now
+    @used = 0
+  }
+
+  @used += 1
+  @used <= @most
+}
+
 shared type Servers {
   messages: List<Text> = [],
   records: Map<Text, FakeRecord> = Map(),
@@ -31,6 +44,7 @@ shared type Servers {
   limit: (Int, Duration)? = none,     // how many requests the movements server answers in a period
   answered_at: List<Moment> = [],
   turned_away: Int = 0,
+  quota: Quota? = none,
   mishaps: List<Mishap> = [],        // one for each of the movements server's first requests
   corrected: Set<Text> = Set(),      // each flight that it has taken a correction for
   requests: List<PeerRequest> = [],  // all that the movements server has been sent
@@ -42,6 +56,9 @@ Servers is Peers {
 
     @requests.push(request)
     if @turn_away(request.at) is some(refusal) { return refusal }
+    if edit @quota is some(quota) and not quota.allows(request.at) {
+      return FakeResponse { status: 429 }
+    }
 
     match if @mishaps.is_empty() { Mishap.nothing } else { @mishaps.remove(0) } {
       :nothing => @serve(request)
@@ -478,4 +495,16 @@ test "a doubtful day is reported ahead of the disorder that it causes" {
   Peers.add_referring("03-01T11:00", "RG1", "off_block", "actual", "1105", issued: "03-01T11:06")
   Peers.add_referring("03-01T11:00", "RG1", "landed", "actual", "0010", issued: "03-02T00:11")
   with_servers(() => expect_held_back("00:10", "landed"))
+}
+
+// ## A busy server
+
+test "twenty flights get through a limit of 30 a minute, though its 429 names no wait" {
+  Peers.quota = Quota { most: 30, period: 1m }
+  add_flights(20)
+  with_servers(() => {
+    run = run_command("2027-03-01")
+    expect run.stdout.count("corrected, now revision 2") == 20
+    expect run.exit_code == 0 and run.stderr == ""
+  })
 }
