@@ -45,6 +45,8 @@ shared type Servers {
   answered_at: List<Moment> = [],
   turned_away: Int = 0,
   quota: Quota? = none,
+  busy_spells: List<Duration> = [],  // how long it refuses each of the first calls, naming no wait
+  busy_since: Moment? = none,
   mishaps: List<Mishap> = [],        // one for each of the movements server's first requests
   corrected: Set<Text> = Set(),      // each flight that it has taken a correction for
   requests: List<PeerRequest> = [],  // all that the movements server has been sent
@@ -59,6 +61,8 @@ Servers is Peers {
     if edit @quota is some(quota) and not quota.allows(request.at) {
       return FakeResponse { status: 429 }
     }
+
+    if @is_busy(request.at) { return FakeResponse { status: 429 } }
 
     match if @mishaps.is_empty() { Mishap.nothing } else { @mishaps.remove(0) } {
       :nothing => @serve(request)
@@ -98,6 +102,17 @@ fn Servers.turn_away(edit self, now: Moment) -> FakeResponse? {
 
   @turned_away += 1
   FakeResponse { status: 429, headers: [("retry-after", "{period.seconds()}")] }
+}
+
+fn Servers.is_busy(edit self, now: Moment) -> Bool {
+  spell = @busy_spells.first() else return false
+  since = @busy_since else now
+  @busy_since = since
+  if now - since < spell { return true }
+
+  _ = @busy_spells.remove(0)
+  @busy_since = none
+  false
 }
 
 fn Servers.fetch(edit self, flight: Str, request: PeerRequest) -> FakeResponse {
@@ -507,4 +522,16 @@ test "twenty flights get through a limit of 30 a minute, though its 429 names no
     expect run.stdout.count("corrected, now revision 2") == 20
     expect run.exit_code == 0 and run.stderr == ""
   })
+}
+
+type SpellSeconds = Int where 0 <= it <= 120
+
+test "whichever calls are refused for up to two minutes, every flight is corrected, within the limit" (
+  seconds: [SpellSeconds; 6],
+  is_slow: Bool,
+) {
+  Peers.busy_spells = seconds.map(count => 1s * count)
+  run = if is_slow { run_with_mishaps([], 2, 30s) } else { run_with_mishaps([], 5, 1s) }
+  expect run.exit_code == 0 and run.stderr == "" and Peers.corrected.size == 3
+  expect Peers.turned_away == 0
 }
