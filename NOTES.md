@@ -16,7 +16,7 @@
   that never answers costs about 42 seconds a flight, and a Retry-After is waited out in silence.
 - **Does the real server forgive a request over its limit, and say how long to wait?** The program
   allows a tenth of the period, up to a second, for delays on the way, so a slower request can still
-  lead to a 429. If 429s have no Retry-After and go on for a few seconds, flights fail.
+  lead to a 429.
 - **Should a record's other events, such as `deicing`, be checked?** SPEC.md gives only four, so
   others are kept and nothing more. A correction could leave one out of order with the four.
 
@@ -64,6 +64,9 @@
   conflicting, and its line adds that an earlier correction may have been taken.
 - A 429 pauses all requests for as long as its Retry-After says, up to a day. A correction that got
   one is then sent again as it was, since a new fetch could use up the allowance every time.
+- After a 429 whose Retry-After is missing or can't be read, the call is sent again after pauses that
+  grow from 1 to 8 seconds. If it still gets one two minutes after the first, the flight is given up
+  on, with no more rounds. A call whose 429s all name a wait gets four tries.
 - Each run paces only itself, so analysts who run it at the same time have to share out the limit.
 - A timestamp's seconds are dropped from a message's time and reference. A time that's already in
   the record keeps them, and agrees with a message for the same minute. But they count for order: a

@@ -36,6 +36,9 @@ even for an estimate. A better message clears that, such as a later one with a f
 is never doubtful. A time that was really outside that range can still be posted on the wrong day: a
 flight that's 20 hours late can look 4 hours early.
 
+**A busy server is waited for.** A fetch or a correction that gets a 429 with no Retry-After is sent
+again, after pauses, until it has been refused for two minutes. Every try counts toward the limit.
+
 ## The servers
 
 **`GET FEED_URL/days/DATE/messages`** returns all of the day's messages, in any order:

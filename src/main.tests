@@ -47,8 +47,9 @@ shared type Servers {
   quota: Quota? = none,
   busy_spells: List<Duration> = [],  // how long it refuses each of the first calls, naming no wait
   busy_since: Moment? = none,
-  mishaps: List<Mishap> = [],        // one for each of the movements server's first requests
-  corrected: Set<Text> = Set(),      // each flight that it has taken a correction for
+  refusals: Map<Text, FakeResponse> = Map(),  // the only reply to a call, such as "POST RG1"
+  mishaps: List<Mishap> = [],  // one for each of the movements server's first requests
+  corrected: Set<Text> = Set(),  // each flight that it has taken a correction for
   requests: List<PeerRequest> = [],  // all that the movements server has been sent
 }
 
@@ -63,6 +64,7 @@ Servers is Peers {
     }
 
     if @is_busy(request.at) { return FakeResponse { status: 429 } }
+    if @refusals.get("{request.route[0]} {request.route[4]}") is some(refusal) { return refusal }
 
     match if @mishaps.is_empty() { Mishap.nothing } else { @mishaps.remove(0) } {
       :nothing => @serve(request)
@@ -534,4 +536,34 @@ test "whichever calls are refused for up to two minutes, every flight is correct
   run = if is_slow { run_with_mishaps([], 2, 30s) } else { run_with_mishaps([], 5, 1s) }
   expect run.exit_code == 0 and run.stderr == "" and Peers.corrected.size == 3
   expect Peers.turned_away == 0
+}
+
+test "a call that's refused for good is given up on soon after two minutes" {
+  (method, spells) = each(("GET", [1h, 0s]), ("POST", [0s, 1h]))
+  Peers.busy_spells = copy spells
+  add_flights(1)
+  with_servers(() => {
+    run = run_command("2027-03-01")
+    expect run.exit_code == 3 and run.stdout.contains("FAILED: ") and run.stdout.contains("429")
+
+    tries = Peers.requests.filter(request => request.route[0] == method).map(request => request.at)
+    expect 2m <= tries[tries.size - 1] - tries[0] < 2m + 10s
+    for at in 1..tries.size { expect tries[at] - tries[at - 1] >= 1s }
+    expect Peers.requests.size == tries.size + if method == "POST" { 1 } else { 0 }
+  })
+}
+
+test "429s don't use up the tries that a fetch has for errors" {
+  mishaps = [Mishap.too_fast, :too_fast, :too_fast, :error_before_work, :too_fast, :lost_request]
+  expect run_with_mishaps(mishaps, 5, 1s).exit_code == 0
+}
+
+test "a call whose 429s name a wait gets four tries, and a correction five rounds of them" {
+  (call, requests) = each(("GET RG0", 4), ("POST RG0", 5 * (1 + 4)))
+  Peers.refusals[call] = FakeResponse { status: 429, headers: [("retry-after", each("0", "2"))] }
+  add_flights(1)
+  with_servers(() => {
+    expect run_command("2027-03-01").stdout.contains("FAILED: ")
+    expect Peers.requests.size == requests
+  })
 }

@@ -1,9 +1,16 @@
 // The movements server, which keeps a versioned record of each flight's times.
+import backoff
 import json { Json }
 import rate_limit
+import tasks
 import time
 import web
 import ./timeline { Flight, Timeline }
+
+const max_tries = 4
+const first_pause = 500ms  // It doubles after each try.
+const longest_pause = 8s
+const patience = 2m  // how long a call keeps trying after a 429 that names no wait
 
 pub data Record is Json { revision: Int, times: Timeline }
 
@@ -30,22 +37,61 @@ pub fn Server.new(site: web.Site, date: time.Date, max_rate: rate_limit.WindowLi
   claim result.api.max_rate == max_rate
 
   // The client only sends a POST again if it's certain that the last one wasn't carried out.
-  // Without a `time_limit`, it wouldn't wait out a Retry-After of a minute. The next round's fetch
-  // would then use up a small allowance each time, and the correction would never get through.
-  retry = web.Retry { statuses: [429, 500, 502, 503, 504], first_delay: 500ms, time_limit: forever }
+  // Without a `time_limit`, it wouldn't wait out a Retry-After of a minute. A 429 is left to
+  // `send`.
+  retry = web.Retry {
+    max_attempts: max_tries,
+    statuses: [500, 502, 503, 504],
+    first_delay: first_pause,
+    time_limit: forever,
+  }
+
   Server { api: web.Client { site, retry, max_rate }, date }
+}
+
+// Makes a call, and repeats it while the server says that it came too fast. A correction is
+// repeated as it is, since a new fetch could use up a small allowance each time, and it would never
+// get through.
+fn Server.send(self, path: Url, call: web.Request) -> web.SendResult {
+  var refusals = 0
+  var patient_until: MonotonicTime? = none
+  loop {
+    asked_at = Clock.monotonic()
+    sent = @api.send(path, call)
+    if not is_too_fast(call, sent) { return sent }
+
+    refusals += 1
+    if patient_until is none and is_bare_429(sent) { patient_until = Clock.monotonic() + patience }
+    is_patient = patient_until is some(end) and asked_at < end
+    if refusals >= max_tries and not is_patient { return sent }
+
+    // If there's a longer Retry-After, the client holds the next request back until it's over.
+    pause = backoff.delay_after(refusals, first_pause, longest_pause)
+    if tasks.sleep(pause) is not :woke { return sent }
+  }
+}
+
+fn is_too_fast(call: web.Request, sent: web.SendResult) -> Bool {
+  sent.status() == 429 and web.verdict(call, sent) is :retry(e) | :busy(e) and e.had_no_effect()
+}
+
+// Returns true for a 429 that has no Retry-After, or none that can be read.
+fn is_bare_429(sent: web.SendResult) -> Bool {
+  if sent is :response(response) and response.retry_after(Clock.now()) is not none { return false }
+  sent.status() == 429
 }
 
 pub Server is Movements {
   fn fetch(self, flight: Flight) -> Movements.fetch {
     // It goes through the client that has the limit, and tells any cache to ask the server.
-    claim never uses web.Http.send except [web.Client.request]
-    claim before web.Client.request(api, _, request) {
+    claim never uses web.Http.send except [web.Client.send]
+    claim before web.Client.send(api, _, request) {
       api.max_rate == @api.max_rate and request.headers.has(("cache-control", "no-cache"))
     }
 
     call = web.Request { headers: [("cache-control", "no-cache")] }
-    record = @api.request("/days/{@date}/flights/{flight}", call).parse_json<Record>() catch e {
+    sent = @send("/days/{@date}/flights/{flight}", call)
+    record = sent.require_success(call).parse_json<Record>() catch e {
       return :failed(if e.cause is :missing { "the server has none" } else { e.operator_message() })
     }
 
@@ -65,13 +111,15 @@ pub Server is Movements {
     claim if result is :accepted(revision) { revision > correction.supersedes }
 
     call = web.Request { method: "POST", body: :json(json.encode(correction)) }
-    sent = @api.send("/days/{@date}/flights/{flight}/corrections", call)
+    sent = @send("/days/{@date}/flights/{flight}/corrections", call)
     match web.verdict(call, sent) {
       :done(response) => read_receipt(response, correction.supersedes)
       :give_up(e, _) if not e.had_no_effect() => :in_doubt(e.operator_message())
       :give_up(_, some(response)) if response.status == 409 => :outdated
       :give_up(e, _) => :refused(e.operator_message())
-      :retry(e) | :busy(e) if e.had_no_effect() => :busy(e.operator_message())
+      :retry(e) | :busy(e) if e.had_no_effect() =>
+        // A bare 429 has already been borne for long enough, so it doesn't earn another round.
+        if is_bare_429(sent) { :refused(e.operator_message()) } else { :busy(e.operator_message()) }
       :retry(e) | :busy(e) | :outcome_unknown(e) => :in_doubt(e.operator_message())
     }
   }

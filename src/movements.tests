@@ -61,5 +61,6 @@ test "a correction that may have been taken is in doubt, and isn't sent again" {
 test "a correction that's turned away for coming too fast is sent again" {
   too_fast = Reply.answer(429, "")
   expect post_with([too_fast, :answer(201, `{"revision":4}`)]).result == :accepted(4)
-  expect post_with(List.filled(4, too_fast)).result is :busy(_)
+  expect post_with(List.filled(10, too_fast) + [:answer(201, `{"revision":4}`)]).result
+    == :accepted(4)
 }
