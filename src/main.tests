@@ -3,7 +3,7 @@ import json
 import tasks
 import server/scenarios {
   Behavior, CommandResult, FakeResponse, PeerRequest, PeerResponse, Peers, peer_address,
-  run_command, set_peer, set_peer_behavior, wait,
+  run_command, set_peer, set_peer_behavior, start_command, wait,
 }
 
 // ## The fake servers
@@ -48,6 +48,7 @@ shared type Servers {
   busy_spells: List<Duration> = [],  // how long it refuses each of the first calls, naming no wait
   busy_since: Moment? = none,
   refusals: Map<Text, FakeResponse> = Map(),  // the only reply to a call, such as "POST RG1"
+  first_replies: List<FakeResponse> = [],  // given to the first requests, which aren't carried out
   mishaps: List<Mishap> = [],  // one for each of the movements server's first requests
   corrected: Set<Text> = Set(),  // each flight that it has taken a correction for
   requests: List<PeerRequest> = [],  // all that the movements server has been sent
@@ -63,6 +64,7 @@ Servers is Peers {
       return FakeResponse { status: 429 }
     }
 
+    if not @first_replies.is_empty() { return @first_replies.remove(0) }
     if @is_busy(request.at) { return FakeResponse { status: 429 } }
     if @refusals.get("{request.route[0]} {request.route[4]}") is some(refusal) { return refusal }
 
@@ -565,5 +567,24 @@ test "a call whose 429s name a wait gets four tries, and a correction five round
   with_servers(() => {
     expect run_command("2027-03-01").stdout.contains("FAILED: ")
     expect Peers.requests.size == requests
+  })
+}
+
+fn asking_for_wait(status: Int, seconds: Int) -> FakeResponse {
+  FakeResponse { status, headers: [("retry-after", "{seconds}")] }
+}
+
+test "a wait of over ten seconds is announced once, as it begins" {
+  (seconds, stderr) =
+    each((20, "reconcile: the movements server asks for a wait of 20 s\n"), (10, ""))
+  Peers.first_replies = [asking_for_wait(429, seconds)]
+  add_flights(1)
+  with_servers(() => {
+    run = start_command("2027-03-01")
+    wait(1s)
+    expect run.stderr() == stderr and Peers.requests.size == 1
+
+    expect run.wait_for_exit(1m) == 0 and run.stderr() == stderr
+    expect run.stdout().contains("corrected, now revision 2")
   })
 }
