@@ -48,7 +48,7 @@ shared type Servers {
   busy_spells: List<Duration> = [],  // how long it refuses each of the first calls, naming no wait
   busy_since: Moment? = none,
   refusals: Map<Text, FakeResponse> = Map(),  // the only reply to a call, such as "POST RG1"
-  first_replies: List<FakeResponse> = [],  // given to the first requests, which aren't carried out
+  first_replies: List<FakeResponse?> = [],  // for the first requests; none serves one as usual
   mishaps: List<Mishap> = [],  // one for each of the movements server's first requests
   corrected: Set<Text> = Set(),  // each flight that it has taken a correction for
   requests: List<PeerRequest> = [],  // all that the movements server has been sent
@@ -64,7 +64,7 @@ Servers is Peers {
       return FakeResponse { status: 429 }
     }
 
-    if not @first_replies.is_empty() { return @first_replies.remove(0) }
+    if not @first_replies.is_empty() and @first_replies.remove(0) is some(reply) { return reply }
     if @is_busy(request.at) { return FakeResponse { status: 429 } }
     if @refusals.get("{request.route[0]} {request.route[4]}") is some(refusal) { return refusal }
 
@@ -586,5 +586,23 @@ test "a wait of over ten seconds is announced once, as it begins" {
 
     expect run.wait_for_exit(1m) == 0 and run.stderr() == stderr
     expect run.stdout().contains("corrected, now revision 2")
+  })
+}
+
+test "whatever asks for a long wait, it's announced just if the program then waits" {
+  status = each(404, 408, 409, 429, 500, 502, 503, 504, 507)
+
+  // It strikes a fetch, a correction, or the last try that a fetch gets after errors or 429s.
+  error = FakeResponse { status: 502 }
+  too_fast = asking_for_wait(429, 1)
+  earlier: List<FakeResponse?> =
+    each([], [none], [error, error, error], [too_fast, too_fast, too_fast])
+  Peers.first_replies = earlier + [asking_for_wait(status, 11)]
+  add_flights(2)
+  with_servers(() => {
+    run = run_command("2027-03-01")
+    has_waited = Peers.requests[earlier.size + 1].at - Peers.requests[earlier.size].at >= 11s
+    notice = "reconcile: the movements server asks for a wait of 11 s\n"
+    expect run.stderr == if has_waited { notice } else { "" }
   })
 }
