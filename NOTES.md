@@ -12,8 +12,8 @@
   message corrected an actual, the old actual is posted, and only standard error names the flight.
 - **Should the record be able to settle a conflict within the feed?** It isn't fetched, so the
   flight stays a conflict, and gets none of its other times, even after it's been mended by hand.
-- **Should a run give up on a server that's down or has asked for a long wait?** It doesn't. One
-  that never answers costs about 42 seconds a flight, and a Retry-After is waited out in silence.
+- **Should a run give up on a server that's down?** It doesn't. One that never answers costs about
+  42 seconds a flight.
 - **Does the real server forgive a request over its limit, and say how long to wait?** The program
   allows a tenth of the period, up to a second, for delays on the way, so a slower request can still
   lead to a 429.
@@ -64,6 +64,9 @@
   conflicting, and its line adds that an earlier correction may have been taken.
 - A 429 pauses all requests for as long as its Retry-After says, up to a day. A correction that got
   one is then sent again as it was, since a new fetch could use up the allowance every time.
+- A long wait is announced for any Retry-After that's obeyed: one on a 429, a 503 or a 507, or on an
+  error that a fetch tries again after. It's announced even if the run then has nothing more to ask.
+  The feed server's waits aren't announced.
 - After a 429 whose Retry-After is missing or can't be read, the call is sent again after pauses that
   grow from 1 to 8 seconds. If it still gets one two minutes after the first, the flight is given up
   on, with no more rounds. A call whose 429s all name a wait gets four tries.

@@ -38,6 +38,8 @@ flight that's 20 hours late can look 4 hours early.
 
 **A busy server is waited for.** A fetch or a correction that gets a 429 with no Retry-After is sent
 again, after pauses, until it has been refused for two minutes. Every try counts toward the limit.
+A Retry-After is obeyed for up to a day, and if it's over ten seconds, standard error says so as the
+wait begins: `reconcile: the movements server asks for a wait of 20 s`.
 
 ## The servers
 
@@ -109,7 +111,7 @@ These are only tested:
 - reading and writing JSON, which includes going through all of the feed's messages, and getting
   a record's exact times and its unknown parts into a correction's body
 - the requests' addresses and bodies, and which replies count as a record, an acceptance or a 409
-- that it tries again after a failure, and how long it waits
+- that it tries again after a failure, how long it waits, and that it announces a long wait
 - that the client keeps to its limit, even through errors, 409s and lost replies
 - the printed lines and totals, reading the command line, and that `main` returns the exit code
 

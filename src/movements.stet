@@ -1,5 +1,6 @@
 // The movements server, which keeps a versioned record of each flight's times.
 import backoff
+import io
 import json { Json }
 import rate_limit
 import tasks
@@ -8,9 +9,11 @@ import web
 import ./timeline { Flight, Timeline }
 
 const max_tries = 4
+const retried_statuses: List<u16> = [500, 502, 503, 504]
 const first_pause = 500ms  // It doubles after each try.
 const longest_pause = 8s
 const patience = 2m  // how long a call keeps trying after a 429 that names no wait
+const longest_silent_wait = 10s
 
 pub data Record is Json { revision: Int, times: Timeline }
 
@@ -41,7 +44,7 @@ pub fn Server.new(site: web.Site, date: time.Date, max_rate: rate_limit.WindowLi
   // `send`.
   retry = web.Retry {
     max_attempts: max_tries,
-    statuses: [500, 502, 503, 504],
+    statuses: retried_statuses,
     first_delay: first_pause,
     time_limit: forever,
   }
@@ -57,7 +60,8 @@ fn Server.send(self, path: Url, call: web.Request) -> web.SendResult {
   var patient_until: MonotonicTime? = none
   loop {
     asked_at = Clock.monotonic()
-    sent = @api.send(path, call)
+    var watcher = Watcher {}
+    sent = with web.Http = edit watcher { @api.send(path, call) }
     if not is_too_fast(call, sent) { return sent }
 
     refusals += 1
@@ -81,6 +85,49 @@ fn is_bare_429(sent: web.SendResult) -> Bool {
   sent.status() == 429
 }
 
+// Sees each try of one call by the client, which waits out a Retry-After without saying so.
+type Watcher { tries: Int = 0 }
+
+Watcher is web.Http {
+  forward send_listed,
+    send_public,
+    count_try,
+    new_call,
+    read,
+    write,
+    finish,
+    close,
+    socket_headers,
+    accept_socket,
+    run_socket,
+    receive,
+    send_message,
+    unsent_bytes,
+    wait_until_sent,
+    close_socket,
+    wait_to_retry
+
+  fn send(edit self, url: Url, via: web.Route, request: web.Request) -> web.Http.send {
+    // It only looks on, so what's proved of the client's tries is true of the real requests.
+    claim web.Http.send.calls.size == 1 and web.Http.send returned result
+
+    answer = web.Http.send(url, via, request)
+    @tries += 1
+    :ok(sent) = answer else return answer
+
+    // Some statuses pause all requests, and the others only a fetch that has a try left.
+    is_obeyed = sent.status() is some(status)
+      and (status is 429 | 503 | 507
+        or (retried_statuses.has(status) and not request.is_write() and @tries < max_tries))
+    wait = web.retry_wait(sent)
+    if is_obeyed and wait > longest_silent_wait {
+      io.print_error("reconcile: the movements server asks for a wait of {wait.seconds()} s")
+    }
+
+    answer
+  }
+}
+
 pub Server is Movements {
   fn fetch(self, flight: Flight) -> Movements.fetch {
     // It goes through the client that has the limit, and tells any cache to ask the server.
@@ -102,9 +149,12 @@ pub Server is Movements {
     claim never uses web.Http.send except [web.Client.send]
     claim before web.Client.send(api, _, _) { api.max_rate == @api.max_rate }
 
-    // It only says that the record is as it was if none of its tries can have been carried out.
+    // It only says that the record is as it was if none of its tries can have been carried out. The
+    // client proves that it only denies a write's effect if each of its own tries did.
     claim if result is :outdated | :busy(_) | :refused(_) {
-      every web.Http.send(_, _, _) returned answer { web.outcome_of(answer).denies_effect() }
+      every web.Client.send(_, _, request) returned sent {
+        request.is_write() and sent.denies_effect()
+      }
     }
 
     // A correction that was taken has made a new revision.
