@@ -606,3 +606,67 @@ test "whatever asks for a long wait, it's announced just if the program then wai
     expect run.stderr == if has_waited { notice } else { "" }
   })
 }
+
+// ## A dead server
+
+const not_tried = "FAILED: not tried, since the server isn't answering"
+
+fn add_flight(flight: Str, has_conflict: Bool = false) {
+  Peers.add_message(flight, "off_block", "actual", "2341", issued: "01T23:42")
+  if has_conflict {
+    Peers.add_message(flight, "airborne", "actual", "2335", issued: "01T23:55")
+  }
+}
+
+fn flights_asked_for() -> List<Text> {
+  Set.of(Peers.requests.map(request => request.route[4])).keys()
+}
+
+test "after three flights get only 503s, the rest aren't tried" {
+  for number in 1..=10 {
+    add_flight("RG{number}", has_conflict: number is 2 | 7)
+    Peers.refusals["GET RG{number}"] = FakeResponse { status: 503 }
+  }
+
+  with_servers(() => {
+    run = run_command("2027-03-01")
+    expect flights_asked_for() == ["RG1", "RG3", "RG4"] and Peers.requests.size == 3 * 4
+
+    lines = run.stdout.lines()
+    for number in 1..=10 {
+      expect lines[number].starts_with("RG{number} ")
+      expect lines[number].ends_with(match number {
+        1 | 3 | 4 => "FAILED: can't fetch its record: the peer responded with 503"
+        2 | 7 => "CONFLICT: airborne is before off-block"
+        else => not_tried
+      })
+    }
+
+    expect lines[11..]
+      == ["10 flights: 0 merged (0 corrected, 0 unchanged), 2 conflicting, 8 failed"]
+    expect run.exit_code == 3
+  })
+}
+
+test "a flight that the server has no record of shows that it's answering" {
+  for number in 1..=6 { add_flight("RG{number}") }
+  for number in 1..=5 {
+    Peers.refusals["GET RG{number}"] = FakeResponse { status: if number == 3 { 404 } else { 503 } }
+  }
+
+  with_servers(() => {
+    run = run_command("2027-03-01")
+    expect run.stdout.lines()[6].ends_with("corrected, now revision 2") and run.exit_code == 3
+  })
+}
+
+test "a server that never answers costs a long day no more than three flights' time" {
+  add_flights(200)
+  with_servers(() => {
+    set_peer("movements", each(PeerResponse.stall, :drop, :down))
+    start = Clock.monotonic()
+    run = run_command("2027-03-01")
+    expect Clock.monotonic() - start < 3 * 44s
+    expect run.exit_code == 3 and run.stdout.count(not_tried) == 197
+  })
+}
