@@ -670,3 +670,68 @@ test "a server that never answers costs a long day no more than three flights' t
     expect run.exit_code == 3 and run.stdout.count(not_tried) == 197
   })
 }
+
+// What becomes of a flight that's tried. A call gets the status every time, and 0 is no reply.
+table Fate          | call: Str | status: Int | verdict: Str {
+  corrected         | ""        | 200         | "corrected, now"
+  feed_conflict     | ""        | 200         | "CONFLICT: "
+  record_conflict   | ""        | 200         | "CONFLICT: "
+  no_record         | "GET"     | 404         | "FAILED: can't fetch"
+  bad_record        | "GET"     | 200         | "FAILED: can't fetch"
+  fetch_error       | "GET"     | 500         | "FAILED: can't fetch"
+  fetch_lost        | "GET"     | 0           | "FAILED: can't fetch"
+  fetch_too_fast    | "GET"     | 429         | "FAILED: can't fetch"
+  fetch_bad_gateway | "GET"     | 502         | "FAILED: can't fetch"
+  fetch_unavailable | "GET"     | 503         | "FAILED: can't fetch"
+  fetch_late        | "GET"     | 504         | "FAILED: can't fetch"
+  post_refused      | "POST"    | 403         | "FAILED: the correction"
+  post_outdated     | "POST"    | 409         | "FAILED: the server says"
+  post_error        | "POST"    | 500         | "UNCONFIRMED: "
+  post_lost         | "POST"    | 0           | "UNCONFIRMED: "
+  post_too_fast     | "POST"    | 429         | "FAILED: the correction"
+  post_unavailable  | "POST"    | 503         | "UNCONFIRMED: "
+  post_late         | "POST"    | 504         | "UNCONFIRMED: "
+}
+
+// Runs a day whose flights have these fates, and checks each line and request against the rule.
+fn expect_day_of(fates: [Fate]) {
+  for number, fate in fates {
+    add_flight("RG{number}", has_conflict: fate is :feed_conflict)
+    Peers.refusals["{fate.call} RG{number}"] = FakeResponse { status: fate.status }
+    if fate is :record_conflict {
+      report = `"kind":"actual","time":"2027-03-01T23:00:00Z","issued":"2027-03-01T23:00:00Z"`
+      Peers.records["RG{number}"].times = "\{\"landed\":\{{report}\}\}"
+    }
+  }
+
+  var run = CommandResult {}
+  with_servers(() => run = run_command("2027-03-01"))
+  lines = run.stdout.lines()
+  expect lines.size == fates.size + 2
+
+  var asked = List<Fate>()
+  for number, fate in fates {
+    has_stopped = asked.last_items(3).count(last => last.status is 0 | 429 | 502..=504) == 3
+    is_asked = fate is not :feed_conflict and not has_stopped
+    if is_asked { asked.push(fate) }
+
+    expect flights_asked_for().has("RG{number}") == is_asked
+    expect lines[number + 1].starts_with("RG{number} ")
+    expect lines[number + 1].contains(
+      if is_asked or fate is :feed_conflict { fate.verdict } else { not_tried }
+    )
+  }
+
+  merged = asked.count(fate => fate is :corrected)
+  expect lines[fates.size + 1].starts_with("{fates.size} flights: {merged} merged ")
+}
+
+test "each kind of result adds to the row, breaks it or leaves it alone" {
+  expect_day_of([:fetch_lost, :fetch_lost, each(Fate.all), :fetch_lost, :corrected])
+}
+
+test "on any day, it stops asking just when three flights in a row have gone unanswered" (
+  fates: [Fate; 7],
+) {
+  expect_day_of(fates)
+}
