@@ -12,8 +12,6 @@
   message corrected an actual, the old actual is posted, and only standard error names the flight.
 - **Should the record be able to settle a conflict within the feed?** It isn't fetched, so the
   flight stays a conflict, and gets none of its other times, even after it's been mended by hand.
-- **Should a run give up on a server that's down?** It doesn't. One that never answers costs about
-  42 seconds a flight.
 - **Does the real server forgive a request over its limit, and say how long to wait?** The program
   allows a tenth of the period, up to a second, for delays on the way, so a slower request can still
   lead to a 429.
@@ -30,11 +28,13 @@
    conflict, and isn't posted.
 5. A correction is only posted after a fetch of that flight's latest revision, and names that
    revision as the one that it supersedes.
-6. The movements server is never asked faster than the limit that the analyst gives.
+6. The movements server is never asked faster than the limit that the analyst gives, however a call
+   is retried.
 7. A flight is only reported as corrected if the server has taken its times. It's only reported as
    failed, unchanged or a plain conflict if none of its corrections can have been taken.
 8. An HHMM time that was really between 6 hours before its reference and just under 18 hours after
    it is never posted on the wrong day.
+9. Every flight in the feed gets one line, and one that wasn't tried is never counted as merged.
 
 ## Other rules
 - Of two estimates for an event that were issued at the same instant, the later time wins.
@@ -74,5 +74,7 @@
 - A timestamp's seconds are dropped from a message's time and reference. A time that's already in
   the record keeps them, and agrees with a message for the same minute. But they count for order: a
   recorded off-block at 10:05:30 conflicts with an airborne message for 10:05.
-- Every flight is tried in turn, even if the server has stopped answering. A fetch gets four tries,
-  or fewer once the server has been failing for a while.
+- A fetch gets four tries after errors or lost replies, or fewer once the server has been failing
+  for a while. A 429 doesn't use one up.
+- For the row of three, a connection that's refused or dropped is no reply, but a status whose body
+  breaks off is a reply. A conflict with the server's record breaks the row.

@@ -41,6 +41,11 @@ again, after pauses, until it has been refused for two minutes. Every try counts
 A Retry-After is obeyed for up to a day, and if it's over ten seconds, standard error says so as the
 wait begins: `reconcile: the movements server asks for a wait of 20 s`.
 
+**A dead server is given up on** once three flights in a row have ended `FAILED` or `UNCONFIRMED` with
+their last request getting no reply, or a 429, 502, 503 or 504. A conflict within the feed neither
+counts nor breaks the row, and any other result breaks it. Conflicts within the feed are still
+reported after that, and the other flights read `FAILED: not tried, since the server isn't answering`.
+
 ## The servers
 
 **`GET FEED_URL/days/DATE/messages`** returns all of the day's messages, in any order:
@@ -99,8 +104,10 @@ wait begins: `reconcile: the movements server asks for a wait of 20 s`.
 - `FAILED` and unchanged mean that every try at a correction, if there was one, was either not sent
   or answered with a refusal. `UNCONFIRMED` means that one had no clear answer. If a conflict turns
   up after such a try, its line says that an earlier correction may have been taken.
-- A flight is only given up on if a fetch failed or a correction wasn't accepted.
-- Once the feed has been read, every flight in it is reconciled, and the exit code is the one in the
+- A flight that's tried is only given up on if a fetch failed or a correction wasn't accepted.
+- No flight is left untried until three have been given up on as unanswered. One that isn't tried
+  makes no request, and only those that were corrected or unchanged are counted as merged.
+- Once the feed has been read, every flight in it gets a result, and the exit code is the one in the
   table. If it hasn't been read, the code is 2 or 3.
 - The movements server is only called through a client that has the analyst's limit, and each fetch
   says `cache-control: no-cache`.
@@ -112,7 +119,8 @@ These are only tested:
   a record's exact times and its unknown parts into a correction's body
 - the requests' addresses and bodies, and which replies count as a record, an acceptance or a 409
 - that it tries again after a failure, how long it waits, and that it announces a long wait
-- that the client keeps to its limit, even through errors, 409s and lost replies
+- which requests count as unanswered, and that it stops asking just after three such flights in a row
+- that the client keeps to its limit, even through errors, 409s, 429s and lost replies
 - the printed lines and totals, reading the command line, and that `main` returns the exit code
 
 The tests use fake servers that cache, go stale, lose replies and limit requests, and one runs 5,000

@@ -12,7 +12,7 @@ import time
 import web
 import ./feed
 import ./movements { Movements }
-import ./reconcile
+import ./reconcile { Outcome }
 import ./summary { Layout, Totals }
 
 // Every correction goes through the function that has the claims about them.
@@ -52,12 +52,32 @@ fn configured_sites() -> (web.Site, web.Site) {
   (web.site(feed_url), web.site(movements_url))
 }
 
+const max_unanswered = 3  // Once this many flights in a row go unanswered, the rest aren't tried.
+
+// Returns how many flights in a row have gone unanswered, after one more with this outcome.
+fn unanswered_after(row: Int, outcome: Outcome) -> Int {
+  match outcome {
+    :failed(trouble) | :unconfirmed(trouble) if trouble.is_unanswered => row + 1
+    :conflicting_in_feed(_, _) | :not_tried => row
+    else => 0
+  }
+}
+
 fn reconcile_day(date: time.Date, day: feed.Day) -> Totals {
   // Each flight is reconciled, with its own messages.
   claim every flight, _ in day.flights { reconcile.reconcile_flight(flight) called }
-  claim before reconcile.reconcile_flight(flight, messages) {
+  claim before reconcile.reconcile_flight(flight, messages, _) {
     day.flights.has(flight) and day.flights[flight] == messages
   }
+
+  // The server is never given up on until three flights have gone unanswered.
+  claim before reconcile.reconcile_flight(_, _, is_server_down) {
+    if is_server_down { unanswered_flights() >= 3 }
+  }
+
+  // Only a flight whose record is right counts as merged, so one that wasn't tried never does.
+  claim result.corrected + result.unchanged
+    == reconcile.reconcile_flight.calls.count(call => call.result is :corrected(_) | :unchanged(_))
 
   claim (result.failed > 0 or result.unconfirmed > 0) == has_unfinished_flight()
   claim (result.conflicting > 0) == has_conflicting_flight()
@@ -66,12 +86,16 @@ fn reconcile_day(date: time.Date, day: feed.Day) -> Totals {
   for problem in day.unreadable { io.print_error("reconcile: left out {problem}") }
 
   var totals = Totals { unreadable_messages: day.unreadable.size }
+  var unanswered = 0
   layout = Layout.new(date, day.flights.keys())
   if not day.flights.is_empty() { Console.print(layout.heading()) }
   for flight, messages in day.flights {
     invariant totals.failed >= 0 and totals.unconfirmed >= 0 and totals.conflicting >= 0
+    invariant unanswered <= unanswered_flights()
 
-    outcome = reconcile.reconcile_flight(flight, messages)
+    outcome =
+      reconcile.reconcile_flight(flight, messages, is_server_down: unanswered >= max_unanswered)
+    unanswered = unanswered_after(unanswered, outcome)
     Console.print(layout.line(flight, outcome))
     totals.add(outcome)
   }
@@ -116,11 +140,19 @@ fn main() -> u8 {
 // ## What's proved
 
 spec fn has_unfinished_flight() -> Bool {
-  reconcile.reconcile_flight returned :failed(_) | :unconfirmed(_)
+  reconcile.reconcile_flight returned :failed(_) | :unconfirmed(_) | :not_tried
+}
+
+spec fn unanswered_flights() -> Int {
+  reconcile.reconcile_flight.calls.count(call => {
+    call.result is :failed(trouble) | :unconfirmed(trouble) and trouble.is_unanswered
+  })
 }
 
 spec fn has_conflicting_flight() -> Bool {
-  reconcile.reconcile_flight returned :conflicting(_, _) | :conflicting_in_doubt(_, _)
+  reconcile.reconcile_flight returned :conflicting_in_feed(_, _)
+    | :conflicting(_, _)
+    | :conflicting_in_doubt(_, _)
 }
 
 // The table in README.md, for a run that has read the feed.

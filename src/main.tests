@@ -735,3 +735,15 @@ test "on any day, it stops asking just when three flights in a row have gone una
 ) {
   expect_day_of(fates)
 }
+
+test "a server that goes down just after an error has left that flight unanswered" {
+  Peers.first_replies = [FakeResponse { status: 500 }]
+  add_flights(4)
+  with_servers(() => {
+    run = start_command("2027-03-01")
+    wait(100ms)
+    set_peer("movements", :down)
+    expect run.wait_for_exit(1m) == 3 and Peers.requests.size == 1
+    expect run.stdout().count(not_tried) == 1
+  })
+}

@@ -1,5 +1,6 @@
 // The movements server, which keeps a versioned record of each flight's times.
 import backoff
+import error
 import io
 import json { Json }
 import rate_limit
@@ -22,14 +23,16 @@ pub data Correction is Json { supersedes: Int, times: Timeline }
 
 data Receipt is Json { revision: Int }
 
-// Each Text says what went wrong.
+// What went wrong. It's unanswered if the last request got no reply, or a 429, 502, 503 or 504.
+pub data Trouble { reason: Text, is_unanswered: Bool = false }
+
 pub port Movements {
-  fetch(flight: Flight) within forever -> found(Record) | failed(Text)
+  fetch(flight: Flight) within forever -> found(Record) | failed(Trouble)
 
   // After `outdated`, `busy` or `refused`, the record is as it was. After `in_doubt`, it may have
   // changed, or may still change.
   post(flight: Flight, correction: Correction) within forever
-    -> accepted(revision: Int) | outdated | busy(Text) | refused(Text) | in_doubt(Text)
+    -> accepted(revision: Int) | outdated | busy(Trouble) | refused(Trouble) | in_doubt(Trouble)
 }
 
 // The records of one day's flights, over HTTP.
@@ -54,24 +57,25 @@ pub fn Server.new(site: web.Site, date: time.Date, max_rate: rate_limit.WindowLi
 
 // Makes a call, and repeats it while the server says that it came too fast. A correction is
 // repeated as it is, since a new fetch could use up a small allowance each time, and it would never
-// get through.
-fn Server.send(self, path: Url, call: web.Request) -> web.SendResult {
+// get through. Also returns whether the last request went unanswered.
+fn Server.send(self, path: Url, call: web.Request) -> (web.SendResult, Bool) {
   var refusals = 0
   var patient_until: MonotonicTime? = none
   loop {
     asked_at = Clock.monotonic()
     var watcher = Watcher {}
     sent = with web.Http = edit watcher { @api.send(path, call) }
-    if not is_too_fast(call, sent) { return sent }
+    is_unanswered = watcher.last_status is none | some(429 | 502 | 503 | 504)
+    if not is_too_fast(call, sent) { return (sent, is_unanswered) }
 
     refusals += 1
     if patient_until is none and is_bare_429(sent) { patient_until = Clock.monotonic() + patience }
     is_patient = patient_until is some(end) and asked_at < end
-    if refusals >= max_tries and not is_patient { return sent }
+    if refusals >= max_tries and not is_patient { return (sent, is_unanswered) }
 
     // If there's a longer Retry-After, the client holds the next request back until it's over.
     pause = backoff.delay_after(refusals, first_pause, longest_pause)
-    if tasks.sleep(pause) is not :woke { return sent }
+    if tasks.sleep(pause) is not :woke { return (sent, is_unanswered) }
   }
 }
 
@@ -85,8 +89,9 @@ fn is_bare_429(sent: web.SendResult) -> Bool {
   sent.status() == 429
 }
 
-// Sees each try of one call by the client, which waits out a Retry-After without saying so.
-type Watcher { tries: Int = 0 }
+// Sees each try of one call by the client, which waits out a Retry-After without saying so, and
+// doesn't always return the result of its last try.
+type Watcher { tries: Int = 0, last_status: u16? = none }
 
 Watcher is web.Http {
   forward send_listed,
@@ -113,10 +118,12 @@ Watcher is web.Http {
 
     answer = web.Http.send(url, via, request)
     @tries += 1
+    @last_status = none
     :ok(sent) = answer else return answer
+    @last_status = sent.status()
 
     // Some statuses pause all requests, and the others only a fetch that has a try left.
-    is_obeyed = sent.status() is some(status)
+    is_obeyed = @last_status is some(status)
       and (status is 429 | 503 | 507
         or (retried_statuses.has(status) and not request.is_write() and @tries < max_tries))
     wait = web.retry_wait(sent)
@@ -137,9 +144,10 @@ pub Server is Movements {
     }
 
     call = web.Request { headers: [("cache-control", "no-cache")] }
-    sent = @send("/days/{@date}/flights/{flight}", call)
+    (sent, is_unanswered) = @send("/days/{@date}/flights/{flight}", call)
     record = sent.require_success(call).parse_json<Record>() catch e {
-      return :failed(if e.cause is :missing { "the server has none" } else { e.operator_message() })
+      reason = if e.cause is :missing { "the server has none" } else { e.operator_message() }
+      return :failed(Trouble { reason, is_unanswered })
     }
 
     :found(record)
@@ -161,26 +169,38 @@ pub Server is Movements {
     claim if result is :accepted(revision) { revision > correction.supersedes }
 
     call = web.Request { method: "POST", body: :json(json.encode(correction)) }
-    sent = @send("/days/{@date}/flights/{flight}/corrections", call)
+    (sent, is_unanswered) = @send("/days/{@date}/flights/{flight}/corrections", call)
     match web.verdict(call, sent) {
       :done(response) => read_receipt(response, correction.supersedes)
-      :give_up(e, _) if not e.had_no_effect() => :in_doubt(e.operator_message())
+      :give_up(e, _) if not e.had_no_effect() => :in_doubt(trouble(e, is_unanswered))
       :give_up(_, some(response)) if response.status == 409 => :outdated
-      :give_up(e, _) => :refused(e.operator_message())
+      :give_up(e, _) => :refused(trouble(e, is_unanswered))
       :retry(e) | :busy(e) if e.had_no_effect() =>
         // A bare 429 has already been borne for long enough, so it doesn't earn another round.
-        if is_bare_429(sent) { :refused(e.operator_message()) } else { :busy(e.operator_message()) }
-      :retry(e) | :busy(e) | :outcome_unknown(e) => :in_doubt(e.operator_message())
+        if is_bare_429(sent) {
+          :refused(trouble(e, is_unanswered))
+        } else {
+          :busy(trouble(e, is_unanswered))
+        }
+      :retry(e) | :busy(e) | :outcome_unknown(e) => :in_doubt(trouble(e, is_unanswered))
     }
   }
+}
+
+fn trouble(e: error.Error, is_unanswered: Bool) -> Trouble {
+  Trouble { reason: e.operator_message(), is_unanswered }
 }
 
 // A 2xx without a receipt for a new revision may have come from a proxy, so it doesn't show that
 // the record changed.
 fn read_receipt(response: web.Response, supersedes: Int) -> Movements.post {
-  receipt = response.parse_json<Receipt>() catch e { return :in_doubt(e.operator_message()) }
+  receipt = response.parse_json<Receipt>() catch e {
+    return :in_doubt(trouble(e, is_unanswered: false))
+  }
+
   if receipt.revision <= supersedes {
-    return :in_doubt("the server's receipt is for revision {receipt.revision}, which isn't new")
+    reason = "the server's receipt is for revision {receipt.revision}, which isn't new"
+    return :in_doubt(Trouble { reason })
   }
 
   :accepted(receipt.revision)

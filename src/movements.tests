@@ -27,7 +27,7 @@ test "a fetch reads the record, and tries again after an error" {
 }
 
 test "a record that's missing or can't be read isn't taken for an empty one" {
-  expect fetch_with([:answer(404, "")]).result == :failed("the server has none")
+  expect fetch_with([:answer(404, "")]).result == :failed(Trouble { reason: "the server has none" })
   body = each("<html>", `{"revision":3}`, `{"times":{}}`, `{"revision":3,"times":{"landed":1}}`)
   expect fetch_with([:answer(200, body)]).result is :failed(_)
 }
@@ -63,4 +63,10 @@ test "a correction that's turned away for coming too fast is sent again" {
   expect post_with([too_fast, :answer(201, `{"revision":4}`)]).result == :accepted(4)
   expect post_with(List.filled(10, too_fast) + [:answer(201, `{"revision":4}`)]).result
     == :accepted(4)
+}
+
+test "a fetch is unanswered or not by its last try" {
+  (earlier, last, is_unanswered) = each((503, 500, false), (500, 503, true))
+  replies = List.filled(3, Reply.answer(earlier, "")) + [:answer(last, "")]
+  expect fetch_with(replies).result is :failed(trouble) and trouble.is_unanswered == is_unanswered
 }

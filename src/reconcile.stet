@@ -1,7 +1,7 @@
 // Brings one flight's record on the movements server up to date with its messages.
 import tasks
 import ./conflicts { Conflict }
-import ./movements { Correction, Movements, Record }
+import ./movements { Correction, Movements, Record, Trouble }
 import ./timeline { Event, Flight, Message, Timeline, keeps_actuals, merge }
 
 const max_rounds = 5
@@ -10,12 +10,18 @@ const first_pause = 500ms  // It doubles after each round.
 pub type Outcome =
   | corrected(Record)
   | unchanged(Record)
-  | conflicting(Timeline, Conflict)
+  | conflicting_in_feed(Timeline, Conflict)  // The server wasn't asked.
+  | conflicting(Timeline, Conflict)  // with the server's record
   | conflicting_in_doubt(Timeline, Conflict)  // An earlier correction may have been taken.
-  | failed(reason: Text)  // The record is as it was.
-  | unconfirmed(reason: Text)  // A correction was posted, and may or may not have been taken.
+  | failed(Trouble)  // The record is as it was.
+  | unconfirmed(Trouble)  // A correction was posted, and may or may not have been taken.
+  | not_tried  // The server had stopped answering.
 
-pub fn reconcile_flight(flight: Flight, messages: [Message]) -> Outcome {
+pub fn reconcile_flight(
+  flight: Flight,
+  messages: [Message],
+  is_server_down: Bool = false,
+) -> Outcome {
   // A correction is for this flight, and is its latest fetch brought up to date by the messages.
   claim before Movements.post(posted, correction) {
     posted == flight
@@ -56,7 +62,7 @@ pub fn reconcile_flight(flight: Flight, messages: [Message]) -> Outcome {
 
   // Messages that conflict are reported as a conflict, and nothing is posted.
   claim if not is_feed_sound(messages) {
-    result is :conflicting(_, _) and Movements.post never called
+    result is :conflicting_in_feed(_, _) and Movements.post never called
   }
 
   // Each time that's posted was already in the record, or is from a message that isn't doubtful.
@@ -74,14 +80,23 @@ pub fn reconcile_flight(flight: Flight, messages: [Message]) -> Outcome {
   // any later event's.
   claim every message in messages {
     if message.is_doubtful and not is_replaced(message, messages) {
-      result is :conflicting(_, :doubtful_day(event)) and Int(event) <= Int(message.event)
+      result is :conflicting_in_feed(_, :doubtful_day(event)) and Int(event) <= Int(message.event)
     }
   }
 
   // A conflict is only reported if it's a real one, within the feed or with the latest fetch.
-  claim if result is :conflicting(times, conflict) | :conflicting_in_doubt(times, conflict) {
+  claim if result is :conflicting_in_feed(times, conflict) {
     is_found_in(Timeline {}, messages, times, conflict)
-      or is_found_in_fetch(flight, messages, times, conflict)
+  }
+
+  claim if result is :conflicting(times, conflict) | :conflicting_in_doubt(times, conflict) {
+    is_found_in_fetch(flight, messages, times, conflict)
+  }
+
+  // A server that's down isn't asked, and that's the only reason not to try a sound flight.
+  claim (result is :not_tried) == (is_server_down and is_feed_sound(messages))
+  claim if result is :not_tried | :conflicting_in_feed(_, _) {
+    Movements.fetch never called and Movements.post never called
   }
 
   // A flight only counts as merged if the server accepted its times, or showed that it has them.
@@ -95,10 +110,10 @@ pub fn reconcile_flight(flight: Flight, messages: [Message]) -> Outcome {
 
   from_feed = merge(Timeline {}, messages)
   if conflicts.find(from_feed, Timeline {}, messages) is some(conflict) {
-    return :conflicting(from_feed, conflict)
+    return :conflicting_in_feed(from_feed, conflict)
   }
 
-  correct_record(flight, messages)
+  if is_server_down { :not_tried } else { correct_record(flight, messages) }
 }
 
 // Each round starts from a new fetch, so whatever happened to the record meanwhile is merged in.
@@ -112,20 +127,36 @@ fn correct_record(flight: Flight, messages: [Message]) -> Outcome {
   }
 
   claim fits_the_replies(result)
+  claim result is not :conflicting_in_feed(_, _) | :not_tried
 
   var newest_revision: Int? = none
   var is_newest_rejected = false
   var may_have_posted = false
-  var problem = ""
+  var problem = Trouble { reason: "" }
   for round in 0..max_rounds {
+    invariant every Movements.fetch(_) returned answer {
+      if answer is :found(seen) { newest_revision is some(newest) and seen.revision <= newest }
+    }
+
+    invariant every Movements.post(_, correction) returned answer {
+      if answer is :outdated {
+        newest_revision is some(newest)
+          and (correction.supersedes < newest
+            or (correction.supersedes == newest and is_newest_rejected))
+      }
+    }
+
     if round > 0 and tasks.sleep(first_pause * (1 << (round - 1))) is not :woke { break }
 
     record = match Movements.fetch(flight) {
       :found(found) => found
-      :failed(reason) => return give_up("can't fetch its record: {reason}", may_have_posted)
+      :failed(trouble) =>
+        return give_up(explained("can't fetch its record", trouble), may_have_posted)
       :timed_out | :canceled | :malformed =>
-        return give_up("can't fetch its record", may_have_posted)
+        return give_up(unanswered("can't fetch its record"), may_have_posted)
     }
+
+    problem.is_unanswered = false  // This fetch is now the last request, even if it's ignored.
 
     // A cache or a replica can still give out a revision that's known not to be the latest.
     if newest_revision is some(newest) {
@@ -142,6 +173,10 @@ fn correct_record(flight: Flight, messages: [Message]) -> Outcome {
       return :conflicting(times, conflict)
     }
 
+    prove only_later_actuals_overrule(record.times, times) by {
+      undisputed_actuals_stand(record.times, messages)
+    }
+
     // A record that has the right minutes can still be out of order by its seconds.
     if times.has_same_times(record.times) and conflicts.find_disorder(record.times) is none {
       return if may_have_posted { :corrected(record) } else { :unchanged(record) }
@@ -149,19 +184,22 @@ fn correct_record(flight: Flight, messages: [Message]) -> Outcome {
 
     match Movements.post(flight, Correction { supersedes: record.revision, times }) {
       :accepted(revision) => return :corrected(Record { revision, times })
-      :refused(reason) => return give_up("the correction was refused: {reason}", may_have_posted)
+      :refused(trouble) =>
+        return give_up(explained("the correction was refused", trouble), may_have_posted)
       :outdated => {
         is_newest_rejected = true
-        problem = "the server says that revision {record.revision} is out of date"
+        problem = Trouble {
+          reason: "the server says that revision {record.revision} is out of date",
+        }
       }
-      :busy(reason) => problem = "the correction wasn't taken: {reason}"
-      :in_doubt(reason) => {
+      :busy(trouble) => problem = explained("the correction wasn't taken", trouble)
+      :in_doubt(trouble) => {
         may_have_posted = true
-        problem = reason
+        problem = trouble
       }
       :timed_out | :canceled | :malformed => {
         may_have_posted = true
-        problem = "there was no answer"
+        problem = unanswered("there was no answer")
       }
     }
   }
@@ -169,9 +207,15 @@ fn correct_record(flight: Flight, messages: [Message]) -> Outcome {
   give_up(problem, may_have_posted)
 }
 
-fn give_up(reason: Str, may_have_posted: Bool) -> Outcome {
-  if may_have_posted { :unconfirmed(reason) } else { :failed(reason) }
+fn give_up(trouble: Trouble, may_have_posted: Bool) -> Outcome {
+  if may_have_posted { :unconfirmed(trouble) } else { :failed(trouble) }
 }
+
+fn explained(context: Str, trouble: Trouble) -> Trouble {
+  Trouble { ..trouble, reason: "{context}: {trouble.reason}" }
+}
+
+fn unanswered(reason: Str) -> Trouble { Trouble { reason, is_unanswered: true } }
 
 // ## What's proved
 
@@ -206,6 +250,12 @@ spec fn only_later_actuals_overrule(earlier: Timeline, later: Timeline) -> Bool 
       now.time == was.time or now.issued > was.issued
     }
   }
+}
+
+proof fn undisputed_actuals_stand(base: Timeline, messages: [Message]) {
+  require conflicts.is_sound(merge(base, messages), base, messages)
+
+  claim only_later_actuals_overrule(base, merge(base, messages))
 }
 
 spec fn is_found_in(
@@ -248,7 +298,8 @@ spec fn is_on_server(flight: Flight, record: Record) -> Bool {
 spec fn fits_the_replies(outcome: Outcome) -> Bool {
   match outcome {
     :corrected(_) => was_accepted() or is_in_doubt()
-    :unchanged(_) | :conflicting(_, _) => not was_accepted() and not is_in_doubt()
+    :unchanged(_) | :conflicting_in_feed(_, _) | :conflicting(_, _) | :not_tried =>
+      not was_accepted() and not is_in_doubt()
     :failed(_) => not was_accepted() and not is_in_doubt() and had_trouble()
     :unconfirmed(_) | :conflicting_in_doubt(_, _) => not was_accepted() and is_in_doubt()
   }

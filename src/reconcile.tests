@@ -73,7 +73,7 @@ test "the server's actuals survive a feed that only has estimates" {
 
 test "a conflict in the feed is reported without asking the server" {
   outcome = reconcile_flight("RG1", [actual(:off_block, "10:10"), actual(:airborne, "10:00")])
-  expect outcome is :conflicting(_, :out_of_order(:off_block, :airborne))
+  expect outcome is :conflicting_in_feed(_, :out_of_order(:off_block, :airborne))
   expect Movements.fetch never called and Movements.post never called
 }
 
@@ -102,15 +102,17 @@ test "an actual on the server that's far ahead of its message holds the flight b
 }
 
 test "nothing is posted without a record" {
-  Movements.fetch.answer_next(each(:failed("it's down"), :timed_out, :malformed))
+  Movements.fetch.answer_next(
+    each(:failed(Trouble { reason: "it's down" }), :timed_out, :malformed)
+  )
   expect reconcile_flight("RG1", [actual(:landed, "11:00")]) is :failed(_)
   expect Movements.post never called
 }
 
 test "a correction that's refused is reported as failed" {
-  Movements.post.answer_next(:refused("403"))
+  Movements.post.answer_next(:refused(Trouble { reason: "403" }))
   expect reconcile_flight("RG1", [actual(:landed, "11:00")])
-    == :failed("the correction was refused: 403")
+    == :failed(Trouble { reason: "the correction was refused: 403" })
 }
 
 test "a correction of an old revision is made again from a new fetch" {
@@ -124,7 +126,9 @@ test "a correction of an old revision is made again from a new fetch" {
 }
 
 test "a correction that was lost or put off is made again from a new fetch" {
-  Movements.post.answer_next(each(:in_doubt("lost"), :busy("503"), :timed_out))
+  Movements.post.answer_next(
+    each(:in_doubt(Trouble { reason: "lost" }), :busy(Trouble { reason: "503" }), :timed_out)
+  )
   landed = actual(:landed, "11:00")
   expect reconcile_flight("RG1", [landed]) == :corrected(record_of(2, [landed]))
   expect Movements.fetch.calls.size == 2
@@ -140,9 +144,11 @@ test "a replica that lags is given several seconds to catch up" {
 }
 
 test "a correction that had no answer is unconfirmed, and not failed" {
-  Movements.post.answer_next(each(:in_doubt("lost"), :timed_out, :canceled, :malformed))
+  Movements.post.answer_next(
+    each(:in_doubt(Trouble { reason: "lost" }), :timed_out, :canceled, :malformed)
+  )
   Movements.fetch.answer_next(:found(record_of(1, [])))
-  Movements.fetch.answer_next(each(:failed("it's down"), :timed_out))
+  Movements.fetch.answer_next(each(:failed(Trouble { reason: "it's down" }), :timed_out))
   expect reconcile_flight("RG1", [actual(:landed, "11:00")]) is :unconfirmed(_)
 }
 
@@ -243,7 +249,7 @@ test "a record that keeps changing is given up on" {
   var replies = List<Reply>()
   for revision in 1..=5 { replies.extend([found(revision, []), outdated]) }
   expect reconcile_landing(replies).result
-    == :failed("the server says that revision 5 is out of date")
+    == :failed(Trouble { reason: "the server says that revision 5 is out of date" })
 }
 
 test "a newer revision that conflicts stops the correction" {
@@ -284,6 +290,16 @@ test "a correction that stays in doubt isn't called failed" {
   expect reconcile_landing([found(3, []), :hang_up, :answer(403, "")]).result is :unconfirmed(_)
   expect reconcile_landing([found(3, []), :hang_up, found(3, []), :answer(403, "")]).result
     is :unconfirmed(_)
+}
+
+test "only a flight's last request says whether the server is answering" {
+  // The last round ends with a lost correction, or with a fetch that's too old to use.
+  var replies = List<Reply>()
+  for _ in 0..4 { replies.extend([found(3, []), :hang_up]) }
+  is_unanswered = each(true, false)
+  if is_unanswered { replies.extend([found(3, []), :hang_up]) } else { replies.push(found(2, [])) }
+  expect reconcile_landing(replies).result is :unconfirmed(trouble)
+    and trouble.is_unanswered == is_unanswered
 }
 
 // Any instant, as a server in any time zone might write it.

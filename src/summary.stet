@@ -18,8 +18,9 @@ pub fn Totals.add(edit self, outcome: Outcome) {
   match outcome {
     :corrected(_) => @corrected += 1
     :unchanged(_) => @unchanged += 1
-    :conflicting(_, _) | :conflicting_in_doubt(_, _) => @conflicting += 1
-    :failed(_) => @failed += 1
+    :conflicting_in_feed(_, _) | :conflicting(_, _) | :conflicting_in_doubt(_, _) =>
+      @conflicting += 1
+    :failed(_) | :not_tried => @failed += 1
     :unconfirmed(_) => @unconfirmed += 1
   }
 }
@@ -59,11 +60,14 @@ pub fn Layout.line(self, flight: Flight, outcome: Outcome) -> Text {
   (times, verdict) = match outcome {
     :corrected(record) => (some(record.times), "corrected, now revision {record.revision}")
     :unchanged(record) => (some(record.times), "unchanged at revision {record.revision}")
-    :conflicting(merged, conflict) => (some(merged), "CONFLICT: {@describe(conflict)}")
+    :conflicting_in_feed(merged, conflict) | :conflicting(merged, conflict) =>
+      (some(merged), "CONFLICT: {@describe(conflict)}")
     :conflicting_in_doubt(merged, conflict) =>
       (some(merged), "CONFLICT: {@describe(conflict)}; an earlier correction may have been taken")
-    :failed(reason) => (none, "FAILED: {reason}")
-    :unconfirmed(reason) => (none, "UNCONFIRMED: the correction may have been taken: {reason}")
+    :failed(trouble) => (none, "FAILED: {trouble.reason}")
+    :not_tried => (none, "FAILED: not tried, since the server isn't answering")
+    :unconfirmed(trouble) =>
+      (none, "UNCONFIRMED: the correction may have been taken: {trouble.reason}")
   }
 
   @row(flight, Event.all.map(event => times.map(known => @cell(known, event)) else ""), verdict)

@@ -1,4 +1,4 @@
-import ./movements { Record }
+import ./movements { Record, Trouble }
 import ./samples { actual }
 
 fn line_on(date: Str, conflict: Conflict) -> Text {
@@ -41,8 +41,10 @@ test "each outcome is counted under its own name" {
       Outcome.conflicting_in_doubt(Timeline {}, :ahead_of_its_message(:landed)),
       Totals { conflicting: 2 },
     ),
-    (Outcome.failed("down"), Totals { failed: 2 }),
-    (Outcome.unconfirmed("lost"), Totals { unconfirmed: 2 }),
+    (Outcome.conflicting_in_feed(Timeline {}, :doubtful_day(:landed)), Totals { conflicting: 2 }),
+    (Outcome.not_tried, Totals { failed: 2 }),
+    (Outcome.failed(Trouble { reason: "down" }), Totals { failed: 2 }),
+    (Outcome.unconfirmed(Trouble { reason: "lost" }), Totals { unconfirmed: 2 }),
   )
   var totals = Totals {}
   for _ in 0..2 { totals.add(outcome) }
@@ -53,6 +55,6 @@ test "the columns make room for the longest flight name" {
   date = time.Date.parse("2027-03-01") else panic("that's a date")
   layout = Layout.new(date, ["RG1", "RG1-POSITIONING"])
   expect layout.heading() == "flight           off-block  airborne   landed     on-block   result"
-  expect layout.line("RG1", :failed("down")).bytes.find_bytes("FAILED")
+  expect layout.line("RG1", :failed(Trouble { reason: "down" })).bytes.find_bytes("FAILED")
     == layout.heading().bytes.find_bytes("result")
 }
