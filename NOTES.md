@@ -1,22 +1,9 @@
 # Notes
 
 ## Open questions
-- **What do the two servers' APIs look like?** SPEC.md doesn't say, so the ones in README.md are
-  made up, and have to be compared with the real ones. They have no sign-in, and they depend on each
-  message and each recorded time saying when it was issued. The default rate is a guess too.
-- **Is a second, different actual a correction or a conflict?** Here the one that was issued later
-  wins. They only conflict if both were issued at the same instant. Issue times are trusted, so one
-  that's wrongly far in the future, such as 2072 for 2027, wins over every real correction, without
-  a warning. It could be a conflict if there were a limit on how late a message may be issued.
-- **Should a flight with an unreadable message be held back?** It's merged without it. So if that
-  message corrected an actual, the old actual is posted, and only standard error names the flight.
-- **Should the record be able to settle a conflict within the feed?** It isn't fetched, so the
-  flight stays a conflict, and gets none of its other times, even after it's been mended by hand.
-- **Does the real server forgive a request over its limit, and say how long to wait?** The program
-  allows a tenth of the period, up to a second, for delays on the way, so a slower request can still
-  lead to a 429.
-- **Should a record's other events, such as `deicing`, be checked?** SPEC.md gives only four, so
-  others are kept and nothing more. A correction could leave one out of order with the four.
+- **Should a 429 that keeps naming a short wait get two minutes too?** Only one with no Retry-After
+  does. So a server that says `Retry-After: 1` throughout a busy minute fails a fetch after four
+  tries, and three such flights in a row stop the day.
 
 ## Rules that must always hold
 1. An HHMM time becomes exactly that minute on the reference's date, or on the next day if it would
@@ -45,16 +32,15 @@
 - A flight with several conflicts is reported with its first doubtful event, or else with the first
   conflict that's found.
 - The server's record is merged like more messages, so a report there that's better than the feed's
-  is kept, and can conflict with the feed's. A conflict within the feed is reported without a fetch.
+  is kept, and can conflict with the feed's.
 - What a record's `times` has under any other name, such as `deicing`, is sent back as it came, and
   isn't printed or checked for order. So are a report's other fields and its seconds, until it's
   replaced, which a message that was issued later does even if it's for the same minute.
 - Nothing is posted if only the issue times or the seconds would change, unless that puts the
   record's actuals in order.
 - A flight that the movements server has no record of fails, since there's no revision to supersede.
-- A message that can't be read is reported and left out, and its flight is merged without it. That
-  includes one with an unknown event, with one of its fields twice, or with any time outside the
-  years 0 to 9999 in UTC. But if the feed's reply isn't JSON in UTF-8, none of it is used.
+- A message can't be read if it has an unknown event, one of its fields twice, or any time outside
+  the years 0 to 9999 in UTC.
 - After a correction is rejected as out of date, or its reply is lost, the flight is fetched and
   merged again, for up to five rounds. A fetch is ignored if its revision has been rejected, or is
   older than one that was already fetched.

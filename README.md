@@ -46,6 +46,18 @@ their last request getting no reply, or a 429, 502, 503 or 504. A conflict withi
 counts nor breaks the row, and any other result breaks it. Conflicts within the feed are still
 reported after that, and the other flights read `FAILED: not tried, since the server isn't answering`.
 
+These are as they're meant to be, too:
+- The servers' APIs are the ones below, with no sign-in.
+- The pacing allows a tenth of the period, up to a second, for delays on the way. A slower request
+  can still lead to a 429.
+- An actual that was issued later corrects an earlier one, and issue times are trusted. So one that's
+  mistyped as 2072 wins over every real correction, without a warning.
+- A flight is merged without its unreadable messages, which standard error names. If one of them
+  corrected an actual, the old actual is posted. A feed that isn't JSON in UTF-8 is refused whole.
+- A conflict within the feed is reported without a fetch, so mending the record doesn't settle it.
+- A record's other events, such as `deicing`, are kept and not checked, so a correction can leave one
+  out of order with the four.
+
 ## The servers
 
 **`GET FEED_URL/days/DATE/messages`** returns all of the day's messages, in any order:
