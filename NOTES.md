@@ -20,7 +20,7 @@
 7. A flight is only reported as corrected if the server has taken its times. It's only reported as
    failed, unchanged or a plain conflict if none of its corrections can have been taken.
 8. An HHMM time that was really between 6 hours before its reference and just under 18 hours after
-   it is never posted on the wrong day.
+   it is never posted on the wrong day. Both are counted in whole minutes.
 9. Every flight in the feed gets one line, and one that wasn't tried is never counted as merged.
 
 ## Other rules
@@ -53,9 +53,9 @@
 - A long wait is announced for any Retry-After that's obeyed: one on a 429, a 503 or a 507, or on an
   error that a fetch tries again after. It's announced even if the run then has nothing more to ask.
   The feed server's waits aren't announced.
-- After a 429 whose Retry-After is missing or can't be read, the call is sent again after pauses that
-  grow from 1 to 8 seconds. If it still gets one two minutes after the first, the flight is given up
-  on, with no more rounds. A call whose 429s all name a wait gets four tries.
+- After a 429 whose Retry-After is missing or can't be read, the call is sent again after pauses
+  that grow from 1 to 8 seconds. If it still gets one two minutes after the first, the flight is
+  given up on, with no more rounds. A call whose 429s all name a wait gets four tries.
 - Each run paces only itself, so analysts who run it at the same time have to share out the limit.
 - A timestamp's seconds are dropped from a message's time and reference. A time that's already in
   the record keeps them, and agrees with a message for the same minute. But they count for order: a

@@ -28,35 +28,37 @@ If its output can't be written, it stops with 101, or with 141 for a closed pipe
 
 ## Limits
 
-**HHMM can't settle the day.** It's placed on its reference's date, or on the next day if it would be
-more than twelve hours before the reference. It's *doubtful* if that puts it more than 6 hours before
-the reference, or 18 hours or more after it, in whole minutes. If an event's best message is doubtful,
-or ties with one that is, the flight is held back with `CONFLICT: off-block may be on the wrong day`,
-even for an estimate. A better message clears that, such as a later one with a full timestamp, which
-is never doubtful. A time that was really outside that range can still be posted on the wrong day: a
-flight that's 20 hours late can look 4 hours early.
+**HHMM can't settle the day.** It's placed on its reference's date, or on the next day if it would
+be more than twelve hours before the reference. It's *doubtful* if that puts it more than 6 hours
+before the reference, or 18 hours or more after it, in whole minutes. If an event's best message is
+doubtful, or ties with one that is, the flight is held back with
+`CONFLICT: off-block may be on the wrong day`, even for an estimate. A better message clears that,
+such as a later one with a full timestamp, which is never doubtful. A time that was really outside
+that range can still be posted on the wrong day: a flight that's 20 hours late can look 4 hours
+early.
 
 **A busy server is waited for.** A fetch or a correction that gets a 429 with no Retry-After is sent
 again, after pauses, until it has been refused for two minutes. Every try counts toward the limit.
 A Retry-After is obeyed for up to a day, and if it's over ten seconds, standard error says so as the
 wait begins: `reconcile: the movements server asks for a wait of 20 s`.
 
-**A dead server is given up on** once three flights in a row have ended `FAILED` or `UNCONFIRMED` with
-their last request getting no reply, or a 429, 502, 503 or 504. A conflict within the feed neither
-counts nor breaks the row, and any other result breaks it. Conflicts within the feed are still
-reported after that, and the other flights read `FAILED: not tried, since the server isn't answering`.
+**A dead server is given up on** once three flights in a row have ended `FAILED` or `UNCONFIRMED`
+with their last request getting no reply, or a 429, 502, 503 or 504. A conflict within the feed
+neither counts nor breaks the row, and any other result breaks it. Conflicts within the feed are
+still reported after that, and the other flights read
+`FAILED: not tried, since the server isn't answering`.
 
 These are as they're meant to be, too:
 - The servers' APIs are the ones below, with no sign-in.
 - The pacing allows a tenth of the period, up to a second, for delays on the way. A slower request
   can still lead to a 429.
-- An actual that was issued later corrects an earlier one, and issue times are trusted. So one that's
-  mistyped as 2072 wins over every real correction, without a warning.
+- An actual that was issued later corrects an earlier one, and issue times are trusted. So one
+  that's mistyped as 2072 wins over every real correction, without a warning.
 - A flight is merged without its unreadable messages, which standard error names. If one of them
   corrected an actual, the old actual is posted. A feed that isn't JSON in UTF-8 is refused whole.
 - A conflict within the feed is reported without a fetch, so mending the record doesn't settle it.
-- A record's other events, such as `deicing`, are kept and not checked, so a correction can leave one
-  out of order with the four.
+- A record's other events, such as `deicing`, are kept and not checked, so a correction can leave
+  one out of order with the four.
 
 ## The servers
 
@@ -131,7 +133,8 @@ These are only tested:
   a record's exact times and its unknown parts into a correction's body
 - the requests' addresses and bodies, and which replies count as a record, an acceptance or a 409
 - that it tries again after a failure, how long it waits, and that it announces a long wait
-- which requests count as unanswered, and that it stops asking just after three such flights in a row
+- which requests count as unanswered, and that it stops asking just after three such flights in a
+  row
 - that the client keeps to its limit, even through errors, 409s, 429s and lost replies
 - the printed lines and totals, reading the command line, and that `main` returns the exit code
 
