@@ -63,6 +63,8 @@ for number in range(FLIGHT_COUNT):
 rng.shuffle(feed)
 assert len(json.dumps(feed)) > 16 << 20  # That's all that an HTTP client reads by default.
 
+is_down = False
+
 
 class Servers(http.server.BaseHTTPRequestHandler):
     protocol_version = "HTTP/1.1"
@@ -71,6 +73,8 @@ class Servers(http.server.BaseHTTPRequestHandler):
     def do_GET(self):
         if self.path == "/feed/days/2027-03-01/messages":
             self.reply(200, {"messages": feed})
+        elif is_down:
+            self.reply(503, {})
         else:
             self.reply(200, records[self.flight()])
 
@@ -104,7 +108,7 @@ threading.Thread(target=server.serve_forever, daemon=True).start()
 url = f"http://127.0.0.1:{server.server_port}"
 
 
-def expect_totals(totals):
+def expect_totals(totals, exit_code=1):
     run = subprocess.run(
         [os.environ["PROGRAM"], "2027-03-01", "--requests", "10000"],
         env={**os.environ, "FEED_URL": f"{url}/feed", "MOVEMENTS_URL": f"{url}/movements"},
@@ -112,7 +116,8 @@ def expect_totals(totals):
         text=True,
         timeout=300,
     )
-    assert (run.returncode, run.stderr) == (1, ""), (run.returncode, run.stderr)
+    assert (run.returncode, run.stderr) == (exit_code, ""), (run.returncode, run.stderr)
+    assert len(run.stdout.splitlines()) == 1 + FLIGHT_COUNT + 1
     assert run.stdout.splitlines()[-1] == totals, run.stdout.splitlines()[-1]
 
 
@@ -122,3 +127,6 @@ for flight, record in records.items():
     assert times == expected_times[flight], (flight, times, expected_times[flight])
 
 expect_totals("5000 flights: 4900 merged (0 corrected, 4900 unchanged), 100 conflicting")
+
+is_down = True
+expect_totals("5000 flights: 0 merged (0 corrected, 0 unchanged), 100 conflicting, 4900 failed", 3)
