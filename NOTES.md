@@ -1,9 +1,11 @@
 # Notes
 
 ## Open questions
-- **Should a 429 that keeps naming a short wait get two minutes too?** Only one with no Retry-After
-  does. So a server that says `Retry-After: 1` throughout a busy minute fails a fetch after four
-  tries, and three such flights in a row stop the day.
+- **Should a ruling be withdrawable?** Only a new ruling on the same event replaces one, so an event
+  that was ruled on by mistake, or for the wrong flight, never goes back to following the feed.
+- **Should a ruling on one event let the record settle a conflict between others?** It doesn't. If
+  the messages of the events that have no ruling conflict among themselves, the flight is held back
+  even if the record has better reports of them, as it is when there's no ruling at all.
 
 ## Rules that must always hold
 1. An HHMM time becomes exactly that minute on the reference's date, or on the next day if it would
@@ -21,7 +23,12 @@
    failed, unchanged or a plain conflict if none of its corrections can have been taken.
 8. An HHMM time that was really between 6 hours before its reference and just under 18 hours after
    it is never posted on the wrong day. Both are counted in whole minutes.
-9. Every flight in the feed gets one line, and one that wasn't tried is never counted as merged.
+9. In a run over the day, every flight in the feed gets one line. One that wasn't tried is never
+   counted as merged.
+10. A ruling on the server is never changed or dropped, except by an analyst's new ruling on that
+    same event. No message can do it, in any run.
+11. A ruling is a correction like any other, so rules 4 to 7 hold for it.
+12. `--show` changes nothing, and `--settle` changes no other flight.
 
 ## Other rules
 - Of two estimates for an event that were issued at the same instant, the later time wins.
@@ -37,7 +44,7 @@
   isn't printed or checked for order. So are a report's other fields and its seconds, until it's
   replaced, which a message that was issued later does even if it's for the same minute.
 - Nothing is posted if only the issue times or the seconds would change, unless that puts the
-  record's actuals in order.
+  record's actuals in order. A ruling with a new reason is posted.
 - A flight that the movements server has no record of fails, since there's no revision to supersede.
 - A message can't be read if it has an unknown event, one of its fields twice, or any time outside
   the years 0 to 9999 in UTC.
@@ -53,9 +60,9 @@
 - A long wait is announced for any Retry-After that's obeyed: one on a 429, a 503 or a 507, or on an
   error that a fetch tries again after. It's announced even if the run then has nothing more to ask.
   The feed server's waits aren't announced.
-- After a 429 whose Retry-After is missing or can't be read, the call is sent again after pauses
-  that grow from 1 to 8 seconds. If it still gets one two minutes after the first, the flight is
-  given up on, with no more rounds. A call whose 429s all name a wait gets four tries.
+- After a 429, the call is sent again after pauses that grow from 1 to 8 seconds, or after its
+  Retry-After if that's longer. Once it has had four tries, and one that was sent two minutes or
+  more after the first 429 gets another, the flight is given up on, with no more rounds.
 - Each run paces only itself, so analysts who run it at the same time have to share out the limit.
 - A timestamp's seconds are dropped from a message's time and reference. A time that's already in
   the record keeps them, and agrees with a message for the same minute. But they count for order: a
@@ -64,3 +71,19 @@
   for a while. A 429 doesn't use one up.
 - For the row of three, a connection that's refused or dropped is no reply, but a status whose body
   breaks off is a reply. A conflict with the server's record breaks the row.
+- A `ruling` that's blank, isn't a string or is on an estimate doesn't make a ruling, and is sent
+  back like any other field.
+- A ruling is checked like any actual in the record, so it can be out of order with another event,
+  or over twelve hours after it was issued.
+- A ruling is issued at the second when the command starts. It keeps none of the fields of the
+  report that it replaces. One that the record already has, with that minute and that reason, is
+  left as it is, even if the command's other rulings are posted.
+- A ruling's time has to be written just as the table would, so `9:05` and `09:05+0` are malformed.
+  The current minute isn't in the future. Its reason is posted as it was typed.
+- A conflict that's left among the messages of the events with no ruling is printed with those
+  messages' times and the rulings, and without the record's other reports.
+- `--settle` says `FAILED` if it can't fetch the record, even if the feed has a conflict. So does
+  any run whose fetch fails after an earlier one has shown that rulings settle the conflict.
+- `--show` exits 3 for a flight that the server has no record of, and 0 in spite of unreadable
+  messages. Messages that were issued at once go by their times. A character in a reason that isn't
+  safe to print, such as a line break, is shown as U+FFFD.
