@@ -37,10 +37,10 @@ such as a later one with a full timestamp, which is never doubtful. A time that 
 that range can still be posted on the wrong day: a flight that's 20 hours late can look 4 hours
 early.
 
-**A busy server is waited for.** A fetch or a correction that gets a 429 with no Retry-After is sent
-again, after pauses, until it has been refused for two minutes. Every try counts toward the limit.
-A Retry-After is obeyed for up to a day, and if it's over ten seconds, standard error says so as the
-wait begins: `reconcile: the movements server asks for a wait of 20 s`.
+**A busy server is waited for.** A fetch or a correction that gets a 429 is sent again, after
+pauses, until it has had four tries and has been refused for two minutes. Every try counts toward
+the limit. A Retry-After is obeyed for up to a day, and if it's over ten seconds, standard error
+says so as the wait begins: `reconcile: the movements server asks for a wait of 20 s`.
 
 **A dead server is given up on** once three flights in a row have ended `FAILED` or `UNCONFIRMED`
 with their last request getting no reply, or a 429, 502, 503 or 504. A conflict within the feed

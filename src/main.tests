@@ -45,7 +45,8 @@ shared type Servers {
   answered_at: List<Moment> = [],
   turned_away: Int = 0,
   quota: Quota? = none,
-  busy_spells: List<Duration> = [],  // how long it refuses each of the first calls, naming no wait
+  busy_spells: List<Duration> = [],  // how long it refuses each of the first calls
+  busy_reply: FakeResponse = FakeResponse { status: 429 },
   busy_since: Moment? = none,
   refusals: Map<Text, FakeResponse> = Map(),  // the only reply to a call, such as "POST RG1"
   first_replies: List<FakeResponse?> = [],  // for the first requests; none serves one as usual
@@ -65,7 +66,7 @@ Servers is Peers {
     }
 
     if not @first_replies.is_empty() and @first_replies.remove(0) is some(reply) { return reply }
-    if @is_busy(request.at) { return FakeResponse { status: 429 } }
+    if @is_busy(request.at) { return @busy_reply }
     if @refusals.get("{request.route[0]} {request.route[4]}") is some(refusal) { return refusal }
 
     match if @mishaps.is_empty() { Mishap.nothing } else { @mishaps.remove(0) } {
@@ -533,7 +534,9 @@ type SpellSeconds = Int where 0 <= it <= 120
 test "whichever calls are refused for up to two minutes, every flight is corrected, within the limit" (
   seconds: [SpellSeconds; 6],
   is_slow: Bool,
+  names_wait: Bool,
 ) {
+  if names_wait { Peers.busy_reply = asking_for_wait(429, 1) }
   Peers.busy_spells = seconds.map(count => 1s * count)
   run = if is_slow { run_with_mishaps([], 2, 30s) } else { run_with_mishaps([], 5, 1s) }
   expect run.exit_code == 0 and run.stderr == "" and Peers.corrected.size == 3
@@ -560,13 +563,20 @@ test "429s don't use up the tries that a fetch has for errors" {
   expect run_with_mishaps(mishaps, 5, 1s).exit_code == 0
 }
 
-test "a call whose 429s name a wait gets four tries, and a correction five rounds of them" {
-  (call, requests) = each(("GET RG0", 4), ("POST RG0", 5 * (1 + 4)))
-  Peers.refusals[call] = FakeResponse { status: 429, headers: [("retry-after", each("0", "2"))] }
+test "a call whose 429s name a wait obeys it, and gets four tries and two minutes, but no more" {
+  method = each("GET", "POST")
+  seconds = each(0, 2, 45, 100)
+  Peers.refusals["{method} RG0"] = asking_for_wait(429, seconds)
   add_flights(1)
   with_servers(() => {
-    expect run_command("2027-03-01").stdout.contains("FAILED: ")
-    expect Peers.requests.size == requests
+    run = run_command("2027-03-01")
+    expect run.exit_code == 3 and run.stdout.contains("FAILED: ") and run.stdout.contains("429")
+
+    tries = Peers.requests.filter(request => request.route[0] == method).map(request => request.at)
+    expect tries.size >= 4 and tries[tries.size - 1] - tries[0] >= 2m
+    expect tries.size == 4 or tries[tries.size - 2] - tries[0] < 2m + 1s
+    for at in 1..tries.size { expect tries[at] - tries[at - 1] >= 1s * max(seconds, 1) }
+    expect Peers.requests.size == tries.size + if method == "POST" { 1 } else { 0 }
   })
 }
 

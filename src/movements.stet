@@ -13,7 +13,7 @@ const max_tries = 4
 const retried_statuses: List<u16> = [500, 502, 503, 504]
 const first_pause = 500ms  // It doubles after each try.
 const longest_pause = 8s
-const patience = 2m  // how long a call keeps trying after a 429 that names no wait
+const patience = 2m  // how long a call keeps trying after its first 429
 const longest_silent_wait = 10s
 
 pub data Record is Json { revision: Int, times: Timeline }
@@ -61,32 +61,27 @@ pub fn Server.new(site: web.Site, date: time.Date, max_rate: rate_limit.WindowLi
 fn Server.send(self, path: Url, call: web.Request) -> (web.SendResult, Bool) {
   var refusals = 0
   var patient_until: MonotonicTime? = none
+  var due_at = Clock.monotonic()  // The try isn't sent any sooner than this.
   loop {
-    asked_at = Clock.monotonic()
     var watcher = Watcher {}
     sent = with web.Http = edit watcher { @api.send(path, call) }
     is_unanswered = watcher.last_status is none | some(429 | 502 | 503 | 504)
     if not is_too_fast(call, sent) { return (sent, is_unanswered) }
 
     refusals += 1
-    if patient_until is none and is_bare_429(sent) { patient_until = Clock.monotonic() + patience }
-    is_patient = patient_until is some(end) and asked_at < end
+    if patient_until is none { patient_until = Clock.monotonic() + patience }
+    is_patient = patient_until is some(end) and due_at < end
     if refusals >= max_tries and not is_patient { return (sent, is_unanswered) }
 
     // If there's a longer Retry-After, the client holds the next request back until it's over.
     pause = backoff.delay_after(refusals, first_pause, longest_pause)
+    due_at = Clock.monotonic() + max(pause, web.retry_wait(sent))
     if tasks.sleep(pause) is not :woke { return (sent, is_unanswered) }
   }
 }
 
 fn is_too_fast(call: web.Request, sent: web.SendResult) -> Bool {
   sent.status() == 429 and web.verdict(call, sent) is :retry(e) | :busy(e) and e.had_no_effect()
-}
-
-// Returns true for a 429 that has no Retry-After, or none that can be read.
-fn is_bare_429(sent: web.SendResult) -> Bool {
-  if sent is :response(response) and response.retry_after(Clock.now()) is not none { return false }
-  sent.status() == 429
 }
 
 // Sees each try of one call by the client, which waits out a Retry-After without saying so, and
@@ -176,8 +171,8 @@ pub Server is Movements {
       :give_up(_, some(response)) if response.status == 409 => :outdated
       :give_up(e, _) => :refused(trouble(e, is_unanswered))
       :retry(e) | :busy(e) if e.had_no_effect() =>
-        // A bare 429 has already been borne for long enough, so it doesn't earn another round.
-        if is_bare_429(sent) {
+        // A 429 has already been borne for long enough, so it doesn't earn another round.
+        if sent.status() == 429 {
           :refused(trouble(e, is_unanswered))
         } else {
           :busy(trouble(e, is_unanswered))
