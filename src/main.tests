@@ -757,3 +757,26 @@ test "a server that goes down just after an error has left that flight unanswere
     expect run.stdout().count(not_tried) == 1
   })
 }
+
+// ## Rulings
+
+test "only an actual that has text in `ruling` is one, and any other goes back as it came" {
+  (kind, value, cell) = each(
+    ("actual", `"tower \u006cog"`, "*23:35"),
+    ("estimate", `"tower log"`, "~23:35"),
+    ("actual", each(`""`, `" "`, "null", "true", "7", `{"by":["x"]}`), "23:35"),
+  )
+  times = `"time":"2027-03-01T23:35:30Z","issued":"2027-03-01T23:36:00Z"`
+  report = "\{\"kind\":\"{kind}\",{times},\"ruling\":{value},\"desk\":4\}"
+  Peers.add_message("RG1", "landed", "estimate", "0055", issued: "02T00:03")
+  Peers.records["RG1"].times = "\{\"off_block\":{report}\}"
+  with_servers(() => {
+    expect_corrected_to(cell)
+    expect Peers.requests[1].body.contains(report)
+
+    Peers.add_message("RG1", "off_block", "actual", "2341", issued: "01T23:42")
+    run = run_command("2027-03-01")
+    expect run.exit_code == 0 and run.stdout.contains(" 23:41 ") == not cell.starts_with("*")
+    expect Peers.records["RG1"].revision == if cell.starts_with("*") { 2 } else { 3 }
+  })
+}

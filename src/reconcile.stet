@@ -2,6 +2,7 @@
 import tasks
 import ./conflicts { Conflict }
 import ./movements { Correction, Movements, Record, Trouble }
+import ./rulings { unruled }
 import ./timeline { Event, Flight, Message, Timeline, keeps_actuals, merge }
 
 const max_rounds = 5
@@ -27,7 +28,7 @@ pub fn reconcile_flight(
     posted == flight
       and last Movements.fetch(flight) returned :found(record)
       and correction.supersedes == record.revision
-      and correction.times == merge(record.times, messages)
+      and correction.times == merge(record.times, unruled(record.times, messages))
   }
 
   // Each correction has a fetch of its own, and never names a revision that's known to be stale.
@@ -40,7 +41,7 @@ pub fn reconcile_flight(
   claim before Movements.post(_, correction) {
     is_feed_sound(messages)
       and last Movements.fetch(flight) returned :found(record)
-      and conflicts.is_sound(correction.times, record.times, messages)
+      and conflicts.is_sound(correction.times, record.times, unruled(record.times, messages))
   }
 
   // Whatever the merge does, the server never loses an actual or gets actuals that are out of
@@ -51,6 +52,12 @@ pub fn reconcile_flight(
       and keeps_actuals(record.times, correction.times)
       and only_later_actuals_overrule(record.times, correction.times)
       and correction.times.other_events == record.times.other_events
+  }
+
+  // Whatever the messages say, a ruling goes back as it came, and no message becomes one.
+  claim before Movements.post(_, correction) {
+    last Movements.fetch(flight) returned :found(record)
+      and every event: Event { correction.times.ruling(event) == record.times.ruling(event) }
   }
 
   // A record that's already right isn't posted to, so a duplicate or a second run changes nothing.
@@ -167,14 +174,14 @@ fn correct_record(flight: Flight, messages: [Message]) -> Outcome {
     is_newest_rejected = false
 
     // The record may have reports that the feed doesn't, and a correction replaces all its times.
-    times = merge(record.times, messages)
-    if conflicts.find(times, record.times, messages) is some(conflict) {
+    (times, found_conflict) = rulings.assess(record.times, messages)
+    if found_conflict is some(conflict) {
       if may_have_posted { return :conflicting_in_doubt(times, conflict) }
       return :conflicting(times, conflict)
     }
 
     prove only_later_actuals_overrule(record.times, times) by {
-      undisputed_actuals_stand(record.times, messages)
+      undisputed_actuals_stand(record.times, unruled(record.times, messages))
     }
 
     // A record that has the right minutes can still be out of order by its seconds.
@@ -221,6 +228,10 @@ fn unanswered(reason: Str) -> Trouble { Trouble { reason, is_unanswered: true } 
 
 spec fn is_feed_sound(messages: [Message]) -> Bool {
   conflicts.is_sound(merge(Timeline {}, messages), Timeline {}, messages)
+}
+
+spec fn is_sound_with(base: Timeline, messages: [Message]) -> Bool {
+  conflicts.is_sound(merge(base, messages), base, messages)
 }
 
 spec fn is_replaced(message: Message, messages: [Message]) -> Bool {
@@ -274,7 +285,7 @@ spec fn is_found_in_fetch(
   conflict: Conflict,
 ) -> Bool {
   last Movements.fetch(flight) returned :found(record)
-    and is_found_in(record.times, messages, times, conflict)
+    and is_found_in(record.times, unruled(record.times, messages), times, conflict)
 }
 
 // The messages don't conflict with the latest fetch, and have nothing to add to this record, which
@@ -283,8 +294,8 @@ spec fn is_settled(flight: Flight, messages: [Message], record: Record) -> Bool 
   conflicts.is_in_order(record.times)
     and last Movements.fetch(flight) returned :found(fetched)
     and may_be_latest(fetched.revision)
-    and conflicts.is_sound(merge(fetched.times, messages), fetched.times, messages)
-    and record.times.has_same_times(merge(record.times, messages))
+    and is_sound_with(fetched.times, unruled(fetched.times, messages))
+    and record.times.has_same_times(merge(record.times, unruled(record.times, messages)))
     and is_on_server(flight, record)
 }
 

@@ -1,4 +1,5 @@
 // Short ways for tests to write reports and messages. Each time is HH:MM on 2027-03-01.
+import json
 import ./minutes { Minute }
 import ./timeline { Event, Kind, Message, Report }
 
@@ -23,4 +24,8 @@ pub fn estimate(event: Event, clock: Str, issued: Str = "08:00") -> Message {
 // Unless a test says otherwise, an actual is issued as its event happens.
 pub fn actual(event: Event, clock: Str, issued: Str? = none) -> Message {
   message(event, :actual, clock, issued else clock)
+}
+
+pub fn ruling(clock: Str, reason: Str, issued: Str = "13:00") -> Report {
+  Report { ..actual(:off_block, clock, issued).report, ruling: json.encode_raw(Text(reason)) }
 }

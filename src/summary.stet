@@ -82,6 +82,7 @@ fn Layout.cell(self, times: Timeline, event: Event) -> Text {
   report = times.at(event) else return "-"
   match report.kind {
     :estimate => "~{@clock(report.minute())}"
+    :actual if report.reason() is not none => "*{@clock(report.minute())}"
     :actual => @clock(report.minute())
   }
 }

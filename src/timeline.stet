@@ -30,6 +30,7 @@ pub data Report is Json {
   kind: Kind,
   time: Timestamp,
   issued: Timestamp,
+  ruling: json.RawJson? = none,                  // It's kept as it came, since it may not be text.
   details: json.Unknown = json.Unknown.empty(),  // any other fields that the movements server has
 }
 
@@ -41,10 +42,20 @@ pub fn Report.minute(self) -> Minute {
   Minute.containing(@time)
 }
 
+// Returns the analyst's reason if this is a ruling, which is an actual that has text in `ruling`.
+pub fn Report.reason(self) -> Text? {
+  if @kind is not :actual { return none }
+  reason = try json.try_decode<Text>((try @ruling).text())
+  if reason.is_blank() { none } else { reason }
+}
+
 // A message has no seconds or details, so two that agree and were issued at once have one report.
-// It's doubtful if its time was sent as HHMM, and may have been placed on the wrong day.
+// It's never a ruling. It's doubtful if its time was sent as HHMM, and may have been placed on the
+// wrong day.
 pub data Message { event: Event, report: Report, is_doubtful: Bool = false }
-  where report.details == json.Unknown.empty() and report.time == report.minute().timestamp()
+  where report.ruling is none
+    and report.details == json.Unknown.empty()
+    and report.time == report.minute().timestamp()
 
 // The movements server may have times under other names too. They aren't merged or checked, but a
 // correction replaces all of a record's times, so it has to send them back.
@@ -74,6 +85,12 @@ pub fn Timeline.actual(self, event: Event) -> Report? {
 
   report = try @at(event)
   if report.kind is :actual { report } else { none }
+}
+
+// Returns the event's report if it's a ruling.
+pub fn Timeline.ruling(self, event: Event) -> Report? {
+  report = try @at(event)
+  if report.reason() is none { none } else { report }
 }
 
 // Returns true if each event has the same kind of report in both, for the same minute.

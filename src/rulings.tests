@@ -1,0 +1,26 @@
+import ./samples { actual, estimate, ruling }
+
+test "no message replaces a ruling or conflicts with it, however late it was issued" {
+  event = each(Event.all)
+  base = ruled(event)
+  issued = each("00:00", "13:00", "23:00")
+  message = each(actual(event, "12:30", issued), estimate(event, "12:30", issued))
+  expect assess(base, [Message { ..message, is_doubtful: each(false, true) }]) == (base, none)
+}
+
+fn ruled(event: Event) -> Timeline {
+  report = ruling("10:00", "tower log")
+  match event {
+    :off_block => Timeline { off_block: report }
+    :airborne => Timeline { airborne: report }
+    :landed => Timeline { landed: report }
+    :on_block => Timeline { on_block: report }
+  }
+}
+
+test "the other events' messages are merged, and have to be in order with a ruling" {
+  landed = actual(:landed, "11:00")
+  expect assess(ruled(:airborne), [landed])
+    == (Timeline { ..ruled(:airborne), landed: landed.report }, none)
+  expect assess(ruled(:on_block), [landed]).1 == :out_of_order(:landed, :on_block)
+}
