@@ -42,11 +42,10 @@ pauses, until it has had four tries and has been refused for two minutes. Every 
 the limit. A Retry-After is obeyed for up to a day, and if it's over ten seconds, standard error
 says so as the wait begins: `reconcile: the movements server asks for a wait of 20 s`.
 
-**A dead server is given up on** once three flights in a row have ended `FAILED` or `UNCONFIRMED`
-with their last request getting no reply, or a 429, 502, 503 or 504. A conflict within the feed
-neither counts nor breaks the row, and any other result breaks it. Conflicts within the feed are
-still reported after that, and the other flights read
-`FAILED: not tried, since the server isn't answering`.
+**A dead server is given up on** once three flights in a row have ended `FAILED` or `UNCONFIRMED`,
+or as a conflict within the feed, with their last request getting no reply, or a 429, 502, 503 or
+504. Any other result breaks the row. Conflicts within the feed are still reported after that, and
+the other flights read `FAILED: not tried, since the server isn't answering`.
 
 These are as they're meant to be, too:
 - The servers' APIs are the ones below, with no sign-in.
@@ -56,7 +55,8 @@ These are as they're meant to be, too:
   that's mistyped as 2072 wins over every real correction, without a warning.
 - A flight is merged without its unreadable messages, which standard error names. If one of them
   corrected an actual, the old actual is posted. A feed that isn't JSON in UTF-8 is refused whole.
-- A conflict within the feed is reported without a fetch, so mending the record doesn't settle it.
+- Nothing in a record but a ruling settles a conflict within the feed. So if the record can't be
+  fetched, a conflict that was settled is reported again.
 - A record's other events, such as `deicing`, are kept and not checked, so a correction can leave
   one out of order with the four.
 

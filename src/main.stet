@@ -54,12 +54,11 @@ fn configured_sites() -> (web.Site, web.Site) {
 
 const max_unanswered = 3  // Once this many flights in a row go unanswered, the rest aren't tried.
 
-// Returns how many flights in a row have gone unanswered, after one more with this outcome.
-fn unanswered_after(row: Int, outcome: Outcome) -> Int {
+fn went_unanswered(outcome: Outcome) -> Bool {
   match outcome {
-    :failed(trouble) | :unconfirmed(trouble) if trouble.is_unanswered => row + 1
-    :conflicting_in_feed(_, _) | :not_tried => row
-    else => 0
+    :failed(trouble) | :unconfirmed(trouble) => trouble.is_unanswered
+    :conflicting_in_feed(_, _, is_unanswered) => is_unanswered
+    else => false
   }
 }
 
@@ -93,9 +92,12 @@ fn reconcile_day(date: time.Date, day: feed.Day) -> Totals {
     invariant totals.failed >= 0 and totals.unconfirmed >= 0 and totals.conflicting >= 0
     invariant unanswered <= unanswered_flights()
 
-    outcome =
-      reconcile.reconcile_flight(flight, messages, is_server_down: unanswered >= max_unanswered)
-    unanswered = unanswered_after(unanswered, outcome)
+    is_server_down = unanswered >= max_unanswered
+    outcome = reconcile.reconcile_flight(flight, messages, is_server_down)
+    if not is_server_down {
+      unanswered = if went_unanswered(outcome) { unanswered + 1 } else { 0 }
+    }
+
     Console.print(layout.line(flight, outcome))
     totals.add(outcome)
   }
@@ -145,12 +147,13 @@ spec fn has_unfinished_flight() -> Bool {
 
 spec fn unanswered_flights() -> Int {
   reconcile.reconcile_flight.calls.count(call => {
-    call.result is :failed(trouble) | :unconfirmed(trouble) and trouble.is_unanswered
+    call.result is :conflicting_in_feed(_, _, true)
+      or (call.result is :failed(trouble) | :unconfirmed(trouble) and trouble.is_unanswered)
   })
 }
 
 spec fn has_conflicting_flight() -> Bool {
-  reconcile.reconcile_flight returned :conflicting_in_feed(_, _)
+  reconcile.reconcile_flight returned :conflicting_in_feed(_, _, _)
     | :conflicting(_, _)
     | :conflicting_in_doubt(_, _)
 }

@@ -179,6 +179,8 @@ fn with_servers(scene: fn()) {
   scenarios.run(main, autostart: false, settings: variables, scene)
 }
 
+fn methods() -> List<Text> { Peers.requests.map(request => request.route[0]) }
+
 // RG1 crosses midnight, and has a late estimate and a duplicate.
 fn add_good_flight() {
   Peers.add_message("RG1", "off_block", "actual", "2341", issued: "01T23:42")
@@ -462,7 +464,7 @@ fn expect_held_back(cell: Str, event: Str) {
   run = run_command("2027-03-01")
   line = run.stdout.lines()[1]
   expect line.contains(" {cell} ") and line.ends_with("CONFLICT: {event} may be on the wrong day")
-  expect run.exit_code == 1 and Peers.requests.is_empty()
+  expect run.exit_code == 1 and methods() == ["GET"]
 }
 
 fn expect_corrected_to(cell: Str) {
@@ -632,21 +634,36 @@ fn flights_asked_for() -> List<Text> {
   Set.of(Peers.requests.map(request => request.route[4])).keys()
 }
 
+fn add_ten_flights() {
+  for number in 1..=10 { add_flight("RG{number}", has_conflict: number is 2 | 7) }
+}
+
+test "a minute of 429s that each name a wait of a second doesn't stop the day" {
+  add_ten_flights()
+  Peers.busy_spells = [1m]
+  Peers.busy_reply = asking_for_wait(429, 1)
+  with_servers(() => {
+    run = run_command("2027-03-01")
+    expect run.stdout.ends_with("10 flights: 8 merged (8 corrected, 0 unchanged), 2 conflicting\n")
+    expect run.exit_code == 1
+  })
+}
+
 test "after three flights get only 503s, the rest aren't tried" {
+  add_ten_flights()
   for number in 1..=10 {
-    add_flight("RG{number}", has_conflict: number is 2 | 7)
     Peers.refusals["GET RG{number}"] = FakeResponse { status: 503 }
   }
 
   with_servers(() => {
     run = run_command("2027-03-01")
-    expect flights_asked_for() == ["RG1", "RG3", "RG4"] and Peers.requests.size == 3 * 4
+    expect flights_asked_for() == ["RG1", "RG2", "RG3"] and Peers.requests.size == 3 * 4
 
     lines = run.stdout.lines()
     for number in 1..=10 {
       expect lines[number].starts_with("RG{number} ")
       expect lines[number].ends_with(match number {
-        1 | 3 | 4 => "FAILED: can't fetch its record: the peer responded with 503"
+        1 | 3 => "FAILED: can't fetch its record: the peer responded with 503"
         2 | 7 => "CONFLICT: airborne is before off-block"
         else => not_tried
       })
@@ -685,6 +702,8 @@ test "a server that never answers costs a long day no more than three flights' t
 table Fate          | call: Str | status: Int | verdict: Str {
   corrected         | ""        | 200         | "corrected, now"
   feed_conflict     | ""        | 200         | "CONFLICT: "
+  feed_conflict_404 | "GET"     | 404         | "CONFLICT: "
+  feed_conflict_503 | "GET"     | 503         | "CONFLICT: "
   record_conflict   | ""        | 200         | "CONFLICT: "
   no_record         | "GET"     | 404         | "FAILED: can't fetch"
   bad_record        | "GET"     | 200         | "FAILED: can't fetch"
@@ -703,10 +722,14 @@ table Fate          | call: Str | status: Int | verdict: Str {
   post_late         | "POST"    | 504         | "UNCONFIRMED: "
 }
 
+fn Fate.has_feed_conflict(self) -> Bool {
+  self is :feed_conflict | :feed_conflict_404 | :feed_conflict_503
+}
+
 // Runs a day whose flights have these fates, and checks each line and request against the rule.
 fn expect_day_of(fates: [Fate]) {
   for number, fate in fates {
-    add_flight("RG{number}", has_conflict: fate is :feed_conflict)
+    add_flight("RG{number}", has_conflict: fate.has_feed_conflict())
     Peers.refusals["{fate.call} RG{number}"] = FakeResponse { status: fate.status }
     if fate is :record_conflict {
       report = `"kind":"actual","time":"2027-03-01T23:00:00Z","issued":"2027-03-01T23:00:00Z"`
@@ -722,13 +745,13 @@ fn expect_day_of(fates: [Fate]) {
   var asked = List<Fate>()
   for number, fate in fates {
     has_stopped = asked.last_items(3).count(last => last.status is 0 | 429 | 502..=504) == 3
-    is_asked = fate is not :feed_conflict and not has_stopped
+    is_asked = not has_stopped
     if is_asked { asked.push(fate) }
 
     expect flights_asked_for().has("RG{number}") == is_asked
     expect lines[number + 1].starts_with("RG{number} ")
     expect lines[number + 1].contains(
-      if is_asked or fate is :feed_conflict { fate.verdict } else { not_tried }
+      if is_asked or fate.has_feed_conflict() { fate.verdict } else { not_tried }
     )
   }
 
@@ -736,8 +759,12 @@ fn expect_day_of(fates: [Fate]) {
   expect lines[fates.size + 1].starts_with("{fates.size} flights: {merged} merged ")
 }
 
-test "each kind of result adds to the row, breaks it or leaves it alone" {
+test "each kind of result adds to the row or breaks it" {
   expect_day_of([:fetch_lost, :fetch_lost, each(Fate.all), :fetch_lost, :corrected])
+}
+
+test "once it has stopped asking, a conflict within the feed doesn't start it again" {
+  expect_day_of([:fetch_lost, :fetch_lost, :feed_conflict_503, :feed_conflict, :corrected])
 }
 
 test "on any day, it stops asking just when three flights in a row have gone unanswered" (

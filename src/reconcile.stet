@@ -2,7 +2,7 @@
 import tasks
 import ./conflicts { Conflict }
 import ./movements { Correction, Movements, Record, Trouble }
-import ./rulings { unruled }
+import ./rulings { is_feed_sound, is_found_in, unruled }
 import ./timeline { Event, Flight, Message, Timeline, keeps_actuals, merge }
 
 const max_rounds = 5
@@ -11,8 +11,8 @@ const first_pause = 500ms  // It doubles after each round.
 pub type Outcome =
   | corrected(Record)
   | unchanged(Record)
-  | conflicting_in_feed(Timeline, Conflict)  // The server wasn't asked.
-  | conflicting(Timeline, Conflict)  // with the server's record
+  | conflicting_in_feed(Timeline, Conflict, is_unanswered: Bool)  // There's no record to go by.
+  | conflicting(Timeline, Conflict)  // in spite of any rulings in the record, or with the record
   | conflicting_in_doubt(Timeline, Conflict)  // An earlier correction may have been taken.
   | failed(Trouble)  // The record is as it was.
   | unconfirmed(Trouble)  // A correction was posted, and may or may not have been taken.
@@ -39,8 +39,8 @@ pub fn reconcile_flight(
 
   // No correction has a conflict of any kind, within the feed or between the feed and the record.
   claim before Movements.post(_, correction) {
-    is_feed_sound(messages)
-      and last Movements.fetch(flight) returned :found(record)
+    last Movements.fetch(flight) returned :found(record)
+      and is_feed_sound(unruled(record.times, messages))
       and conflicts.is_sound(correction.times, record.times, unruled(record.times, messages))
   }
 
@@ -67,10 +67,12 @@ pub fn reconcile_flight(
         and conflicts.is_in_order(record.times))
   }
 
-  // Messages that conflict are reported as a conflict, and nothing is posted.
-  claim if not is_feed_sound(messages) {
-    result is :conflicting_in_feed(_, _) and Movements.post never called
-  }
+  // With no ruling, messages that conflict are reported as a conflict, and nothing is posted.
+  claim is_feed_sound(messages)
+    or has_fetched_ruling()
+    or (result is :conflicting_in_feed(times, _, _) | :conflicting(times, _)
+      and times == merge(Timeline {}, messages)
+      and Movements.post never called)
 
   // Each time that's posted was already in the record, or is from a message that isn't doubtful.
   claim before Movements.post(_, correction) {
@@ -83,16 +85,18 @@ pub fn reconcile_flight(
     }
   }
 
-  // A doubtful message that hasn't been replaced is reported ahead of any other conflict, and of
-  // any later event's.
+  // With no ruling, a doubtful message that hasn't been replaced is reported ahead of any other
+  // conflict, and of any later event's.
   claim every message in messages {
-    if message.is_doubtful and not is_replaced(message, messages) {
-      result is :conflicting_in_feed(_, :doubtful_day(event)) and Int(event) <= Int(message.event)
+    if message.is_doubtful and not is_replaced(message, messages) and not has_fetched_ruling() {
+      result is :conflicting_in_feed(_, :doubtful_day(event), _)
+          | :conflicting(_, :doubtful_day(event))
+        and Int(event) <= Int(message.event)
     }
   }
 
   // A conflict is only reported if it's a real one, within the feed or with the latest fetch.
-  claim if result is :conflicting_in_feed(times, conflict) {
+  claim if result is :conflicting_in_feed(times, conflict, _) {
     is_found_in(Timeline {}, messages, times, conflict)
   }
 
@@ -102,8 +106,10 @@ pub fn reconcile_flight(
 
   // A server that's down isn't asked, and that's the only reason not to try a sound flight.
   claim (result is :not_tried) == (is_server_down and is_feed_sound(messages))
-  claim if result is :not_tried | :conflicting_in_feed(_, _) {
+  claim if is_server_down {
     Movements.fetch never called and Movements.post never called
+  } else {
+    Movements.fetch called
   }
 
   // A flight only counts as merged if the server accepted its times, or showed that it has them.
@@ -115,12 +121,17 @@ pub fn reconcile_flight(
   claim fits_the_replies(result)
   claim Movements.post.calls.size <= 5
 
-  from_feed = merge(Timeline {}, messages)
-  if conflicts.find(from_feed, Timeline {}, messages) is some(conflict) {
-    return :conflicting_in_feed(from_feed, conflict)
+  if is_server_down {
+    return conflict_in_feed(messages, is_unanswered: false) else :not_tried
   }
 
-  if is_server_down { :not_tried } else { correct_record(flight, messages) }
+  correct_record(flight, messages)
+}
+
+// A conflict within the feed stands until a record has been fetched, whose rulings may settle it.
+fn conflict_in_feed(messages: [Message], is_unanswered: Bool) -> Outcome? {
+  (times, conflict) = rulings.assess(Timeline {}, messages)
+  :conflicting_in_feed(times, try conflict, is_unanswered)
 }
 
 // Each round starts from a new fetch, so whatever happened to the record meanwhile is merged in.
@@ -134,7 +145,7 @@ fn correct_record(flight: Flight, messages: [Message]) -> Outcome {
   }
 
   claim fits_the_replies(result)
-  claim result is not :conflicting_in_feed(_, _) | :not_tried
+  claim result is not :not_tried
 
   var newest_revision: Int? = none
   var is_newest_rejected = false
@@ -155,12 +166,19 @@ fn correct_record(flight: Flight, messages: [Message]) -> Outcome {
 
     if round > 0 and tasks.sleep(first_pause * (1 << (round - 1))) is not :woke { break }
 
-    record = match Movements.fetch(flight) {
-      :found(found) => found
-      :failed(trouble) =>
-        return give_up(explained("can't fetch its record", trouble), may_have_posted)
-      :timed_out | :canceled | :malformed =>
-        return give_up(unanswered("can't fetch its record"), may_have_posted)
+    fetched = Movements.fetch(flight)
+    :found(record) = fetched else {
+      trouble = if fetched is :failed(cause) {
+        explained("can't fetch its record", cause)
+      } else {
+        unanswered("can't fetch its record")
+      }
+
+      if round == 0 and conflict_in_feed(messages, trouble.is_unanswered) is some(outcome) {
+        return outcome
+      }
+
+      return give_up(trouble, may_have_posted)
     }
 
     problem.is_unanswered = false  // This fetch is now the last request, even if it's ignored.
@@ -226,12 +244,10 @@ fn unanswered(reason: Str) -> Trouble { Trouble { reason, is_unanswered: true } 
 
 // ## What's proved
 
-spec fn is_feed_sound(messages: [Message]) -> Bool {
-  conflicts.is_sound(merge(Timeline {}, messages), Timeline {}, messages)
-}
-
-spec fn is_sound_with(base: Timeline, messages: [Message]) -> Bool {
-  conflicts.is_sound(merge(base, messages), base, messages)
+spec fn has_fetched_ruling() -> Bool {
+  any Movements.fetch(_) returned answer {
+    answer is :found(record) and any event: Event { record.times.ruling(event) is not none }
+  }
 }
 
 spec fn is_replaced(message: Message, messages: [Message]) -> Bool {
@@ -269,15 +285,6 @@ proof fn undisputed_actuals_stand(base: Timeline, messages: [Message]) {
   claim only_later_actuals_overrule(base, merge(base, messages))
 }
 
-spec fn is_found_in(
-  base: Timeline,
-  messages: [Message],
-  times: Timeline,
-  conflict: Conflict,
-) -> Bool {
-  times == merge(base, messages) and conflicts.is_real(conflict, times, base, messages)
-}
-
 spec fn is_found_in_fetch(
   flight: Flight,
   messages: [Message],
@@ -285,7 +292,7 @@ spec fn is_found_in_fetch(
   conflict: Conflict,
 ) -> Bool {
   last Movements.fetch(flight) returned :found(record)
-    and is_found_in(record.times, unruled(record.times, messages), times, conflict)
+    and is_found_in(record.times, messages, times, conflict)
 }
 
 // The messages don't conflict with the latest fetch, and have nothing to add to this record, which
@@ -294,7 +301,7 @@ spec fn is_settled(flight: Flight, messages: [Message], record: Record) -> Bool 
   conflicts.is_in_order(record.times)
     and last Movements.fetch(flight) returned :found(fetched)
     and may_be_latest(fetched.revision)
-    and is_sound_with(fetched.times, unruled(fetched.times, messages))
+    and rulings.is_sound(fetched.times, messages)
     and record.times.has_same_times(merge(record.times, unruled(record.times, messages)))
     and is_on_server(flight, record)
 }
@@ -309,7 +316,7 @@ spec fn is_on_server(flight: Flight, record: Record) -> Bool {
 spec fn fits_the_replies(outcome: Outcome) -> Bool {
   match outcome {
     :corrected(_) => was_accepted() or is_in_doubt()
-    :unchanged(_) | :conflicting_in_feed(_, _) | :conflicting(_, _) | :not_tried =>
+    :unchanged(_) | :conflicting_in_feed(_, _, _) | :conflicting(_, _) | :not_tried =>
       not was_accepted() and not is_in_doubt()
     :failed(_) => not was_accepted() and not is_in_doubt() and had_trouble()
     :unconfirmed(_) | :conflicting_in_doubt(_, _) => not was_accepted() and is_in_doubt()

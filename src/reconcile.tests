@@ -3,7 +3,7 @@ import fake_net
 import json
 import time
 import ./feed
-import ./samples { actual, estimate }
+import ./samples { actual, estimate, ruling }
 import ./scripted { Exchange, Reply, with_replies }
 import ./summary
 import ./timeline { Kind, Report }
@@ -71,10 +71,45 @@ test "the server's actuals survive a feed that only has estimates" {
   expect Movements.record == record_of(8, on_record[..] + [landing])
 }
 
-test "a conflict in the feed is reported without asking the server" {
-  outcome = reconcile_flight("RG1", [actual(:off_block, "10:10"), actual(:airborne, "10:00")])
-  expect outcome is :conflicting_in_feed(_, :out_of_order(:off_block, :airborne))
-  expect Movements.fetch never called and Movements.post never called
+fn disorder() -> List<Message> { [actual(:off_block, "10:10"), actual(:airborne, "10:00")] }
+
+test "a conflict in the feed is fetched, and stands if the record has no ruling" {
+  mended = [actual(:off_block, "09:50", issued: "12:00"), actual(:landed, "11:00")]
+  if each(false, true) { Movements.record = record_of(7, mended) }
+  expect reconcile_flight("RG1", disorder())
+    == :conflicting(merge(Timeline {}, disorder()), :out_of_order(:off_block, :airborne))
+  expect Movements.fetch.calls.size == 1 and Movements.post never called
+}
+
+test "a conflict in the feed stands if the record can't be fetched, or isn't asked for" {
+  Movements.record.times.off_block = ruling("09:50", "tower log")
+  (answer, is_server_down, is_unanswered) = each(
+    (Movements.fetch.failed(Trouble { reason: "404" }), false, false),
+    (Movements.fetch.timed_out, false, true),
+    (Movements.fetch.timed_out, true, false),
+  )
+  Movements.fetch.answer_next(answer)
+  times = merge(Timeline {}, disorder())
+  expect reconcile_flight("RG1", disorder(), is_server_down: is_server_down)
+    == :conflicting_in_feed(times, :out_of_order(:off_block, :airborne), is_unanswered)
+  expect Movements.fetch.calls.is_empty() == is_server_down and Movements.post never called
+}
+
+test "a ruling in the record settles a conflict in the feed" {
+  Movements.record.times.off_block = ruling("09:50", "tower log")
+  times = Timeline { ..Movements.record.times, airborne: actual(:airborne, "10:00").report }
+  expect reconcile_flight("RG1", disorder()) == :corrected(Record { revision: 2, times })
+}
+
+test "once a ruling has settled a conflict, a fetch that fails isn't reported as that conflict" {
+  Movements.record.times.off_block = ruling("09:50", "tower log")
+  Movements.fetch.answer_next(:found(Movements.record))
+  Movements.fetch.answer_next(:timed_out)
+  is_in_doubt = each(false, true)
+  Movements.post.answer_next(if is_in_doubt { :timed_out } else { :outdated })
+  trouble = unanswered("can't fetch its record")
+  expect reconcile_flight("RG1", disorder())
+    == if is_in_doubt { :unconfirmed(trouble) } else { :failed(trouble) }
 }
 
 test "a conflict with the server's record isn't posted" {

@@ -13,9 +13,52 @@ pub fn unruled(base: Timeline, messages: [Message]) -> List<Message> {
   messages.filter(message => base.ruling(message.event) is none)
 }
 
+fn only_rulings(base: Timeline) -> Timeline {
+  Timeline {
+    off_block: base.ruling(:off_block),
+    airborne: base.ruling(:airborne),
+    landed: base.ruling(:landed),
+    on_block: base.ruling(:on_block),
+  }
+}
+
 // Returns `base` brought up to date by the messages that still count, and any conflict in that.
 pub fn assess(base: Timeline, messages: [Message]) -> (Timeline, Conflict?) {
   counted = unruled(base, messages)
+
+  // Nothing in a record but a ruling settles a conflict within the feed.
+  if conflicts.find(merge(Timeline {}, counted), Timeline {}, counted) is some(conflict) {
+    return (merge(only_rulings(base), counted), conflict)
+  }
+
   times = merge(base, counted)
   (times, conflicts.find(times, base, counted))
+}
+
+// ## What's proved
+
+// The messages that count conflict neither with each other nor with `base`.
+pub spec fn is_sound(base: Timeline, messages: [Message]) -> Bool {
+  counted = unruled(base, messages)
+  is_feed_sound(counted) and conflicts.is_sound(merge(base, counted), base, counted)
+}
+
+pub spec fn is_feed_sound(messages: [Message]) -> Bool {
+  conflicts.is_sound(merge(Timeline {}, messages), Timeline {}, messages)
+}
+
+// The conflict is a real one, among the messages that count or else between them and `base`.
+pub spec fn is_found_in(
+  base: Timeline,
+  messages: [Message],
+  times: Timeline,
+  conflict: Conflict,
+) -> Bool {
+  counted = unruled(base, messages)
+  if is_feed_sound(counted) {
+    times == merge(base, counted) and conflicts.is_real(conflict, times, base, counted)
+  } else {
+    times == merge(only_rulings(base), counted)
+      and conflicts.is_real(conflict, merge(Timeline {}, counted), Timeline {}, counted)
+  }
 }

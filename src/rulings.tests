@@ -24,3 +24,10 @@ test "the other events' messages are merged, and have to be in order with a ruli
     == (Timeline { ..ruled(:airborne), landed: landed.report }, none)
   expect assess(ruled(:on_block), [landed]).1 == :out_of_order(:landed, :on_block)
 }
+
+test "a conflict among the other events' messages stands, even if the record has mended it" {
+  (landed, on_block) = (actual(:landed, "11:00"), actual(:on_block, "10:55"))
+  base = Timeline { ..ruled(:airborne), on_block: actual(:on_block, "11:05").report }
+  times = Timeline { ..ruled(:airborne), landed: landed.report, on_block: on_block.report }
+  expect assess(base, [landed, on_block]) == (times, :out_of_order(:landed, :on_block))
+}

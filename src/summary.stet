@@ -18,7 +18,7 @@ pub fn Totals.add(edit self, outcome: Outcome) {
   match outcome {
     :corrected(_) => @corrected += 1
     :unchanged(_) => @unchanged += 1
-    :conflicting_in_feed(_, _) | :conflicting(_, _) | :conflicting_in_doubt(_, _) =>
+    :conflicting_in_feed(_, _, _) | :conflicting(_, _) | :conflicting_in_doubt(_, _) =>
       @conflicting += 1
     :failed(_) | :not_tried => @failed += 1
     :unconfirmed(_) => @unconfirmed += 1
@@ -60,7 +60,7 @@ pub fn Layout.line(self, flight: Flight, outcome: Outcome) -> Text {
   (times, verdict) = match outcome {
     :corrected(record) => (some(record.times), "corrected, now revision {record.revision}")
     :unchanged(record) => (some(record.times), "unchanged at revision {record.revision}")
-    :conflicting_in_feed(merged, conflict) | :conflicting(merged, conflict) =>
+    :conflicting_in_feed(merged, conflict, _) | :conflicting(merged, conflict) =>
       (some(merged), "CONFLICT: {@describe(conflict)}")
     :conflicting_in_doubt(merged, conflict) =>
       (some(merged), "CONFLICT: {@describe(conflict)}; an earlier correction may have been taken")

@@ -41,7 +41,10 @@ test "each outcome is counted under its own name" {
       Outcome.conflicting_in_doubt(Timeline {}, :ahead_of_its_message(:landed)),
       Totals { conflicting: 2 },
     ),
-    (Outcome.conflicting_in_feed(Timeline {}, :doubtful_day(:landed)), Totals { conflicting: 2 }),
+    (
+      Outcome.conflicting_in_feed(Timeline {}, :doubtful_day(:landed), false),
+      Totals { conflicting: 2 },
+    ),
     (Outcome.not_tried, Totals { failed: 2 }),
     (Outcome.failed(Trouble { reason: "down" }), Totals { failed: 2 }),
     (Outcome.unconfirmed(Trouble { reason: "lost" }), Totals { unconfirmed: 2 }),
