@@ -7,9 +7,16 @@ import ./minutes { Minute }
 import ./timeline { Event, Flight, Kind, Message, Report }
 
 // What the feed has for one day. The flights are in the order of their first messages.
-pub data Day {
-  flights: Map<Flight, List<Message>> = Map(),
-  unreadable: List<Text> = [],  // what's wrong with each message that was left out
+pub data Day { flights: Map<Flight, List<Message>> = Map(), unreadable: List<Unreadable> = [] }
+
+// A message that was left out. It has a flight if that much of it could be read.
+pub data Unreadable { flight: Flight?, problem: Text }
+
+// Returns a day of just this flight, even if the feed doesn't have it.
+pub fn Day.only(self, flight: Flight) -> Day {
+  var day = Day { unreadable: @unreadable.filter(message => message.flight == flight) }
+  day.flights[flight] = @flights.get(flight) else []
+  day
 }
 
 data FeedMessage is Json {
@@ -87,9 +94,12 @@ fn parse_message(item: json.Node) -> (Flight, Message) fails json.Error {
   (sent.flight, Message { event: sent.event, report, is_doubtful })
 }
 
-fn describe_unreadable(item: json.Node, problem: json.Error) -> Text {
-  flight = item.at("flight").decode<Flight>() catch _ { return "{problem}" }
-  "{problem} (flight {flight})"
+fn describe_unreadable(item: json.Node, problem: json.Error) -> Unreadable {
+  flight = item.at("flight").decode<Flight>() catch _ {
+    return Unreadable { flight: none, problem: "{problem}" }
+  }
+
+  Unreadable { flight, problem: "{problem} (flight {flight})" }
 }
 
 // ## What's proved

@@ -32,7 +32,7 @@ test "a flight's name may have small letters and hyphens" {
 fn complaint(part: Str, replacement: Str) -> Text {
   day = day_of([airborne, airborne.replace(part, replacement)])
   expect day.flights.size == 1 and day.flights["RG1"].size == 1
-  day.unreadable.join("\n")
+  day.unreadable.map(message => message.problem).join("\n")
 }
 
 test complaint {

@@ -1,4 +1,4 @@
-// reconcile DATE [--requests N] [--per DURATION]
+// reconcile DATE [--show FLIGHT] [--requests N] [--per DURATION]
 //
 // Merges a day's movement messages into one timeline for each flight, and corrects the movements
 // server's records. FEED_URL and MOVEMENTS_URL say where the two servers are.
@@ -10,10 +10,12 @@ import rate_limit
 import settings
 import time
 import web
+import ./evidence
 import ./feed
 import ./movements { Movements }
 import ./reconcile { Outcome }
 import ./summary { Layout, Totals }
+import ./timeline { Flight, Timeline }
 
 // Every correction goes through the function that has the claims about them.
 claim never uses Movements.post except [reconcile.reconcile_flight]
@@ -24,6 +26,7 @@ claim never uses web.Http.send except [feed.fetch_day, Movements.fetch, Movement
 // Reconciles a day's flight movements. Set FEED_URL and MOVEMENTS_URL to the two servers.
 data Options {
   date: time.Date,             // the day of the flights, such as 2027-03-01
+  show: Flight?,               // list this flight's messages and record, and post nothing
   requests: RequestCount = 5,  // the most requests to send the movements server in one period
   per: Period = 1s,            // the length of that period
 }
@@ -32,7 +35,7 @@ data Options {
 type RequestCount = Int where 1 <= it <= 0x7fff_ffff
 type Period = Duration where 0s < it <= 24h * 366, "must be more than 0s, and at most a year"
 
-Options is cli.Cli { date as "DATE" }
+Options is cli.Cli { date as "DATE", show as "--show FLIGHT" }
 
 table Exit     | code: u8 {
   reconciled   | 0
@@ -62,6 +65,28 @@ fn went_unanswered(outcome: Outcome) -> Bool {
   }
 }
 
+fn report_unreadable(day: feed.Day) {
+  for message in day.unreadable { io.print_error("reconcile: left out {message.problem}") }
+}
+
+fn show_flight(date: time.Date, day: feed.Day, flight: Flight) -> Exit {
+  claim never uses Movements.post
+  claim result == if Movements.fetch returned :found(_) { Exit.reconciled } else { Exit.incomplete }
+
+  own = day.only(flight)
+  report_unreadable(own)
+
+  var exit = Exit.reconciled
+  recorded = reconcile.fetch_record(flight).times catch trouble {
+    io.print_error("reconcile: {flight}: {trouble.reason}")
+    exit = :incomplete
+    Timeline {}
+  }
+
+  for line in evidence.lines(date, own.flights[flight], recorded) { Console.print(line) }
+  exit
+}
+
 fn reconcile_day(date: time.Date, day: feed.Day) -> Totals {
   // Each flight is reconciled, with its own messages.
   claim every flight, _ in day.flights { reconcile.reconcile_flight(flight) called }
@@ -82,7 +107,7 @@ fn reconcile_day(date: time.Date, day: feed.Day) -> Totals {
   claim (result.conflicting > 0) == has_conflicting_flight()
   claim result.unreadable_messages == day.unreadable.size
 
-  for problem in day.unreadable { io.print_error("reconcile: left out {problem}") }
+  report_unreadable(day)
 
   var totals = Totals { unreadable_messages: day.unreadable.size }
   var unanswered = 0
@@ -108,9 +133,14 @@ fn reconcile_day(date: time.Date, day: feed.Day) -> Totals {
 
 fn run(options: Options) -> u8 {
   claim after feed.fetch_day(_, _) returned day {
-    (every flight, _ in day.flights { reconcile.reconcile_flight(flight) called })
-      and result == due_exit_code(day)
+    if options.show is none {
+      (every flight, _ in day.flights { reconcile.reconcile_flight(flight) called })
+        and result == due_exit_code(day)
+    }
   }
+
+  // `--show` changes nothing.
+  claim if options.show is not none { reconcile.reconcile_flight never called }
 
   claim feed.fetch_day returned _ or result is 2 | 3
 
@@ -128,6 +158,7 @@ fn run(options: Options) -> u8 {
 
   max_rate = rate_limit.WindowLimit { n: options.requests, per: options.per }
   with Movements = movements.Server.new(movements_site, options.date, max_rate) {
+    if options.show is some(flight) { return show_flight(options.date, day, flight).code }
     exit_for(reconcile_day(options.date, day)).code
   }
 }

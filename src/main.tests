@@ -37,6 +37,7 @@ fn Quota.allows(edit self, now: Moment) -> Bool {
 }
 
 shared type Servers {
+  date: Text = "2027-03-01",
   messages: List<Text> = [],
   records: Map<Text, FakeRecord> = Map(),
   fetched: Set<(Text, Int)> = Set(),  // each flight and revision that has been given out
@@ -88,11 +89,12 @@ Servers is Peers {
 
 fn Servers.serve(edit self, request: PeerRequest) -> FakeResponse {
   match (request.peer, request.route) {
-    ("feed", ["GET", "days", "2027-03-01", "messages"]) => FakeResponse {
+    ("feed", ["GET", "days", date, "messages"]) if date == @date => FakeResponse {
       body: json.object().raw_list("messages", @messages).finish(),
     }
-    ("movements", ["GET", "days", "2027-03-01", "flights", flight]) => @fetch(flight, request)
-    ("movements", ["POST", "days", "2027-03-01", "flights", flight, "corrections"]) =>
+    ("movements", ["GET", "days", date, "flights", flight]) if date == @date =>
+      @fetch(flight, request)
+    ("movements", ["POST", "days", date, "flights", flight, "corrections"]) if date == @date =>
       @correct(flight, request)
     else => FakeResponse { status: 404 }
   }
@@ -805,5 +807,81 @@ test "only an actual that has text in `ruling` is one, and any other goes back a
     run = run_command("2027-03-01")
     expect run.exit_code == 0 and run.stdout.contains(" 23:41 ") == not cell.starts_with("*")
     expect Peers.records["RG1"].revision == if cell.starts_with("*") { 2 } else { 3 }
+  })
+}
+
+// ## Looking into a conflict
+
+// Adds a message to the feed for 2026-12-01, a day that's long past on the simulated clock.
+fn add_past(flight: Str, event: Str, kind: Str, time: Str, issued: Str, reference: Str = "10:00") {
+  Peers.date = "2026-12-01"
+  _ = Peers.records.get_or_insert(flight, FakeRecord {})
+  message = json.object()
+    .put("flight", flight)
+    .put("event", event)
+    .put("kind", kind)
+    .put("time", time)
+    .put("reference", "2026-12-01T{reference}:00Z")
+    .put("issued", "{issued}:00Z")
+  Peers.messages.push(message.finish())
+}
+
+fn add_mistyped_flight() {
+  add_past("RG2", "off_block", "estimate", "1000", issued: "2026-12-01T09:00")
+  for _ in 0..2 {
+    add_past("RG2", "off_block", "actual", "1050", issued: "2026-12-01T10:06")
+  }
+
+  add_past("RG2", "airborne", "actual", "1015", issued: "2026-12-01T10:16")
+}
+
+const mistyped_evidence = """
+  off-block  ~10:00     2026-12-01T09:00:00Z  feed
+  off-block  10:50      2026-12-01T10:06:00Z  feed
+  airborne   10:15      2026-12-01T10:16:00Z  feed
+
+  """
+
+test "a conflict is fetched once and isn't posted, and --show lists its messages" {
+  add_mistyped_flight()
+  with_servers(() => {
+    run = run_command("2026-12-01")
+    expect run.stdout.contains("CONFLICT: airborne is before off-block")
+    expect run.exit_code == 1 and methods() == ["GET"]
+
+    expect run_command("2026-12-01 --show RG2") == CommandResult { stdout: mistyped_evidence }
+    expect methods() == ["GET", "GET"]
+  })
+}
+
+test "--show still lists the messages without the record, but nothing without the feed" {
+  add_mistyped_flight()
+  Peers.refusals["GET RG2"] = FakeResponse { status: each(404, 503, 200) }
+  with_servers(() => {
+    run = run_command("2026-12-01 --show RG2")
+    expect run.exit_code == 3 and run.stdout == mistyped_evidence
+    expect run.stderr.starts_with("reconcile: RG2: can't fetch its record: ")
+
+    set_peer("feed", :status(503))
+    unfed = run_command("2026-12-01 --show RG2")
+    expect unfed.exit_code == 3 and unfed.stdout == ""
+  })
+}
+
+test "--show reports only its own flight's unreadable messages, even if it has no others" {
+  add_mistyped_flight()
+  for flight in ["RG4", "RG44", "?"] {
+    add_past(flight, "landed", "actual", "2460", issued: "2026-12-01T12:00")
+  }
+
+  Peers.records["RG4"].times =
+    `{"landed":{"kind":"actual","time":"2026-12-01T12:15:00Z","issued":"2026-12-01T12:16:00Z"}}`
+  with_servers(() => {
+    expect run_command("2026-12-01 --show RG4") == CommandResult {
+      stdout: "landed     12:15      2026-12-01T12:16:00Z  record\n",
+      stderr: "reconcile: left out \"messages[4].time\": must be HHMM or a timestamp (flight RG4)\n",
+    }
+
+    expect methods() == ["GET"]
   })
 }

@@ -39,6 +39,14 @@ pub fn Minute.containing(instant: Timestamp) -> Minute {
   Minute(instant.to_parts().0.floor_div(60))
 }
 
+// Writes HH:MM, with +1 or -1 if that's on the day after or before `date`.
+pub fn Minute.text_on(self, date: time.Date) -> Text {
+  of_day = time.time_of_day(@moment())
+  days = time.days_between(date, time.date(@moment()))
+  offset = if days > 0 { "+{days}" } else if days < 0 { "{days}" } else { "" }
+  "{of_day.hour.zero_pad(2)}:{of_day.minute.zero_pad(2)}{offset}"
+}
+
 // A count of minutes since midnight.
 pub type ClockTime = Int where 0 <= it < minutes_per_day
 

@@ -166,14 +166,7 @@ fn correct_record(flight: Flight, messages: [Message]) -> Outcome {
 
     if round > 0 and tasks.sleep(first_pause * (1 << (round - 1))) is not :woke { break }
 
-    fetched = Movements.fetch(flight)
-    :found(record) = fetched else {
-      trouble = if fetched is :failed(cause) {
-        explained("can't fetch its record", cause)
-      } else {
-        unanswered("can't fetch its record")
-      }
-
+    record = fetch_record(flight) catch trouble {
       if round == 0 and conflict_in_feed(messages, trouble.is_unanswered) is some(outcome) {
         return outcome
       }
@@ -230,6 +223,14 @@ fn correct_record(flight: Flight, messages: [Message]) -> Outcome {
   }
 
   give_up(problem, may_have_posted)
+}
+
+pub fn fetch_record(flight: Flight) -> Record {
+  match Movements.fetch(flight) {
+    :found(record) => record
+    :failed(trouble) => fail explained("can't fetch its record", trouble)
+    :timed_out | :canceled | :malformed => fail unanswered("can't fetch its record")
+  }
 }
 
 fn give_up(trouble: Trouble, may_have_posted: Bool) -> Outcome {

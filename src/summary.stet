@@ -1,9 +1,8 @@
 // What the analyst reads: a line for each flight, and the totals.
 import time
 import ./conflicts { Conflict }
-import ./minutes { Minute }
 import ./reconcile { Outcome }
-import ./timeline { Event, Flight, Timeline }
+import ./timeline { Event, Flight, Report, Timeline }
 
 pub data Totals {
   corrected: Int = 0,
@@ -45,7 +44,7 @@ fn counted(count: Int, noun: Str) -> Text { "{count} {noun}{if count == 1 { "" }
 // The lines are printed as the flights are done, so the columns are sized beforehand.
 pub type Layout { date: time.Date, flight_width: Size }
 
-const time_width = "~23:59+1".size + 1
+pub const time_width = "~23:59+1".size + 1
 
 pub fn Layout.new(date: time.Date, flights: [Flight]) -> Layout {
   longest = flights.map(flight => flight.size).max() else 0
@@ -70,36 +69,32 @@ pub fn Layout.line(self, flight: Flight, outcome: Outcome) -> Text {
       (none, "UNCONFIRMED: the correction may have been taken: {trouble.reason}")
   }
 
-  @row(flight, Event.all.map(event => times.map(known => @cell(known, event)) else ""), verdict)
+  @row(flight, Event.all.map(event => times.map(known => @cell_at(known, event)) else ""), verdict)
 }
 
 fn Layout.row(self, flight: Str, cells: [Text], verdict: Str) -> Text {
-  times = cells.map(cell => cell.pad_end(time_width)).join("  ")
+  times = cells.map(text => text.pad_end(time_width)).join("  ")
   "{flight.pad_end(@flight_width)}  {times}  {verdict}"
 }
 
-fn Layout.cell(self, times: Timeline, event: Event) -> Text {
-  report = times.at(event) else return "-"
-  match report.kind {
-    :estimate => "~{@clock(report.minute())}"
-    :actual if report.reason() is not none => "*{@clock(report.minute())}"
-    :actual => @clock(report.minute())
-  }
+fn Layout.cell_at(self, times: Timeline, event: Event) -> Text {
+  cell(@date, times.at(event) else return "-")
 }
 
-// Writes HH:MM, with +1 or -1 if that's on the day after or before the one that's being reconciled.
-fn Layout.clock(self, minute: Minute) -> Text {
-  of_day = time.time_of_day(minute.moment())
-  days = time.days_between(@date, time.date(minute.moment()))
-  offset = if days > 0 { "+{days}" } else if days < 0 { "{days}" } else { "" }
-  "{of_day.hour.zero_pad(2)}:{of_day.minute.zero_pad(2)}{offset}"
+pub fn cell(date: time.Date, report: Report) -> Text {
+  clock = report.minute().text_on(date)
+  match report.kind {
+    :estimate => "~{clock}"
+    :actual if report.reason() is not none => "*{clock}"
+    :actual => clock
+  }
 }
 
 fn Layout.describe(self, conflict: Conflict) -> Text {
   match conflict {
     :doubtful_day(event) => "{event.label} may be on the wrong day"
     :out_of_order(first, second) => "{second.label} is before {first.label}"
-    :disputed(event, other) => "{event.label} was also reported as {@clock(other)}"
+    :disputed(event, other) => "{event.label} was also reported as {other.text_on(@date)}"
     :ahead_of_its_message(event) => "{event.label} is over 12 hours after its message was issued"
   }
 }
