@@ -90,12 +90,12 @@ fn show_flight(date: time.Date, day: feed.Day, flight: Flight) -> Exit {
 fn reconcile_day(date: time.Date, day: feed.Day) -> Totals {
   // Each flight is reconciled, with its own messages.
   claim every flight, _ in day.flights { reconcile.reconcile_flight(flight) called }
-  claim before reconcile.reconcile_flight(flight, messages, _) {
+  claim before reconcile.reconcile_flight(flight, messages, _, _) {
     day.flights.has(flight) and day.flights[flight] == messages
   }
 
   // The server is never given up on until three flights have gone unanswered.
-  claim before reconcile.reconcile_flight(_, _, is_server_down) {
+  claim before reconcile.reconcile_flight(_, _, _, is_server_down) {
     if is_server_down { unanswered_flights() >= 3 }
   }
 
@@ -118,7 +118,7 @@ fn reconcile_day(date: time.Date, day: feed.Day) -> Totals {
     invariant unanswered <= unanswered_flights()
 
     is_server_down = unanswered >= max_unanswered
-    outcome = reconcile.reconcile_flight(flight, messages, is_server_down)
+    outcome = reconcile.reconcile_flight(flight, messages, is_server_down: is_server_down)
     if not is_server_down {
       unanswered = if went_unanswered(outcome) { unanswered + 1 } else { 0 }
     }

@@ -1,9 +1,10 @@
-// Brings one flight's record on the movements server up to date with its messages.
+// Brings one flight's record on the movements server up to date with its messages, and with
+// any rulings that the analyst has entered.
 import tasks
 import ./conflicts { Conflict }
 import ./movements { Correction, Movements, Record, Trouble }
-import ./rulings { is_feed_sound, is_found_in, unruled }
-import ./timeline { Event, Flight, Message, Timeline, keeps_actuals, merge }
+import ./rulings { Entered, is_feed_sound, is_found_in, overrule, unruled }
+import ./timeline { Event, Flight, Message, Timeline, keeps_actuals, merge, says_the_same }
 
 const max_rounds = 5
 const first_pause = 500ms  // It doubles after each round.
@@ -21,14 +22,16 @@ pub type Outcome =
 pub fn reconcile_flight(
   flight: Flight,
   messages: [Message],
+  entered: Entered = Timeline {},
   is_server_down: Bool = false,
 ) -> Outcome {
-  // A correction is for this flight, and is its latest fetch brought up to date by the messages.
+  // A correction is for this flight, and is its latest fetch brought up to date by the entered
+  // rulings, and then by the messages of the events that have no ruling.
   claim before Movements.post(posted, correction) {
     posted == flight
       and last Movements.fetch(flight) returned :found(record)
       and correction.supersedes == record.revision
-      and correction.times == merge(record.times, unruled(record.times, messages))
+      and correction.times == revised(overrule(record.times, entered), messages)
   }
 
   // Each correction has a fetch of its own, and never names a revision that's known to be stale.
@@ -38,26 +41,31 @@ pub fn reconcile_flight(
   }
 
   // No correction has a conflict of any kind, within the feed or between the feed and the record.
-  claim before Movements.post(_, correction) {
+  claim before Movements.post(_, _) {
     last Movements.fetch(flight) returned :found(record)
-      and is_feed_sound(unruled(record.times, messages))
-      and conflicts.is_sound(correction.times, record.times, unruled(record.times, messages))
+      and rulings.is_sound(overrule(record.times, entered), messages)
   }
 
   // Whatever the merge does, the server never loses an actual or gets actuals that are out of
-  // order, and an actual's time is only changed by one that was issued after it.
+  // order, and an actual's time is only changed by a ruling, or by one that was issued after it.
   claim before Movements.post(_, correction) {
     conflicts.is_in_order(correction.times)
       and last Movements.fetch(flight) returned :found(record)
-      and keeps_actuals(record.times, correction.times)
-      and only_later_actuals_overrule(record.times, correction.times)
+      and keeps_actuals(overrule(record.times, entered), correction.times)
+      and only_later_actuals_overrule(overrule(record.times, entered), correction.times)
       and correction.times.other_events == record.times.other_events
   }
 
-  // Whatever the messages say, a ruling goes back as it came, and no message becomes one.
+  // Whatever the messages say, a ruling goes back as it came, and no message becomes one. The only
+  // exception is an event that the analyst has just ruled on, which gets that ruling.
   claim before Movements.post(_, correction) {
     last Movements.fetch(flight) returned :found(record)
-      and every event: Event { correction.times.ruling(event) == record.times.ruling(event) }
+      and has_entered(correction.times, entered)
+      and every event: Event {
+        if entered.at(event) is none {
+          correction.times.ruling(event) == record.times.ruling(event)
+        }
+      }
   }
 
   // A record that's already right isn't posted to, so a duplicate or a second run changes nothing.
@@ -69,26 +77,33 @@ pub fn reconcile_flight(
 
   // With no ruling, messages that conflict are reported as a conflict, and nothing is posted.
   claim is_feed_sound(messages)
+    or entered != Timeline {}
     or has_fetched_ruling()
     or (result is :conflicting_in_feed(times, _, _) | :conflicting(times, _)
       and times == merge(Timeline {}, messages)
       and Movements.post never called)
 
-  // Each time that's posted was already in the record, or is from a message that isn't doubtful.
+  // Each time that's posted was already in the record, or has just been entered, or is from a
+  // message that isn't doubtful.
   claim before Movements.post(_, correction) {
     last Movements.fetch(flight) returned :found(record) and every event: Event {
-      correction.times.at(event) == record.times.at(event) or messages.any(message => {
-        message.event == event
-          and not message.is_doubtful
-          and correction.times.at(event) == some(message.report)
-      })
+      correction.times.at(event) == record.times.at(event)
+        or (entered.at(event) is not none and correction.times.at(event) == entered.at(event))
+        or messages.any(message => {
+          message.event == event
+            and not message.is_doubtful
+            and correction.times.at(event) == some(message.report)
+        })
     }
   }
 
   // With no ruling, a doubtful message that hasn't been replaced is reported ahead of any other
   // conflict, and of any later event's.
   claim every message in messages {
-    if message.is_doubtful and not is_replaced(message, messages) and not has_fetched_ruling() {
+    if message.is_doubtful
+        and not is_replaced(message, messages)
+        and entered == Timeline {}
+        and not has_fetched_ruling() {
       result is :conflicting_in_feed(_, :doubtful_day(event), _)
           | :conflicting(_, :doubtful_day(event))
         and Int(event) <= Int(message.event)
@@ -101,7 +116,7 @@ pub fn reconcile_flight(
   }
 
   claim if result is :conflicting(times, conflict) | :conflicting_in_doubt(times, conflict) {
-    is_found_in_fetch(flight, messages, times, conflict)
+    is_found_in_fetch(flight, messages, entered, times, conflict)
   }
 
   // A server that's down isn't asked, and that's the only reason not to try a sound flight.
@@ -114,7 +129,7 @@ pub fn reconcile_flight(
 
   // A flight only counts as merged if the server accepted its times, or showed that it has them.
   claim if result is :corrected(record) | :unchanged(record) {
-    is_settled(flight, messages, record)
+    is_settled(flight, messages, entered, record)
   }
 
   // The outcome is true to what became of the corrections.
@@ -125,7 +140,7 @@ pub fn reconcile_flight(
     return conflict_in_feed(messages, is_unanswered: false) else :not_tried
   }
 
-  correct_record(flight, messages)
+  correct_record(flight, messages, entered)
 }
 
 // A conflict within the feed stands until a record has been fetched, whose rulings may settle it.
@@ -135,13 +150,13 @@ fn conflict_in_feed(messages: [Message], is_unanswered: Bool) -> Outcome? {
 }
 
 // Each round starts from a new fetch, so whatever happened to the record meanwhile is merged in.
-fn correct_record(flight: Flight, messages: [Message]) -> Outcome {
+fn correct_record(flight: Flight, messages: [Message], entered: Entered) -> Outcome {
   claim if result is :corrected(record) | :unchanged(record) {
-    is_settled(flight, messages, record)
+    is_settled(flight, messages, entered, record)
   }
 
   claim if result is :conflicting(times, conflict) | :conflicting_in_doubt(times, conflict) {
-    is_found_in_fetch(flight, messages, times, conflict)
+    is_found_in_fetch(flight, messages, entered, times, conflict)
   }
 
   claim fits_the_replies(result)
@@ -167,7 +182,10 @@ fn correct_record(flight: Flight, messages: [Message]) -> Outcome {
     if round > 0 and tasks.sleep(first_pause * (1 << (round - 1))) is not :woke { break }
 
     record = fetch_record(flight) catch trouble {
-      if round == 0 and conflict_in_feed(messages, trouble.is_unanswered) is some(outcome) {
+      // An analyst who has entered a ruling has to be told why it wasn't made.
+      if round == 0
+          and entered == Timeline {}
+          and conflict_in_feed(messages, trouble.is_unanswered) is some(outcome) {
         return outcome
       }
 
@@ -185,14 +203,15 @@ fn correct_record(flight: Flight, messages: [Message]) -> Outcome {
     is_newest_rejected = false
 
     // The record may have reports that the feed doesn't, and a correction replaces all its times.
-    (times, found_conflict) = rulings.assess(record.times, messages)
+    base = overrule(record.times, entered)
+    (times, found_conflict) = rulings.assess(base, messages)
     if found_conflict is some(conflict) {
       if may_have_posted { return :conflicting_in_doubt(times, conflict) }
       return :conflicting(times, conflict)
     }
 
-    prove only_later_actuals_overrule(record.times, times) by {
-      undisputed_actuals_stand(record.times, unruled(record.times, messages))
+    prove only_later_actuals_overrule(base, times) by {
+      undisputed_actuals_stand(base, unruled(base, messages))
     }
 
     // A record that has the right minutes can still be out of order by its seconds.
@@ -245,6 +264,16 @@ fn unanswered(reason: Str) -> Trouble { Trouble { reason, is_unanswered: true } 
 
 // ## What's proved
 
+spec fn revised(base: Timeline, messages: [Message]) -> Timeline {
+  merge(base, unruled(base, messages))
+}
+
+spec fn has_entered(times: Timeline, entered: Entered) -> Bool {
+  every event: Event {
+    entered.at(event) is none or says_the_same(entered.at(event), times.ruling(event))
+  }
+}
+
 spec fn has_fetched_ruling() -> Bool {
   any Movements.fetch(_) returned answer {
     answer is :found(record) and any event: Event { record.times.ruling(event) is not none }
@@ -289,21 +318,23 @@ proof fn undisputed_actuals_stand(base: Timeline, messages: [Message]) {
 spec fn is_found_in_fetch(
   flight: Flight,
   messages: [Message],
+  entered: Entered,
   times: Timeline,
   conflict: Conflict,
 ) -> Bool {
   last Movements.fetch(flight) returned :found(record)
-    and is_found_in(record.times, messages, times, conflict)
+    and is_found_in(overrule(record.times, entered), messages, times, conflict)
 }
 
 // The messages don't conflict with the latest fetch, and have nothing to add to this record, which
-// the server has.
-spec fn is_settled(flight: Flight, messages: [Message], record: Record) -> Bool {
+// the server has, and which has the entered rulings.
+spec fn is_settled(flight: Flight, messages: [Message], entered: Entered, record: Record) -> Bool {
   conflicts.is_in_order(record.times)
     and last Movements.fetch(flight) returned :found(fetched)
     and may_be_latest(fetched.revision)
-    and rulings.is_sound(fetched.times, messages)
-    and record.times.has_same_times(merge(record.times, unruled(record.times, messages)))
+    and rulings.is_sound(overrule(fetched.times, entered), messages)
+    and record.times.has_same_times(revised(record.times, messages))
+    and has_entered(record.times, entered)
     and is_on_server(flight, record)
 }
 

@@ -187,6 +187,49 @@ test "a correction that had no answer is unconfirmed, and not failed" {
   expect reconcile_flight("RG1", [actual(:landed, "11:00")]) is :unconfirmed(_)
 }
 
+// ## Entering a ruling
+
+test "a ruling replaces whatever the record has for its event, even at the same minute" {
+  Movements.record.times.off_block = each(
+    estimate(:off_block, "09:50", issued: "23:00").report,
+    actual(:off_block, each("09:50", "09:55"), issued: each("13:00", "23:00")).report,
+    ruling("09:55", "tower log", issued: "23:00"),
+    ruling("09:50", "first look", issued: "23:00"),
+  )
+  entered = Timeline { off_block: ruling("09:50", "tower log") }
+  expect reconcile_flight("RG1", [], entered) == :corrected(Record { revision: 2, times: entered })
+  expect_posts_to_follow_fetches()
+}
+
+test "a ruling that the record already has is left as it is, even beside a new one" {
+  earlier = ruling("09:50", "tower log", issued: "11:00")
+  Movements.record.times.off_block = earlier
+  again = Timeline { off_block: ruling("09:50", "tower log") }
+  expect reconcile_flight("RG1", [], again) is :unchanged(_)
+
+  airborne = ruling("10:00", "tower log")
+  expect reconcile_flight("RG1", [], Timeline { ..again, airborne }) is :corrected(_)
+  expect Movements.record.times == Timeline { off_block: earlier, airborne }
+}
+
+test "a ruling isn't posted if the flight still has a conflict" {
+  entered = each(
+    Timeline { off_block: ruling("10:05", "tower log") },
+    Timeline { landed: ruling("11:00", "tower log") },
+    Timeline { off_block: ruling("09:50", "tower log"), airborne: ruling("09:49", "tower log") },
+  )
+  expect reconcile_flight("RG1", disorder(), entered)
+    is :conflicting(_, :out_of_order(:off_block, :airborne))
+  expect Movements.post never called
+}
+
+test "a ruling that can't be made without the record has failed, even if the feed has a conflict" {
+  Movements.fetch.answer_next(:timed_out)
+  report = ruling("09:50", "tower log")
+  entered = each(Timeline { off_block: report }, Timeline { landed: report })
+  expect reconcile_flight("RG1", disorder(), entered) is :failed(_)
+}
+
 // ## Whatever the true time was
 
 // A message as its sender knew it. `delay` is the true time, in minutes after the reference.

@@ -1,7 +1,33 @@
 // Rulings are times that an analyst has entered, and that the movements server keeps. One takes the
 // place of all of its event's messages.
 import ./conflicts { Conflict }
-import ./timeline { Event, Message, Timeline, merge }
+import ./timeline { Event, Message, Report, Timeline, is_same_time, merge, says_the_same }
+
+// The rulings that the analyst has entered for a flight in this run, of which there may be none.
+pub type Entered = Timeline where Event.all.all(event => it.at(event) == it.ruling(event))
+
+// Puts each entered ruling in place of whatever was recorded, unless that's the same ruling.
+pub fn overrule(recorded: Timeline, entered: Entered) -> Timeline {
+  claim every event: Event {
+    is_due =
+      entered.at(event) is not none and not says_the_same(entered.at(event), recorded.at(event))
+    result.at(event) == if is_due { entered.at(event) } else { recorded.at(event) }
+  }
+
+  claim result.other_events == recorded.other_events
+
+  Timeline {
+    ..recorded,
+    off_block: overrule_report(recorded.off_block, entered.off_block),
+    airborne: overrule_report(recorded.airborne, entered.airborne),
+    landed: overrule_report(recorded.landed, entered.landed),
+    on_block: overrule_report(recorded.on_block, entered.on_block),
+  }
+}
+
+fn overrule_report(recorded: Report?, entered: Report?) -> Report? {
+  if entered is none or is_same_time(entered, recorded) { recorded } else { entered }
+}
 
 // Returns the messages that still count, which are those for the events that have no ruling.
 pub fn unruled(base: Timeline, messages: [Message]) -> List<Message> {

@@ -93,13 +93,20 @@ pub fn Timeline.ruling(self, event: Event) -> Report? {
   if report.reason() is none { none } else { report }
 }
 
-// Returns true if each event has the same kind of report in both, for the same minute.
+// Returns true if each event has the same kind of report in both, for the same minute, and with the
+// same reason if it's a ruling.
 pub fn Timeline.has_same_times(self, other: Timeline) -> Bool {
   claim result == every event: Event { says_the_same(@at(event), other.at(event)) }
 
-  Event.all.all(event => {
-    @at(event)?.kind == other.at(event)?.kind and @at(event)?.minute() == other.at(event)?.minute()
-  })
+  Event.all.all(event => is_same_time(@at(event), other.at(event)))
+}
+
+pub fn is_same_time(first: Report?, second: Report?) -> Bool {
+  claim result == says_the_same(first, second)
+
+  first?.kind == second?.kind
+    and first?.minute() == second?.minute()
+    and first?.reason() == second?.reason()
 }
 
 // An actual beats an estimate, and otherwise the one that was issued later wins. The time breaks a
@@ -162,9 +169,9 @@ spec fn is_best(best: Report?, event: Event, held: Report?, messages: [Message])
     and messages.all(message => message.event != event or is_at_least(report, message.report))
 }
 
-spec fn says_the_same(first: Report?, second: Report?) -> Bool {
+pub spec fn says_the_same(first: Report?, second: Report?) -> Bool {
   match (first, second) {
-    (some(a), some(b)) => a.kind == b.kind and a.minute() == b.minute()
+    (some(a), some(b)) => a.kind == b.kind and a.minute() == b.minute() and a.reason() == b.reason()
     (none, none) => true
     else => false
   }
