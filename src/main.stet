@@ -1,4 +1,6 @@
-// reconcile DATE [--show FLIGHT] [--requests N] [--per DURATION]
+// reconcile DATE [--requests N] [--per DURATION]
+// reconcile DATE --show FLIGHT
+// reconcile DATE --settle FLIGHT --off-block TIME --why REASON
 //
 // Merges a day's movement messages into one timeline for each flight, and corrects the movements
 // server's records. FEED_URL and MOVEMENTS_URL say where the two servers are.
@@ -12,10 +14,12 @@ import time
 import web
 import ./evidence
 import ./feed
+import ./minutes { Minute }
 import ./movements { Movements }
 import ./reconcile { Outcome }
+import ./rulings { Entered, Reason }
 import ./summary { Layout, Totals }
-import ./timeline { Flight, Timeline }
+import ./timeline { Event, Flight, Report, Timeline }
 
 // Every correction goes through the function that has the claims about them.
 claim never uses Movements.post except [reconcile.reconcile_flight]
@@ -27,6 +31,12 @@ claim never uses web.Http.send except [feed.fetch_day, Movements.fetch, Movement
 data Options {
   date: time.Date,             // the day of the flights, such as 2027-03-01
   show: Flight?,               // list this flight's messages and record, and post nothing
+  settle: Flight?,             // rule on this flight's times, and reconcile it alone
+  off_block: Text?,            // the time to rule, in UTC, such as 23:40, 00:02+1 or 23:58-1
+  airborne: Text?,             // the same, for airborne
+  landed: Text?,               // the same, for landed
+  on_block: Text?,             // the same, for on-block
+  why: Reason?,                // the reason for the ruling
   requests: RequestCount = 5,  // the most requests to send the movements server in one period
   per: Period = 1s,            // the length of that period
 }
@@ -35,7 +45,52 @@ data Options {
 type RequestCount = Int where 1 <= it <= 0x7fff_ffff
 type Period = Duration where 0s < it <= 24h * 366, "must be more than 0s, and at most a year"
 
-Options is cli.Cli { date as "DATE", show as "--show FLIGHT" }
+Options is cli.Cli {
+  date as "DATE",
+  show as "--show FLIGHT",
+  settle as "--settle FLIGHT",
+  off_block as "--off-block TIME",
+  airborne as "--airborne TIME",
+  landed as "--landed TIME",
+  on_block as "--on-block TIME",
+  why as "--why REASON"
+}
+
+// Returns the rulings on the command line. There's at least one with `--settle`, and none without.
+fn Options.entered(self, now: Moment) -> Entered fails cli.Error {
+  claim if succeeds {
+    (result == Timeline {}) == (@settle is none) and (@settle is none or @show is none)
+  }
+
+  has_time = (@off_block else @airborne else @landed else @on_block) is not none
+  if @settle is none {
+    if has_time or @why is not none { fail misuse("a time or a reason needs --settle") }
+    return Timeline {}
+  }
+
+  if @show is not none { fail misuse("--settle can't be used with --show") }
+  if not has_time {
+    fail misuse("--settle needs --off-block, --airborne, --landed or --on-block")
+  }
+
+  reason = @why else fail misuse("--settle needs --why")
+  Timeline {
+    off_block: @ruling(:off_block, @off_block, reason, now),
+    airborne: @ruling(:airborne, @airborne, reason, now),
+    landed: @ruling(:landed, @landed, reason, now),
+    on_block: @ruling(:on_block, @on_block, reason, now),
+  }
+}
+
+fn Options.ruling(self, event: Event, written: Text?, reason: Reason, now: Moment) -> Report? {
+  minute = Minute.read_on(@date, try written)
+    else fail misuse("--{event.label} has to be a time such as 23:40, 00:02+1 or 23:58-1")
+  report =
+    rulings.make(minute, reason, now) else fail misuse("--{event.label} is still in the future")
+  report
+}
+
+fn misuse(message: LogLine) -> cli.Error { cli.invalid("reconcile", message) }
 
 table Exit     | code: u8 {
   reconciled   | 0
@@ -87,11 +142,11 @@ fn show_flight(date: time.Date, day: feed.Day, flight: Flight) -> Exit {
   exit
 }
 
-fn reconcile_day(date: time.Date, day: feed.Day) -> Totals {
+fn reconcile_day(date: time.Date, day: feed.Day, entered: Entered) -> Totals {
   // Each flight is reconciled, with its own messages.
   claim every flight, _ in day.flights { reconcile.reconcile_flight(flight) called }
-  claim before reconcile.reconcile_flight(flight, messages, _, _) {
-    day.flights.has(flight) and day.flights[flight] == messages
+  claim before reconcile.reconcile_flight(flight, messages, given, _) {
+    day.flights.has(flight) and day.flights[flight] == messages and given == entered
   }
 
   // The server is never given up on until three flights have gone unanswered.
@@ -118,7 +173,7 @@ fn reconcile_day(date: time.Date, day: feed.Day) -> Totals {
     invariant unanswered <= unanswered_flights()
 
     is_server_down = unanswered >= max_unanswered
-    outcome = reconcile.reconcile_flight(flight, messages, is_server_down: is_server_down)
+    outcome = reconcile.reconcile_flight(flight, messages, entered, is_server_down)
     if not is_server_down {
       unanswered = if went_unanswered(outcome) { unanswered + 1 } else { 0 }
     }
@@ -133,14 +188,19 @@ fn reconcile_day(date: time.Date, day: feed.Day) -> Totals {
 
 fn run(options: Options) -> u8 {
   claim after feed.fetch_day(_, _) returned day {
-    if options.show is none {
+    if options.settle is some(flight) {
+      reconcile.reconcile_flight(flight) called and result == due_exit_code(day.only(flight))
+    } else if options.show is none {
       (every flight, _ in day.flights { reconcile.reconcile_flight(flight) called })
         and result == due_exit_code(day)
     }
   }
 
-  // `--show` changes nothing.
-  claim if options.show is not none { reconcile.reconcile_flight never called }
+  // `--show` changes nothing, `--settle` changes no other flight, and nothing else makes a ruling.
+  claim before reconcile.reconcile_flight(flight, _, given, _) {
+    options.show is none
+      and if options.settle is some(settled) { flight == settled } else { given == Timeline {} }
+  }
 
   claim feed.fetch_day returned _ or result is 2 | 3
 
@@ -148,6 +208,7 @@ fn run(options: Options) -> u8 {
     date == options.date and limit.n == options.requests and limit.per == options.per
   }
 
+  entered = options.entered(Clock.now()) catch e { return cli.report(e) }
   (feed_site, movements_site) = configured_sites() catch e {
     return io.report(Exit.bad_setting.code, "reconcile: {e}")
   }
@@ -159,7 +220,8 @@ fn run(options: Options) -> u8 {
   max_rate = rate_limit.WindowLimit { n: options.requests, per: options.per }
   with Movements = movements.Server.new(movements_site, options.date, max_rate) {
     if options.show is some(flight) { return show_flight(options.date, day, flight).code }
-    exit_for(reconcile_day(options.date, day)).code
+    chosen = if options.settle is some(flight) { day.only(flight) } else { day }
+    exit_for(reconcile_day(options.date, chosen, entered)).code
   }
 }
 

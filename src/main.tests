@@ -1,5 +1,6 @@
 // These tests run the real main against a fake feed and movements server, on a simulated network.
 import json
+import shlex
 import tasks
 import server/scenarios {
   Behavior, CommandResult, FakeResponse, PeerRequest, PeerResponse, Peers, peer_address,
@@ -51,6 +52,7 @@ shared type Servers {
   busy_since: Moment? = none,
   refusals: Map<Text, FakeResponse> = Map(),  // the only reply to a call, such as "POST RG1"
   first_replies: List<FakeResponse?> = [],  // for the first requests; none serves one as usual
+  rival_times: Text? = none,  // what someone else posts just ahead of the next correction
   mishaps: List<Mishap> = [],  // one for each of the movements server's first requests
   corrected: Set<Text> = Set(),  // each flight that it has taken a correction for
   requests: List<PeerRequest> = [],  // all that the movements server has been sent
@@ -136,6 +138,10 @@ fn Servers.fetch(edit self, flight: Str, request: PeerRequest) -> FakeResponse {
 fn Servers.correct(edit self, flight: Str, request: PeerRequest) -> FakeResponse {
   supersedes = request.int_at("supersedes")
   expect @fetched.has((flight, supersedes))
+  if @rival_times.take() is some(times) {
+    @records[flight] = FakeRecord { revision: @records[flight].revision + 1, times }
+  }
+
   if supersedes != @records[flight].revision { return FakeResponse { status: 409 } }
 
   body = json.parse(request.body) catch _ { panic("a correction is JSON") }
@@ -883,5 +889,129 @@ test "--show reports only its own flight's unreadable messages, even if it has n
     }
 
     expect methods() == ["GET"]
+  })
+}
+
+// ## Settling a conflict
+
+// Runs on 2026-12-01, and expects a table of one flight that has these words on its line.
+fn expect_line(options: Str, words: Str, exit_code: Int = 0) {
+  run = run_command("2026-12-01 {options}")
+  [_, line, totals] = run.stdout.lines() else panic("expected one flight in {run.stdout}")
+  expect line.words().list().join(" ") == words and totals.starts_with("1 flight: ")
+  expect run.exit_code == exit_code and run.stderr == ""
+}
+
+fn recorded(flight: Str, event: Str) -> Text {
+  json.parse(Peers.records[flight].times).at(event).json()
+}
+
+test "a conflict is settled, stays settled whatever the feed says, and can be ruled on again" {
+  add_mistyped_flight()
+  with_servers(() => {
+    settle = `--settle RG2 --off-block 10:05 --why "tower log"`
+    expect_line(settle, "RG2 *10:05 10:15 - - corrected, now revision 2")
+    ruling = recorded("RG2", "off_block")
+    expect ruling
+      == `{"kind":"actual","time":"2026-12-01T10:05:00Z","issued":"2027-03-01T09:00:00Z",`
+        + `"ruling":"tower log"}`
+
+    wait(1m)
+    expect_line(settle, "RG2 *10:05 10:15 - - unchanged at revision 2")
+    expect methods() == ["GET", "POST", "GET"]
+    expect run_command("2026-12-01 --show RG2").stdout.lines()[2..] == [
+      "off-block  *10:05     2027-03-01T09:00:00Z  ruling: tower log",
+      "airborne   10:15      2026-12-01T10:16:00Z  feed",
+      "airborne   10:15      2026-12-01T10:16:00Z  record",
+    ]
+
+    add_past("RG2", "landed", "actual", "1215", issued: "2026-12-01T12:16")
+    add_past("RG2", "off_block", "actual", "1055", issued: "2072-12-01T10:56")
+    Peers.messages[5] = Peers.messages[5].replace(`"kind"`, `"ruling":"trust me","kind"`)
+    expect_line("", "RG2 *10:05 10:15 12:15 - corrected, now revision 3")
+    expect recorded("RG2", "off_block") == ruling
+
+    again = `--settle RG2 --off-block 10:20 --why "second look"`
+    expect_line(again, "RG2 *10:20 10:15 12:15 - CONFLICT: airborne is before off-block", 1)
+    expect methods().count(method => method == "POST") == 2
+    expect_line("{again} --airborne 10:30", "RG2 *10:20 *10:30 12:15 - corrected, now revision 4")
+  })
+}
+
+test "a ruling settles a doubtful day" {
+  add_past("RG3", "off_block", "actual", "2358", issued: "2026-11-30T23:59", reference: "00:05")
+  with_servers(() => {
+    expect run_command("2026-12-01 --show RG3").stdout
+      == "off-block  23:58      2026-11-30T23:59:00Z  feed, doubtful\n"
+    settle = `--settle RG3 --off-block 23:58-1 --why "left early"`
+    expect_line(settle, "RG3 *23:58-1 - - - corrected, now revision 2")
+    expect recorded("RG3", "off_block").contains(`"time":"2026-11-30T23:58:00Z"`)
+    expect_line("", "RG3 *23:58-1 - - - unchanged at revision 2")
+  })
+}
+
+test "a flight that isn't in the feed is ruled on, and keeps what someone else adds meanwhile" {
+  add_past("RG9", "landed", "actual", "2460", issued: "2026-12-01T12:00")
+  off_block =
+    `"off_block":{"kind":"actual","time":"2026-12-01T10:05:00Z","issued":"2072-12-01T10:06:00Z"}`
+  airborne =
+    `"airborne":{"kind":"actual","time":"2026-12-01T10:15:00Z","issued":"2026-12-01T10:16:00Z"}`
+  Peers.records["RG4"] = FakeRecord { times: "\{{off_block}\}" }
+  Peers.rival_times = "\{{off_block},{airborne}\}"
+  with_servers(() => {
+    settle = "--settle RG4 --off-block 10:05 --why checked"
+    expect_line(settle, "RG4 *10:05 10:15 - - corrected, now revision 3")
+    expect methods() == ["GET", "POST", "GET", "POST"]
+  })
+}
+
+test "each option rules on its own event, and no other flight is asked for" {
+  add_mistyped_flight()
+  add_past("RG1", "landed", "estimate", "1200", issued: "2026-12-01T09:00")
+  with_servers(() => {
+    times = "--on-block 00:02+1 --landed 23:40 --airborne 10:30 --off-block 10:20"
+    expect_line(
+      "--settle RG1 {times} --why x",
+      "RG1 *10:20 *10:30 *23:40 *00:02+1 corrected, now revision 2",
+    )
+    expect flights_asked_for() == ["RG1"]
+  })
+}
+
+test "--settle counts its own flight's unreadable messages, as any run does" {
+  for flight in ["RG1", "RG9"] {
+    add_past(flight, "landed", "actual", "2460", "2026-12-01T12:00")
+  }
+
+  with_servers(() => {
+    run = run_command("2026-12-01 --settle RG1 --landed 12:15 --why x")
+    expect run.stderr.lines().size == 1 and run.stderr.ends_with("(flight RG1)\n")
+    expect run.stdout.ends_with("(1 corrected, 0 unchanged), 0 conflicting; 1 unreadable message\n")
+    expect run.exit_code == 1
+  })
+}
+
+test "a ruling that's incomplete, malformed or in the future is refused before any request" {
+  reason = shlex.join([each("", " ", "\t\u{a0}", "\u{200d}", "a\nb", "a\n", "a\rb", "a\u{2028}b")])
+  with_servers(() => {
+    start = scenarios.checkpoint()
+    for (arguments, complaint) in [
+      ("2026-12-01 --settle RG2 --why x", "--settle needs --off-block, "),
+      ("2026-12-01 --settle RG2 --landed 12:15", "--settle needs --why"),
+      ("2026-12-01 --settle RG2 --landed 12:15 --why {reason}", "must be one line, and not blank"),
+      ("2026-12-01 --settle RG2 --landed 24:00 --why x", "--landed has to be a time such as "),
+      ("2026-12-01 --landed 12:15 --why x", "needs --settle"),
+      ("2026-12-01 --on-block 12:15", "needs --settle"),
+      ("2026-12-01 --show RG2 --why x", "needs --settle"),
+      ("2026-12-01 --show RG2 --settle RG2 --landed 12:15 --why x", "can't be used with --show"),
+      ("2026-12-01 --settle ../RG2 --landed 12:15 --why x", "letters, digits and hyphens"),
+      ("2027-03-02 --settle RG2 --landed 12:15 --why x", "--landed is still in the future"),
+      ("2027-02-28 --settle RG2 --off-block 09:01+1 --why x", "--off-block is still in the future"),
+    ] {
+      run = run_command(arguments)
+      expect run.exit_code == 2 and run.stdout == "" and run.stderr.contains(complaint)
+    }
+
+    expect start.outgoing_calls("").is_empty()
   })
 }

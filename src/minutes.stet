@@ -47,6 +47,15 @@ pub fn Minute.text_on(self, date: time.Date) -> Text {
   "{of_day.hour.zero_pad(2)}:{of_day.minute.zero_pad(2)}{offset}"
 }
 
+// Reads a time that's written just as `text_on` writes it.
+pub fn Minute.read_on(date: time.Date, text: Str) -> Minute? {
+  clock = try time.TimeOfDay.parse(text.first_bytes(5))
+  offset = text[5..]
+  day = try date.plus_days(if offset.is_empty() { 0 } else { try offset.to_int() })
+  minute = Minute.containing(Timestamp.of(day.at(clock)))
+  if minute.text_on(date) == text { minute } else { none }
+}
+
 // A count of minutes since midnight.
 pub type ClockTime = Int where 0 <= it < minutes_per_day
 

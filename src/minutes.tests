@@ -44,3 +44,33 @@ test "seconds are dropped" {
 test "a minute reads back from its text" (original: Minute) {
   expect Minute.read("{original}") == original
 }
+
+fn read_on_march_first(text: Str) -> Text? {
+  "{try Minute.read_on(try time.Date.parse("2027-03-01"), text)}"
+}
+
+test read_on_march_first {
+  "23:40"                     => "2027-03-01T23:40:00Z"
+  "00:02+1"                   => "2027-03-02T00:02:00Z"
+  "23:58-1"                   => "2027-02-28T23:58:00Z"
+  "00:00+12"                  => "2027-03-13T00:00:00Z"
+  "24:00"                     => none
+  "12:60"                     => none
+  "9:05"                      => none
+  "0905"                      => none
+  "09:05:00"                  => none
+  "09:051"                    => none
+  "09:05+"                    => none
+  "09:05+0"                   => none
+  "09:05+01"                  => none
+  "*09:05"                    => none
+  "09:0é"                     => none
+  ""                          => none
+  "09:05-999999"              => none
+  "09:05+9223372036854775807" => none
+  "09:05-9223372036854775808" => none
+}
+
+test "a time reads back as the table writes it, on any day" (original: Minute, date: time.Date) {
+  expect Minute.read_on(date, original.text_on(date)) == original
+}

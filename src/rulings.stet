@@ -1,7 +1,26 @@
 // Rulings are times that an analyst has entered, and that the movements server keeps. One takes the
 // place of all of its event's messages.
+import json
+import time { Timestamp }
 import ./conflicts { Conflict }
+import ./minutes { Minute }
 import ./timeline { Event, Message, Report, Timeline, is_same_time, merge, says_the_same }
+
+pub type Reason = Text
+  where not it.is_blank() and not it.chars.any(char => is_line_break(char)),
+    "must be one line, and not blank"
+
+fn is_line_break(char: Char) -> Bool { Int(char) is 0x0a..=0x0d | 0x85 | 0x2028 | 0x2029 }
+
+// Returns none if the time is still in the future.
+pub fn make(minute: Minute, reason: Reason, now: Moment) -> Report? {
+  claim (result is none) == (Int(minute) * 60_000_000 > now.micros())
+  claim if result is some(report) { report.kind is :actual and report.minute() == minute }
+
+  if minute.moment() > now { return none }
+  issued = Timestamp.of(Moment.from_seconds(now.seconds()))
+  Report { kind: :actual, time: minute.timestamp(), issued, ruling: json.encode_raw(Text(reason)) }
+}
 
 // The rulings that the analyst has entered for a flight in this run, of which there may be none.
 pub type Entered = Timeline where Event.all.all(event => it.at(event) == it.ruling(event))
