@@ -24,6 +24,11 @@ pub fn find(merged: Timeline, base: Timeline, messages: [Message]) -> Conflict? 
 // since it's a time that's in doubt.
 fn find_doubtful_day(merged: Timeline, messages: [Message]) -> Conflict? {
   claim (result is none) == has_no_doubtful_day(merged, messages)
+  claim every message in messages {
+    if casts_doubt(message, merged) {
+      result is some(:doubtful_day(event)) and Int(event) <= Int(message.event)
+    }
+  }
 
   for event in Event.all {
     best = merged.at(event) else continue

@@ -3,8 +3,8 @@
 import tasks
 import ./conflicts { Conflict }
 import ./movements { Correction, Movements, Record, Trouble }
-import ./rulings { Entered, is_feed_sound, is_found_in, overrule, unruled }
-import ./timeline { Event, Flight, Message, Timeline, keeps_actuals, merge, says_the_same }
+import ./rulings { Entered, has_entered, is_feed_sound, is_found_in, overrule, revised, unruled }
+import ./timeline { Event, Flight, Message, Timeline, keeps_actuals, merge }
 
 const max_rounds = 5
 const first_pause = 500ms  // It doubles after each round.
@@ -76,12 +76,9 @@ pub fn reconcile_flight(
   }
 
   // With no ruling, messages that conflict are reported as a conflict, and nothing is posted.
-  claim is_feed_sound(messages)
-    or entered != Timeline {}
+  claim entered != Timeline {}
     or has_fetched_ruling()
-    or (result is :conflicting_in_feed(times, _, _) | :conflicting(times, _)
-      and times == merge(Timeline {}, messages)
-      and Movements.post never called)
+    or reports_any_feed_conflict(messages, result)
 
   // Each time that's posted was already in the record, or has just been entered, or is from a
   // message that isn't doubtful.
@@ -89,11 +86,7 @@ pub fn reconcile_flight(
     last Movements.fetch(flight) returned :found(record) and every event: Event {
       correction.times.at(event) == record.times.at(event)
         or (entered.at(event) is not none and correction.times.at(event) == entered.at(event))
-        or messages.any(message => {
-          message.event == event
-            and not message.is_doubtful
-            and correction.times.at(event) == some(message.report)
-        })
+        or rulings.is_trusted_message(correction.times.at(event), event, messages)
     }
   }
 
@@ -101,7 +94,7 @@ pub fn reconcile_flight(
   // conflict, and of any later event's.
   claim every message in messages {
     if message.is_doubtful
-        and not is_replaced(message, messages)
+        and not rulings.is_replaced(message, messages)
         and entered == Timeline {}
         and not has_fetched_ruling() {
       result is :conflicting_in_feed(_, :doubtful_day(event), _)
@@ -136,6 +129,7 @@ pub fn reconcile_flight(
   claim fits_the_replies(result)
   claim Movements.post.calls.size <= 5
 
+  proof rulings.doubt_comes_first(messages)
   if is_server_down {
     return conflict_in_feed(messages, is_unanswered: false) else :not_tried
   }
@@ -145,6 +139,13 @@ pub fn reconcile_flight(
 
 // A conflict within the feed stands until a record has been fetched, whose rulings may settle it.
 fn conflict_in_feed(messages: [Message], is_unanswered: Bool) -> Outcome? {
+  claim (result is none) == is_feed_sound(messages)
+  claim if result is some(outcome) {
+    outcome is :conflicting_in_feed(times, conflict, _)
+      and times == merge(Timeline {}, messages)
+      and conflicts.find(times, Timeline {}, messages) == some(conflict)
+  }
+
   (times, conflict) = rulings.assess(Timeline {}, messages)
   :conflicting_in_feed(times, try conflict, is_unanswered)
 }
@@ -161,12 +162,22 @@ fn correct_record(flight: Flight, messages: [Message], entered: Entered) -> Outc
 
   claim fits_the_replies(result)
   claim result is not :not_tried
+  claim Movements.fetch called
+  claim entered != Timeline {}
+    or has_fetched_ruling()
+    or reports_any_feed_conflict(messages, result)
 
   var newest_revision: Int? = none
   var is_newest_rejected = false
   var may_have_posted = false
   var problem = Trouble { reason: "" }
   for round in 0..max_rounds {
+    invariant if round == 0 {
+      newest_revision is none and not may_have_posted
+    } else {
+      Movements.fetch called
+    }
+
     invariant every Movements.fetch(_) returned answer {
       if answer is :found(seen) { newest_revision is some(newest) and seen.revision <= newest }
     }
@@ -178,6 +189,11 @@ fn correct_record(flight: Flight, messages: [Message], entered: Entered) -> Outc
             or (correction.supersedes == newest and is_newest_rejected))
       }
     }
+
+    invariant round == 0
+      or is_feed_sound(messages)
+      or entered != Timeline {}
+      or has_fetched_ruling()
 
     if round > 0 and tasks.sleep(first_pause * (1 << (round - 1))) is not :woke { break }
 
@@ -204,6 +220,7 @@ fn correct_record(flight: Flight, messages: [Message], entered: Entered) -> Outc
 
     // The record may have reports that the feed doesn't, and a correction replaces all its times.
     base = overrule(record.times, entered)
+    prove if entered == Timeline {} { base == record.times }
     (times, found_conflict) = rulings.assess(base, messages)
     if found_conflict is some(conflict) {
       if may_have_posted { return :conflicting_in_doubt(times, conflict) }
@@ -213,6 +230,8 @@ fn correct_record(flight: Flight, messages: [Message], entered: Entered) -> Outc
     prove only_later_actuals_overrule(base, times) by {
       undisputed_actuals_stand(base, unruled(base, messages))
     }
+
+    proof rulings.entered_rulings_are_made(record.times, entered, messages)
 
     // A record that has the right minutes can still be out of order by its seconds.
     if times.has_same_times(record.times) and conflicts.find_disorder(record.times) is none {
@@ -264,31 +283,19 @@ fn unanswered(reason: Str) -> Trouble { Trouble { reason, is_unanswered: true } 
 
 // ## What's proved
 
-spec fn revised(base: Timeline, messages: [Message]) -> Timeline {
-  merge(base, unruled(base, messages))
-}
-
-spec fn has_entered(times: Timeline, entered: Entered) -> Bool {
-  every event: Event {
-    entered.at(event) is none or says_the_same(entered.at(event), times.ruling(event))
-  }
+// If the messages conflict, the outcome has their own times and conflict, and nothing was posted.
+spec fn reports_any_feed_conflict(messages: [Message], outcome: Outcome) -> Bool {
+  is_feed_sound(messages)
+    or (outcome is :conflicting_in_feed(times, conflict, _) | :conflicting(times, conflict)
+      and times == merge(Timeline {}, messages)
+      and conflicts.find(times, Timeline {}, messages) == some(conflict)
+      and Movements.post never called)
 }
 
 spec fn has_fetched_ruling() -> Bool {
   any Movements.fetch(_) returned answer {
-    answer is :found(record) and any event: Event { record.times.ruling(event) is not none }
+    answer is :found(record) and not rulings.has_no_ruling(record.times)
   }
-}
-
-spec fn is_replaced(message: Message, messages: [Message]) -> Bool {
-  messages.any(other => {
-    other.event == message.event
-      and if other.report.kind == message.report.kind {
-        other.report.issued > message.report.issued
-      } else {
-        other.report.kind is :actual
-      }
-  })
 }
 
 // No fetch has shown a later revision, and neither this one nor a later one has been rejected.
@@ -326,16 +333,20 @@ spec fn is_found_in_fetch(
     and is_found_in(overrule(record.times, entered), messages, times, conflict)
 }
 
-// The messages don't conflict with the latest fetch, and have nothing to add to this record, which
-// the server has, and which has the entered rulings.
+// The messages don't conflict with the latest fetch, and this record, which the server has, says
+// what that fetch does once it's brought up to date. That includes the entered rulings.
 spec fn is_settled(flight: Flight, messages: [Message], entered: Entered, record: Record) -> Bool {
   conflicts.is_in_order(record.times)
     and last Movements.fetch(flight) returned :found(fetched)
     and may_be_latest(fetched.revision)
     and rulings.is_sound(overrule(fetched.times, entered), messages)
-    and record.times.has_same_times(revised(record.times, messages))
+    and says_all_of(record.times, revised(overrule(fetched.times, entered), messages))
     and has_entered(record.times, entered)
     and is_on_server(flight, record)
+}
+
+spec fn says_all_of(held: Timeline, due: Timeline) -> Bool {
+  held == due or due.has_same_times(held)
 }
 
 spec fn is_on_server(flight: Flight, record: Record) -> Bool {

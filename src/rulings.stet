@@ -55,6 +55,8 @@ pub fn unruled(base: Timeline, messages: [Message]) -> List<Message> {
     result.has(message) or base.ruling(message.event) is not none
   }
 
+  claim if has_no_ruling(base) { result == messages }
+
   messages.filter(message => base.ruling(message.event) is none)
 }
 
@@ -69,7 +71,47 @@ fn only_rulings(base: Timeline) -> Timeline {
 
 // Returns `base` brought up to date by the messages that still count, and any conflict in that.
 pub fn assess(base: Timeline, messages: [Message]) -> (Timeline, Conflict?) {
+  claim (result.1 is none) == is_sound(base, messages)
+  claim if result.1 is some(conflict) {
+    is_found_in(base, messages, result.0, conflict)
+  } else {
+    result.0 == revised(base, messages)
+  }
+
+  // No message changes a ruling, or becomes one.
+  claim every event: Event { result.0.ruling(event) == base.ruling(event) }
+
+  // With no conflict, each time is from `base`, or from a message that isn't doubtful.
+  claim if result.1 is none {
+    every event: Event {
+      result.0.at(event) == base.at(event)
+        or is_trusted_message(result.0.at(event), event, messages)
+    }
+  }
+
+  // A doubtful message that neither a ruling nor a better message has replaced is reported ahead of
+  // any other conflict, and of any later event's.
+  claim every message in messages {
+    if message.is_doubtful
+        and base.ruling(message.event) is none
+        and not is_replaced(message, messages) {
+      result.1 is some(:doubtful_day(event)) and Int(event) <= Int(message.event)
+    }
+  }
+
+  // With no ruling, the record makes no difference to a conflict within the feed.
+  claim if has_no_ruling(base) and not is_feed_sound(messages) {
+    result.0 == merge(Timeline {}, messages)
+      and result.1 == conflicts.find(merge(Timeline {}, messages), Timeline {}, messages)
+  }
+
   counted = unruled(base, messages)
+
+  proof doubt_comes_first(counted)
+  proof sound_times_are_trusted(base, counted)
+  prove every message in counted {
+    if is_replaced(message, counted) { is_replaced(message, messages) }
+  }
 
   // Nothing in a record but a ruling settles a conflict within the feed.
   if conflicts.find(merge(Timeline {}, counted), Timeline {}, counted) is some(conflict) {
@@ -81,6 +123,14 @@ pub fn assess(base: Timeline, messages: [Message]) -> (Timeline, Conflict?) {
 }
 
 // ## What's proved
+
+pub spec fn has_no_ruling(base: Timeline) -> Bool {
+  every event: Event { base.ruling(event) is none }
+}
+
+pub spec fn revised(base: Timeline, messages: [Message]) -> Timeline {
+  merge(base, unruled(base, messages))
+}
 
 // The messages that count conflict neither with each other nor with `base`.
 pub spec fn is_sound(base: Timeline, messages: [Message]) -> Bool {
@@ -105,5 +155,74 @@ pub spec fn is_found_in(
   } else {
     times == merge(only_rulings(base), counted)
       and conflicts.is_real(conflict, merge(Timeline {}, counted), Timeline {}, counted)
+  }
+}
+
+pub spec fn is_replaced(message: Message, messages: [Message]) -> Bool {
+  messages.any(other => {
+    other.event == message.event
+      and if other.report.kind == message.report.kind {
+        other.report.issued > message.report.issued
+      } else {
+        other.report.kind is :actual
+      }
+  })
+}
+
+pub spec fn is_trusted_message(report: Report?, event: Event, messages: [Message]) -> Bool {
+  messages.any(message => {
+    message.event == event and not message.is_doubtful and report == some(message.report)
+  })
+}
+
+// The times have a ruling for each one that was entered, with its minute and its reason.
+pub spec fn has_entered(times: Timeline, entered: Entered) -> Bool {
+  every event: Event {
+    entered.at(event) is none or says_the_same(entered.at(event), times.ruling(event))
+  }
+}
+
+pub proof fn rulings_stand(base: Timeline, messages: [Message]) {
+  claim every event: Event { revised(base, messages).ruling(event) == base.ruling(event) }
+}
+
+// A record that already says what a correction would has no need of the entered rulings.
+pub proof fn entered_rulings_are_made(recorded: Timeline, entered: Entered, messages: [Message]) {
+  spec base = overrule(recorded, entered)
+  claim has_entered(revised(base, messages), entered)
+  claim if revised(base, messages).has_same_times(recorded) {
+    base == recorded and has_entered(recorded, entered)
+  }
+
+  rulings_stand(base, messages)
+  prove has_entered(base, entered)
+}
+
+// Running again with the same messages finds nothing more to change.
+pub proof fn revising_again_changes_nothing(base: Timeline, messages: [Message]) {
+  claim revised(revised(base, messages), messages) == revised(base, messages)
+
+  counted = unruled(base, messages)
+  times = merge(base, counted)
+  rulings_stand(base, messages)
+  timeline.order_and_repeats_are_ignored(times, unruled(times, messages), counted)
+  timeline.merging_again_changes_nothing(base, counted)
+}
+
+pub proof fn doubt_comes_first(messages: [Message]) {
+  spec conflict = conflicts.find(merge(Timeline {}, messages), Timeline {}, messages)
+  claim every message in messages {
+    if message.is_doubtful and not is_replaced(message, messages) {
+      conflict is some(:doubtful_day(event)) and Int(event) <= Int(message.event)
+    }
+  }
+}
+
+proof fn sound_times_are_trusted(base: Timeline, messages: [Message]) {
+  spec times = merge(base, messages)
+  claim if conflicts.is_sound(times, base, messages) {
+    every event: Event {
+      times.at(event) == base.at(event) or is_trusted_message(times.at(event), event, messages)
+    }
   }
 }

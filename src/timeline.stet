@@ -89,6 +89,9 @@ pub fn Timeline.actual(self, event: Event) -> Report? {
 
 // Returns the event's report if it's a ruling.
 pub fn Timeline.ruling(self, event: Event) -> Report? {
+  // The claims about rulings read a timeline through this.
+  claim result == if @at(event)?.reason() is none { none } else { @at(event) }
+
   report = try @at(event)
   if report.reason() is none { none } else { report }
 }
