@@ -1015,3 +1015,43 @@ test "a ruling that's incomplete, malformed or in the future is refused before a
     expect start.outgoing_calls("").is_empty()
   })
 }
+
+test "when analysts rule on different events at once, beside a plain run, no ruling is lost" {
+  add_mistyped_flight()
+  add_past("RG2", "landed", "actual", "1215", issued: "2072-12-01T12:16")
+  options: [Str] = [
+    "--settle RG2 --off-block 10:06 --why second",
+    "--settle RG2 --landed 12:10 --why third",
+    "--settle RG2 --on-block 12:30 --why fourth",
+    "",
+  ]
+  with_servers(() => {
+    _ = run_command("2026-12-01 --settle RG2 --off-block 10:05 --why first")
+    add_past("RG2", "on_block", "actual", "1225", issued: "2072-12-01T12:26")
+    runs =
+      simulate(only: [], () => tasks.map_index(4, at => run_command("2026-12-01 {options[at]}")))
+    expect runs.all(run => run.exit_code == 0)
+
+    revision = Peers.records["RG2"].revision
+    expect_line("", "RG2 *10:06 10:15 *12:10 *12:30 unchanged at revision {revision}")
+  })
+}
+
+test "after any mishaps, a ruling has kept to the limit, and what's said of it is true" (
+  mishaps: List<Mishap>,
+) {
+  add_mistyped_flight()
+  Peers.limit = (2, 30s)
+  Peers.mishaps = mishaps
+  with_servers(() => {
+    run = run_command("2026-12-01 --requests 2 --per 30s --settle RG2 --off-block 10:05 --why x")
+    expect Peers.turned_away == 0
+
+    is_made = Peers.records["RG2"].times.contains(`"ruling":"x"`)
+    if not run.stdout.contains("UNCONFIRMED: ") {
+      expect run.stdout.contains(if is_made { "corrected, now" } else { "FAILED: " })
+    }
+
+    expect run.exit_code == if run.stdout.contains("corrected, now") { 0 } else { 3 }
+  })
+}

@@ -11,7 +11,8 @@ import threading
 
 FLIGHT_COUNT = 5000
 EVENTS = ["off_block", "airborne", "landed", "on_block"]
-MIDNIGHT = datetime.datetime(2027, 3, 1)
+DATE = "2025-03-01"  # A ruling has to be in the past, by the real clock.
+MIDNIGHT = datetime.datetime.fromisoformat(DATE)
 rng = random.Random(1)
 
 
@@ -71,7 +72,7 @@ class Servers(http.server.BaseHTTPRequestHandler):
     disable_nagle_algorithm = True
 
     def do_GET(self):
-        if self.path == "/feed/days/2027-03-01/messages":
+        if self.path == f"/feed/days/{DATE}/messages":
             self.reply(200, {"messages": feed})
         elif is_down:
             self.reply(503, {})
@@ -90,7 +91,7 @@ class Servers(http.server.BaseHTTPRequestHandler):
         self.reply(201, {"revision": record["revision"]})
 
     def flight(self):
-        return self.path.removeprefix("/movements/days/2027-03-01/flights/").split("/")[0]
+        return self.path.removeprefix(f"/movements/days/{DATE}/flights/").split("/")[0]
 
     def reply(self, status, value):
         body = json.dumps(value).encode()
@@ -108,17 +109,22 @@ threading.Thread(target=server.serve_forever, daemon=True).start()
 url = f"http://127.0.0.1:{server.server_port}"
 
 
-def expect_totals(totals, exit_code=1):
+def run_program(*options, exit_code):
     run = subprocess.run(
-        [os.environ["PROGRAM"], "2027-03-01", "--requests", "10000"],
+        [os.environ["PROGRAM"], DATE, "--requests", "10000", *options],
         env={**os.environ, "FEED_URL": f"{url}/feed", "MOVEMENTS_URL": f"{url}/movements"},
         capture_output=True,
         text=True,
         timeout=300,
     )
     assert (run.returncode, run.stderr) == (exit_code, ""), (run.returncode, run.stderr)
-    assert len(run.stdout.splitlines()) == 1 + FLIGHT_COUNT + 1
-    assert run.stdout.splitlines()[-1] == totals, run.stdout.splitlines()[-1]
+    return run.stdout.splitlines()
+
+
+def expect_totals(totals, exit_code=1):
+    lines = run_program(exit_code=exit_code)
+    assert len(lines) == 1 + FLIGHT_COUNT + 1
+    assert lines[-1] == totals, lines[-1]
 
 
 expect_totals("5000 flights: 4900 merged (4900 corrected, 0 unchanged), 100 conflicting")
@@ -127,6 +133,19 @@ for flight, record in records.items():
     assert times == expected_times[flight], (flight, times, expected_times[flight])
 
 expect_totals("5000 flights: 4900 merged (0 corrected, 4900 unchanged), 100 conflicting")
+
+# RG0 has a conflict, and now gets as many messages as all the other flights have.
+distinct = {(m["event"], m["kind"], m["issued"]) for m in feed if m["flight"] == "RG0"}
+estimate = {"flight": "RG0", "event": "landed", "kind": "estimate", "time": timestamp(600)}
+revisions = [{**estimate, "issued": timestamp(-100 - number)} for number in range(len(feed))]
+feed += revisions
+assert len(run_program("--show", "RG0", exit_code=0)) == len(distinct) + len(revisions)
+
+lines = run_program("--settle", "RG0", "--off-block", "23:58-1", "--why", "tower log", exit_code=0)
+assert lines[1].split()[:2] == ["RG0", "*23:58-1"] and len(lines) == 3, lines
+ruling = records["RG0"]["times"]["off_block"]
+assert (ruling["time"], ruling["ruling"]) == (timestamp(-2), "tower log"), ruling
+expect_totals("5000 flights: 4901 merged (0 corrected, 4901 unchanged), 99 conflicting")
 
 is_down = True
 expect_totals("5000 flights: 0 merged (0 corrected, 0 unchanged), 100 conflicting, 4900 failed", 3)
