@@ -14,6 +14,10 @@ pub data Unreadable { flight: Flight?, problem: Text }
 
 // Returns a day of just this flight, even if the feed doesn't have it.
 pub fn Day.only(self, flight: Flight) -> Day {
+  claim every other: Flight { result.flights.has(other) == (other == flight) }
+  claim result.flights[flight] == (@flights.get(flight) else [])
+  claim result.unreadable.is_empty() == not @has_unreadable(flight)
+
   var day = Day { unreadable: @unreadable.filter(message => message.flight == flight) }
   day.flights[flight] = @flights.get(flight) else []
   day
@@ -117,4 +121,8 @@ spec fn is_doubtful_hhmm(sent: FeedMessage, placed: Minute) -> Bool {
 
 spec fn Day.has(self, flight: Flight, message: Message) -> Bool {
   @flights.has(flight) and @flights[flight].has(message)
+}
+
+pub spec fn Day.has_unreadable(self, flight: Flight) -> Bool {
+  @unreadable.any(message => message.flight == flight)
 }

@@ -161,6 +161,7 @@ fn reconcile_day(date: time.Date, day: feed.Day, entered: Entered) -> Totals {
   claim (result.failed > 0 or result.unconfirmed > 0) == has_unfinished_flight()
   claim (result.conflicting > 0) == has_conflicting_flight()
   claim result.unreadable_messages == day.unreadable.size
+  claim exit_for(result).code == due_exit_code(has_unreadable: not day.unreadable.is_empty())
 
   report_unreadable(day)
 
@@ -186,19 +187,28 @@ fn reconcile_day(date: time.Date, day: feed.Day, entered: Entered) -> Totals {
   totals
 }
 
-fn run(options: Options) -> u8 {
+fn run(options: Options, entered: Entered) -> u8 {
+  proved require (entered == Timeline {}) == (options.settle is none)
+  proved require options.settle is none or options.show is none
+
+  claim after feed.fetch_day(_, _) returned day {
+    if options.show is none and options.settle is none {
+      (every flight, _ in day.flights { reconcile.reconcile_flight(flight) called })
+        and result == due_exit_code(has_unreadable: not day.unreadable.is_empty())
+    }
+  }
+
   claim after feed.fetch_day(_, _) returned day {
     if options.settle is some(flight) {
-      reconcile.reconcile_flight(flight) called and result == due_exit_code(day.only(flight))
-    } else if options.show is none {
-      (every flight, _ in day.flights { reconcile.reconcile_flight(flight) called })
-        and result == due_exit_code(day)
+      reconcile.reconcile_flight(flight) called
+        and result == due_exit_code(has_unreadable: day.has_unreadable(flight))
     }
   }
 
   // `--show` changes nothing, `--settle` changes no other flight, and nothing else makes a ruling.
   claim before reconcile.reconcile_flight(flight, _, given, _) {
     options.show is none
+      and given == entered
       and if options.settle is some(settled) { flight == settled } else { given == Timeline {} }
   }
 
@@ -208,7 +218,6 @@ fn run(options: Options) -> u8 {
     date == options.date and limit.n == options.requests and limit.per == options.per
   }
 
-  entered = options.entered(Clock.now()) catch e { return cli.report(e) }
   (feed_site, movements_site) = configured_sites() catch e {
     return io.report(Exit.bad_setting.code, "reconcile: {e}")
   }
@@ -227,9 +236,10 @@ fn run(options: Options) -> u8 {
 
 fn main() -> u8 {
   options = cli.read<Options>("reconcile") catch e { return cli.report(e) }
+  entered = options.entered(Clock.now()) catch e { return cli.report(e) }
 
   // A call that fails is reported on its flight's line, so the client needn't log it too.
-  with Http = client.new_pool(quiet: true) { run(options) }
+  with Http = client.new_pool(quiet: true) { run(options, entered) }
 }
 
 // ## What's proved
@@ -252,10 +262,10 @@ spec fn has_conflicting_flight() -> Bool {
 }
 
 // The table in README.md, for a run that has read the feed.
-spec fn due_exit_code(day: feed.Day) -> Int {
+spec fn due_exit_code(has_unreadable: Bool) -> Int {
   if has_unfinished_flight() {
     3
-  } else if has_conflicting_flight() or not day.unreadable.is_empty() {
+  } else if has_conflicting_flight() or has_unreadable {
     1
   } else {
     0

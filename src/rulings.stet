@@ -61,6 +61,8 @@ pub fn unruled(base: Timeline, messages: [Message]) -> List<Message> {
 }
 
 fn only_rulings(base: Timeline) -> Timeline {
+  claim every event: Event { result.at(event) == base.ruling(event) }
+
   Timeline {
     off_block: base.ruling(:off_block),
     airborne: base.ruling(:airborne),
