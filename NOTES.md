@@ -73,6 +73,8 @@
   breaks off is a reply. A conflict with the server's record breaks the row.
 - A `ruling` that's blank, isn't a string or is on an estimate doesn't make a ruling, and is sent
   back like any other field.
+- A ruling goes back with the same instants and fields, but its timestamps are written in UTC, as
+  any report's are.
 - A ruling is checked like any actual in the record, so it can be out of order with another event,
   or over twelve hours after it was issued.
 - A ruling is issued at the second when the command starts. It keeps none of the fields of the

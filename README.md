@@ -14,8 +14,8 @@ RG2     23:50      23:45      -          -          CONFLICT: airborne is before
 2 flights: 1 merged (1 corrected, 0 unchanged), 1 conflicting
 ```
 
-Times are whole minutes in UTC. `~` marks an estimate, and `+1` the next day. It sends the movements
-server at most 5 requests a second. For another limit, add `--requests 60 --per 1m`.
+Times are whole minutes in UTC. `~` marks an estimate, `*` a ruling, and `+1` the next day. It sends
+the movements server at most 5 requests a second. For another limit, add `--requests 60 --per 1m`.
 
 | Exit code | Meaning |
 |-|-|
@@ -26,6 +26,58 @@ server at most 5 requests a second. For another limit, add `--requests 60 --per 
 
 If its output can't be written, it stops with 101, or with 141 for a closed pipe.
 
+## Settling a conflict
+
+A *ruling* is a time that an analyst enters and the movements server keeps. Say that a run reports
+this:
+
+```
+$ tmp/main 2026-12-01
+flight  off-block  airborne   landed     on-block   result
+RG2     10:50      10:15      -          -          CONFLICT: airborne is before off-block
+1 flight: 0 merged (0 corrected, 0 unchanged), 1 conflicting
+```
+
+`--show` lists the flight's distinct messages and what its record has, and posts nothing. Each line
+has the event, the time, when it was issued, and its source: `feed`, `feed, doubtful`, `record` or
+`ruling: REASON`. It exits with 0, or with 3 if the feed or the record can't be read.
+
+```
+$ tmp/main 2026-12-01 --show RG2
+off-block  ~10:00     2026-12-01T09:00:00Z  feed
+off-block  10:50      2026-12-01T10:06:00Z  feed
+airborne   10:15      2026-12-01T10:16:00Z  feed
+```
+
+An off-block of 10:50 that was issued at 10:06 is mistyped, and the tower log says 10:05. `--settle`
+rules on that, and reconciles that flight alone:
+
+```
+$ tmp/main 2026-12-01 --settle RG2 --off-block 10:05 --why "tower log"
+flight  off-block  airborne   landed     on-block   result
+RG2     *10:05     10:15      -          -          corrected, now revision 2
+1 flight: 1 merged (1 corrected, 0 unchanged), 0 conflicting
+```
+
+From then on, in anyone's run, the ruling takes the place of all of the off-block messages, however
+late they were issued. The flight's other times go through again:
+
+```
+$ tmp/main 2026-12-01
+flight  off-block  airborne   landed     on-block   result
+RG2     *10:05     10:15      12:15      -          corrected, now revision 3
+1 flight: 1 merged (1 corrected, 0 unchanged), 0 conflicting
+```
+
+- `--airborne`, `--landed` and `--on-block` may be given too, or instead. Times are in UTC, as the
+  table writes them (`23:40`, `00:02+1`, `23:58-1`), and can't be in the future. The reason is one
+  line that isn't blank.
+- If the flight would still have a conflict, nothing is posted, not even the ruling. Rule on all the
+  events that are wrong in one command.
+- A ruling replaces whatever the record has for its event, and only another ruling replaces it.
+- Both options work for a flight that the feed doesn't have, and report only the unreadable messages
+  that name their flight.
+
 ## Limits
 
 **HHMM can't settle the day.** It's placed on its reference's date, or on the next day if it would
@@ -33,9 +85,9 @@ be more than twelve hours before the reference. It's *doubtful* if that puts it 
 before the reference, or 18 hours or more after it, in whole minutes. If an event's best message is
 doubtful, or ties with one that is, the flight is held back with
 `CONFLICT: off-block may be on the wrong day`, even for an estimate. A better message clears that,
-such as a later one with a full timestamp, which is never doubtful. A time that was really outside
-that range can still be posted on the wrong day: a flight that's 20 hours late can look 4 hours
-early.
+such as a later one with a full timestamp, which is never doubtful. So does a ruling. A time that
+was really outside that range can still be posted on the wrong day: a flight that's 20 hours late
+can look 4 hours early.
 
 **A busy server is waited for.** A fetch or a correction that gets a 429 is sent again, after
 pauses, until it has had four tries and has been refused for two minutes. Every try counts toward
@@ -52,7 +104,7 @@ These are as they're meant to be, too:
 - The pacing allows a tenth of the period, up to a second, for delays on the way. A slower request
   can still lead to a 429.
 - An actual that was issued later corrects an earlier one, and issue times are trusted. So one
-  that's mistyped as 2072 wins over every real correction, without a warning.
+  that's mistyped as 2072 wins over every real correction but a ruling, without a warning.
 - A flight is merged without its unreadable messages, which standard error names. If one of them
   corrected an actual, the old actual is posted. A feed that isn't JSON in UTF-8 is refused whole.
 - Nothing in a record but a ruling settles a conflict within the feed. So if the record can't be
@@ -79,6 +131,8 @@ These are as they're meant to be, too:
     {"revision": 1, "times": {"airborne":
       {"kind": "estimate", "time": "2027-03-01T23:55:00Z", "issued": "2027-03-01T23:00:00Z"}}}
 
+An actual there that has text in a field `ruling` is a ruling, and that text is its reason.
+
 **`POST MOVEMENTS_URL/days/DATE/flights/FLIGHT/corrections`** takes
 `{"supersedes": 1, "times": {…}}`, and replaces the record's times. It returns a 2xx with
 `{"revision": 2}`, or a 409 if the record is no longer at that revision.
@@ -96,21 +150,31 @@ These are as they're meant to be, too:
 **Merging and conflicts**
 - A merge picks each event's best report, and never replaces an actual with an estimate. Its result
   doesn't depend on the messages' order or on duplicates.
-- A flight is reported as a conflict, with nothing posted, if its messages' merged actuals are out
-  of order, disputed, or over twelve hours after they were issued. If merging in the fetched record
-  gives any of those, it isn't posted, or counted as corrected or unchanged.
-- A doubtful message that no better one has replaced makes its flight a conflict, ahead of any other
-  kind, and the first such event is named. Each time that's posted was already in the record, or is
-  from a message that isn't doubtful.
+- A flight is reported as a conflict, with nothing posted, if it has no ruling and its messages'
+  merged actuals are out of order, disputed, or over twelve hours after they were issued. If it has
+  rulings, their events' messages are left out. If the rest give any of those, by themselves or
+  merged with the fetched record and the rulings, it isn't posted, or counted as corrected or
+  unchanged.
+- On a flight with no ruling, a doubtful message that no better one has replaced makes it a
+  conflict, ahead of any other kind, and the first such event is named. On any flight, each time
+  that's posted was already in the record, or is a new ruling, or is from a message that isn't
+  doubtful.
 - A conflict that's reported is a real one, with the right events and time.
 
 **Corrections**
 - Each follows its own fetch of that flight, names that fetch's revision, and has that record's
-  times merged with the flight's messages. The revision is never one that has been rejected, or
-  older than another that was fetched.
-- None drops one of the fetched record's actuals or replaces it with an estimate, and only an actual
-  that was issued later changes its time. Events under other names are kept as they were read.
-- None is posted if the fetched record already has the right times.
+  times, with any new rulings, merged with the messages of the events that have no ruling. The
+  revision is never one that has been rejected, or older than another that was fetched.
+- None has actuals out of order, drops one of the fetched record's actuals or replaces it with an
+  estimate. Only a new ruling, or an actual that was issued later, changes its time. Events under
+  other names are kept as they were read.
+- None is posted if the fetched record already has the right times, and any new ruling's reason.
+
+**Rulings**
+- A correction sends back each of the fetched record's rulings as it was read, unless the analyst
+  has just ruled on that event. It then has that ruling's minute and reason. No message becomes one.
+- With `--settle`, a flight only counts as corrected or unchanged if the server has the rulings.
+- `--show` posts nothing, `--settle` reconciles no other flight, and no other run makes a ruling.
 
 **Results**
 - A flight only counts as corrected or unchanged if the server accepted its times, or showed that it
@@ -121,8 +185,8 @@ These are as they're meant to be, too:
 - A flight that's tried is only given up on if a fetch failed or a correction wasn't accepted.
 - No flight is left untried until three have been given up on as unanswered. One that isn't tried
   makes no request, and only those that were corrected or unchanged are counted as merged.
-- Once the feed has been read, every flight in it gets a result, and the exit code is the one in the
-  table. If it hasn't been read, the code is 2 or 3.
+- Once the feed has been read, every flight in it gets a result, or with `--settle` that one does,
+  and the exit code is the one in the table. If it hasn't been read, the code is 2 or 3.
 - The movements server is only called through a client that has the analyst's limit, and each fetch
   says `cache-control: no-cache`.
 
@@ -131,12 +195,15 @@ These are as they're meant to be, too:
 These are only tested:
 - reading and writing JSON, which includes going through all of the feed's messages, and getting
   a record's exact times and its unknown parts into a correction's body
+- which of a record's reports count as rulings, and turning the options into rulings, which includes
+  refusing a time that's malformed or in the future
 - the requests' addresses and bodies, and which replies count as a record, an acceptance or a 409
 - that it tries again after a failure, how long it waits, and that it announces a long wait
 - which requests count as unanswered, and that it stops asking just after three such flights in a
   row
 - that the client keeps to its limit, even through errors, 409s, 429s and lost replies
-- the printed lines and totals, reading the command line, and that `main` returns the exit code
+- the printed lines and totals, including those of `--show`, reading the command line, and that
+  `main` returns the exit code
 
 The tests use fake servers that cache, go stale, lose replies and limit requests, and one runs 5,000
 flights through the built program.
