@@ -1,11 +1,10 @@
 # Notes
 
 ## Open questions
-- **Should a ruling be withdrawable?** Only a new ruling on the same event replaces one, so an event
-  that was ruled on by mistake, or for the wrong flight, never goes back to following the feed.
-- **Should a ruling on one event let the record settle a conflict between others?** It doesn't. If
-  the messages of the events that have no ruling conflict among themselves, the flight is held back
-  even if the record has better reports of them, as it is when there's no ruling at all.
+- **Should a ruling be withdrawable when the feed has no actual for its event?** It isn't. A ruling
+  is an actual, so going back to an estimate, or to no time at all, would break rule 2, which the
+  ticket for `--withdraw` doesn't lift. The flight is reported as a conflict, and the ruling stays
+  until the feed has an actual. So a ruling on an event that never happened can't be taken back.
 
 ## Rules that must always hold
 1. An HHMM time becomes exactly that minute on the reference's date, or on the next day if it would
@@ -25,10 +24,12 @@
    it is never posted on the wrong day. Both are counted in whole minutes.
 9. In a run over the day, every flight in the feed gets one line. One that wasn't tried is never
    counted as merged.
-10. A ruling on the server is never changed or dropped, except by an analyst's new ruling on that
-    same event. No message can do it, in any run.
-11. A ruling is a correction like any other, so rules 4 to 7 hold for it.
-12. `--show` changes nothing, and `--settle` changes no other flight.
+10. A ruling on the server is only changed or removed by an analyst's new ruling or withdrawal on
+    that same event. No message can do it, in any run.
+11. A ruling or a withdrawal is a correction like any other, so rules 2 and 4 to 7 hold for it.
+12. `--show` changes nothing, and `--settle` and `--withdraw` change no other flight.
+13. `--withdraw` only reports a flight as corrected or unchanged if the server has no ruling on that
+    event.
 
 ## Other rules
 - Of two estimates for an event that were issued at the same instant, the later time wins.
@@ -82,10 +83,16 @@
   left as it is, even if the command's other rulings are posted.
 - A ruling's time has to be written just as the table would, so `9:05` and `09:05+0` are malformed.
   The current minute isn't in the future. Its reason is posted as it was typed.
-- A conflict that's left among the messages of the events with no ruling is printed with those
-  messages' times and the rulings, and without the record's other reports.
-- `--settle` says `FAILED` if it can't fetch the record, even if the feed has a conflict. So does
-  any run whose fetch fails after an earlier one has shown that rulings settle the conflict.
+- A ruling settles only its own event. A conflict that's left among the messages of the other events
+  stands even if the record has better reports of them. It's printed with those messages' times and
+  the rulings, and without the record's other reports.
+- `--settle` and `--withdraw` say `FAILED` if they can't fetch the record, even if the feed has a
+  conflict. So does any run whose fetch fails after an earlier one has shown that rulings settle the
+  conflict.
+- A withdrawal takes back the ruling that its latest fetch shows, even one that someone else made
+  while the command was running. It doesn't bring back the report that the ruling replaced.
+- A withdrawal that's held back is printed with the times that it would have left, so its event has
+  no star, though the ruling stays. Any other conflict is reported ahead of the lack of an actual.
 - `--show` exits 3 for a flight that the server has no record of, and 0 in spite of unreadable
   messages. Messages that were issued at once go by their times. A character in a reason that isn't
   safe to print, such as a line break, is shown as U+FFFD.
