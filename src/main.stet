@@ -58,14 +58,12 @@ Options is cli.Cli {
 
 // Returns the rulings on the command line. There's at least one with `--settle`, and none without.
 fn Options.entered(self, now: Moment) -> Entered fails cli.Error {
-  claim if succeeds {
-    (result == Timeline {}) == (@settle is none) and (@settle is none or @show is none)
-  }
+  claim if succeeds { @asks_for(result) }
 
   has_time = (@off_block else @airborne else @landed else @on_block) is not none
   if @settle is none {
     if has_time or @why is not none { fail misuse("a time or a reason needs --settle") }
-    return Timeline {}
+    return :nothing
   }
 
   if @show is not none { fail misuse("--settle can't be used with --show") }
@@ -74,12 +72,12 @@ fn Options.entered(self, now: Moment) -> Entered fails cli.Error {
   }
 
   reason = @why else fail misuse("--settle needs --why")
-  Timeline {
+  :rulings(Timeline {
     off_block: @ruling(:off_block, @off_block, reason, now),
     airborne: @ruling(:airborne, @airborne, reason, now),
     landed: @ruling(:landed, @landed, reason, now),
     on_block: @ruling(:on_block, @on_block, reason, now),
-  }
+  })
 }
 
 fn Options.ruling(self, event: Event, written: Text?, reason: Reason, now: Moment) -> Report? {
@@ -188,8 +186,7 @@ fn reconcile_day(date: time.Date, day: feed.Day, entered: Entered) -> Totals {
 }
 
 fn run(options: Options, entered: Entered) -> u8 {
-  proved require (entered == Timeline {}) == (options.settle is none)
-  proved require options.settle is none or options.show is none
+  proved require options.asks_for(entered)
 
   claim after feed.fetch_day(_, _) returned day {
     if options.show is none and options.settle is none {
@@ -209,7 +206,7 @@ fn run(options: Options, entered: Entered) -> u8 {
   claim before reconcile.reconcile_flight(flight, _, given, _) {
     options.show is none
       and given == entered
-      and if options.settle is some(settled) { flight == settled } else { given == Timeline {} }
+      and if options.settle is some(settled) { flight == settled } else { given is :nothing }
   }
 
   claim feed.fetch_day returned _ or result is 2 | 3
@@ -243,6 +240,13 @@ fn main() -> u8 {
 }
 
 // ## What's proved
+
+spec fn Options.asks_for(self, entered: Entered) -> Bool {
+  match entered {
+    :nothing => @settle is none
+    :rulings(times) => times != Timeline {} and @settle is not none and @show is none
+  }
+}
 
 spec fn has_unfinished_flight() -> Bool {
   reconcile.reconcile_flight returned :failed(_) | :unconfirmed(_) | :not_tried

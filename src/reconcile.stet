@@ -22,7 +22,7 @@ pub type Outcome =
 pub fn reconcile_flight(
   flight: Flight,
   messages: [Message],
-  entered: Entered = Timeline {},
+  entered: Entered = :nothing,
   is_server_down: Bool = false,
 ) -> Outcome {
   // A correction is for this flight, and is its latest fetch brought up to date by the entered
@@ -62,7 +62,7 @@ pub fn reconcile_flight(
     last Movements.fetch(flight) returned :found(record)
       and has_entered(correction.times, entered)
       and every event: Event {
-        if entered.at(event) is none {
+        if entered.ruling(event) is none {
           correction.times.ruling(event) == record.times.ruling(event)
         }
       }
@@ -76,7 +76,7 @@ pub fn reconcile_flight(
   }
 
   // With no ruling, messages that conflict are reported as a conflict, and nothing is posted.
-  claim entered != Timeline {}
+  claim entered is not :nothing
     or has_fetched_ruling()
     or reports_any_feed_conflict(messages, result)
 
@@ -85,7 +85,8 @@ pub fn reconcile_flight(
   claim before Movements.post(_, correction) {
     last Movements.fetch(flight) returned :found(record) and every event: Event {
       correction.times.at(event) == record.times.at(event)
-        or (entered.at(event) is not none and correction.times.at(event) == entered.at(event))
+        or (entered.ruling(event) is not none
+          and correction.times.at(event) == entered.ruling(event))
         or rulings.is_trusted_message(correction.times.at(event), event, messages)
     }
   }
@@ -95,7 +96,7 @@ pub fn reconcile_flight(
   claim every message in messages {
     if message.is_doubtful
         and not rulings.is_replaced(message, messages)
-        and entered == Timeline {}
+        and entered is :nothing
         and not has_fetched_ruling() {
       result is :conflicting_in_feed(_, :doubtful_day(event), _)
           | :conflicting(_, :doubtful_day(event))
@@ -163,7 +164,7 @@ fn correct_record(flight: Flight, messages: [Message], entered: Entered) -> Outc
   claim fits_the_replies(result)
   claim result is not :not_tried
   claim Movements.fetch called
-  claim entered != Timeline {}
+  claim entered is not :nothing
     or has_fetched_ruling()
     or reports_any_feed_conflict(messages, result)
 
@@ -192,7 +193,7 @@ fn correct_record(flight: Flight, messages: [Message], entered: Entered) -> Outc
 
     invariant round == 0
       or is_feed_sound(messages)
-      or entered != Timeline {}
+      or entered is not :nothing
       or has_fetched_ruling()
 
     if round > 0 and tasks.sleep(first_pause * (1 << (round - 1))) is not :woke { break }
@@ -200,7 +201,7 @@ fn correct_record(flight: Flight, messages: [Message], entered: Entered) -> Outc
     record = fetch_record(flight) catch trouble {
       // An analyst who has entered a ruling has to be told why it wasn't made.
       if round == 0
-          and entered == Timeline {}
+          and entered is :nothing
           and conflict_in_feed(messages, trouble.is_unanswered) is some(outcome) {
         return outcome
       }
@@ -220,7 +221,7 @@ fn correct_record(flight: Flight, messages: [Message], entered: Entered) -> Outc
 
     // The record may have reports that the feed doesn't, and a correction replaces all its times.
     base = overrule(record.times, entered)
-    prove if entered == Timeline {} { base == record.times }
+    prove if entered is :nothing { base == record.times }
     (times, found_conflict) = rulings.assess(base, messages)
     if found_conflict is some(conflict) {
       if may_have_posted { return :conflicting_in_doubt(times, conflict) }

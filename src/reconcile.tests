@@ -197,7 +197,8 @@ test "a ruling replaces whatever the record has for its event, even at the same 
     ruling("09:50", "first look", issued: "23:00"),
   )
   entered = Timeline { off_block: ruling("09:50", "tower log") }
-  expect reconcile_flight("RG1", [], entered) == :corrected(Record { revision: 2, times: entered })
+  expect reconcile_flight("RG1", [], :rulings(entered))
+    == :corrected(Record { revision: 2, times: entered })
   expect_posts_to_follow_fetches()
 }
 
@@ -205,10 +206,10 @@ test "a ruling that the record already has is left as it is, even beside a new o
   earlier = ruling("09:50", "tower log", issued: "11:00")
   Movements.record.times.off_block = earlier
   again = Timeline { off_block: ruling("09:50", "tower log") }
-  expect reconcile_flight("RG1", [], again) is :unchanged(_)
+  expect reconcile_flight("RG1", [], :rulings(again)) is :unchanged(_)
 
   airborne = ruling("10:00", "tower log")
-  expect reconcile_flight("RG1", [], Timeline { ..again, airborne }) is :corrected(_)
+  expect reconcile_flight("RG1", [], :rulings(Timeline { ..again, airborne })) is :corrected(_)
   expect Movements.record.times == Timeline { off_block: earlier, airborne }
 }
 
@@ -218,7 +219,7 @@ test "a ruling isn't posted if the flight still has a conflict" {
     Timeline { landed: ruling("11:00", "tower log") },
     Timeline { off_block: ruling("09:50", "tower log"), airborne: ruling("09:49", "tower log") },
   )
-  expect reconcile_flight("RG1", disorder(), entered)
+  expect reconcile_flight("RG1", disorder(), :rulings(entered))
     is :conflicting(_, :out_of_order(:off_block, :airborne))
   expect Movements.post never called
 }
@@ -227,7 +228,7 @@ test "a ruling that can't be made without the record has failed, even if the fee
   Movements.fetch.answer_next(:timed_out)
   report = ruling("09:50", "tower log")
   entered = each(Timeline { off_block: report }, Timeline { landed: report })
-  expect reconcile_flight("RG1", disorder(), entered) is :failed(_)
+  expect reconcile_flight("RG1", disorder(), :rulings(entered)) is :failed(_)
 }
 
 // ## Whatever the true time was

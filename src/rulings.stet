@@ -22,30 +22,46 @@ pub fn make(minute: Minute, reason: Reason, now: Moment) -> Report? {
   Report { kind: :actual, time: minute.timestamp(), issued, ruling: json.encode_raw(Text(reason)) }
 }
 
-// The rulings that the analyst has entered for a flight in this run, of which there may be none.
-pub type Entered = Timeline where Event.all.all(event => it.at(event) == it.ruling(event))
+// What the analyst has entered for a flight in this run.
+pub type Entered = nothing | rulings(Rulings)
+
+pub type Rulings = Timeline where Event.all.all(event => it.at(event) == it.ruling(event))
+
+// Returns the ruling that has been entered for an event, if there is one.
+pub fn Entered.ruling(self, event: Event) -> Report? {
+  // The claims about entered rulings read them through this.
+  claim result == if self is :rulings(times) { times.at(event) } else { none }
+
+  :rulings(times) = self else return none
+  times.at(event)
+}
 
 // Puts each entered ruling in place of whatever was recorded, unless that's the same ruling.
 pub fn overrule(recorded: Timeline, entered: Entered) -> Timeline {
   claim every event: Event {
-    is_due =
-      entered.at(event) is not none and not says_the_same(entered.at(event), recorded.at(event))
-    result.at(event) == if is_due { entered.at(event) } else { recorded.at(event) }
+    ruling = entered.ruling(event)
+    is_due = ruling is not none and not says_the_same(ruling, recorded.at(event))
+    result.at(event) == if is_due { ruling } else { recorded.at(event) }
   }
 
   claim result.other_events == recorded.other_events
 
   Timeline {
     ..recorded,
-    off_block: overrule_report(recorded.off_block, entered.off_block),
-    airborne: overrule_report(recorded.airborne, entered.airborne),
-    landed: overrule_report(recorded.landed, entered.landed),
-    on_block: overrule_report(recorded.on_block, entered.on_block),
+    off_block: overrule_report(:off_block, recorded, entered),
+    airborne: overrule_report(:airborne, recorded, entered),
+    landed: overrule_report(:landed, recorded, entered),
+    on_block: overrule_report(:on_block, recorded, entered),
   }
 }
 
-fn overrule_report(recorded: Report?, entered: Report?) -> Report? {
-  if entered is none or is_same_time(entered, recorded) { recorded } else { entered }
+fn overrule_report(event: Event, recorded: Timeline, entered: Entered) -> Report? {
+  ruling = entered.ruling(event)
+  if ruling is none or is_same_time(ruling, recorded.at(event)) {
+    recorded.at(event)
+  } else {
+    ruling
+  }
 }
 
 // Returns the messages that still count, which are those for the events that have no ruling.
@@ -180,7 +196,7 @@ pub spec fn is_trusted_message(report: Report?, event: Event, messages: [Message
 // The times have a ruling for each one that was entered, with its minute and its reason.
 pub spec fn has_entered(times: Timeline, entered: Entered) -> Bool {
   every event: Event {
-    entered.at(event) is none or says_the_same(entered.at(event), times.ruling(event))
+    entered.ruling(event) is none or says_the_same(entered.ruling(event), times.ruling(event))
   }
 }
 
