@@ -8,6 +8,7 @@ pub type Conflict =
   | out_of_order(Event, Event)   // The second event has an earlier time than the first.
   | disputed(Event, Minute)      // An actual with this other time was issued at the same instant.
   | ahead_of_its_message(Event)  // It was reported long before it happened, so its day is wrong.
+  | no_actual_to_follow(Event)   // Withdrawing its ruling would leave an estimate, or nothing.
 
 // Returns the first conflict in `merged`, which was made from `base` and the messages.
 pub fn find(merged: Timeline, base: Timeline, messages: [Message]) -> Conflict? {
@@ -120,6 +121,7 @@ pub spec fn is_real(
         message => message.event == event and disputes(message.report, merged.at(event), time)
       )
     :ahead_of_its_message(event) => is_ahead_of_its_message(merged.at(event))
+    :no_actual_to_follow(_) => false  // No merge has this one. Only a withdrawal does.
   }
 }
 

@@ -245,6 +245,7 @@ spec fn Options.asks_for(self, entered: Entered) -> Bool {
   match entered {
     :nothing => @settle is none
     :rulings(times) => times != Timeline {} and @settle is not none and @show is none
+    :withdrawal(_) => false
   }
 }
 

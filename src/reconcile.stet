@@ -1,5 +1,5 @@
 // Brings one flight's record on the movements server up to date with its messages, and with
-// any rulings that the analyst has entered.
+// any rulings or withdrawal that the analyst has entered.
 import tasks
 import ./conflicts { Conflict }
 import ./movements { Correction, Movements, Record, Trouble }
@@ -25,8 +25,8 @@ pub fn reconcile_flight(
   entered: Entered = :nothing,
   is_server_down: Bool = false,
 ) -> Outcome {
-  // A correction is for this flight, and is its latest fetch brought up to date by the entered
-  // rulings, and then by the messages of the events that have no ruling.
+  // A correction is for this flight, and is its latest fetch brought up to date by what was
+  // entered, and then by the messages of the events that have no ruling.
   claim before Movements.post(posted, correction) {
     posted == flight
       and last Movements.fetch(flight) returned :found(record)
@@ -47,25 +47,38 @@ pub fn reconcile_flight(
   }
 
   // Whatever the merge does, the server never loses an actual or gets actuals that are out of
-  // order, and an actual's time is only changed by a ruling, or by one that was issued after it.
+  // order, and an actual's time is only changed by the analyst, or by one that was issued after it.
   claim before Movements.post(_, correction) {
     conflicts.is_in_order(correction.times)
       and last Movements.fetch(flight) returned :found(record)
+      and (every event: Event {
+        record.times.actual(event) is none or correction.times.actual(event) is not none
+      })
       and keeps_actuals(overrule(record.times, entered), correction.times)
       and only_later_actuals_overrule(overrule(record.times, entered), correction.times)
       and correction.times.other_events == record.times.other_events
   }
 
   // Whatever the messages say, a ruling goes back as it came, and no message becomes one. The only
-  // exception is an event that the analyst has just ruled on, which gets that ruling.
+  // exceptions are an event that the analyst has just ruled on, which gets that ruling, and one
+  // whose ruling is being withdrawn, which gets none.
   claim before Movements.post(_, correction) {
     last Movements.fetch(flight) returned :found(record)
       and has_entered(correction.times, entered)
       and every event: Event {
-        if entered.ruling(event) is none {
+        if entered.ruling(event) is none and entered != :withdrawal(event) {
           correction.times.ruling(event) == record.times.ruling(event)
         }
       }
+  }
+
+  // Nothing is left of a ruling that's withdrawn. Its event gets the best of its messages.
+  claim before Movements.post(_, correction) {
+    last Movements.fetch(flight) returned :found(record) and every event: Event {
+      if entered.withdraws(event, record.times) {
+        correction.times.at(event) == merge(Timeline {}, messages).at(event)
+      }
+    }
   }
 
   // A record that's already right isn't posted to, so a duplicate or a second run changes nothing.
@@ -199,7 +212,7 @@ fn correct_record(flight: Flight, messages: [Message], entered: Entered) -> Outc
     if round > 0 and tasks.sleep(first_pause * (1 << (round - 1))) is not :woke { break }
 
     record = fetch_record(flight) catch trouble {
-      // An analyst who has entered a ruling has to be told why it wasn't made.
+      // An analyst who has entered a ruling or a withdrawal has to be told why it wasn't made.
       if round == 0
           and entered is :nothing
           and conflict_in_feed(messages, trouble.is_unanswered) is some(outcome) {
@@ -223,7 +236,8 @@ fn correct_record(flight: Flight, messages: [Message], entered: Entered) -> Outc
     base = overrule(record.times, entered)
     prove if entered is :nothing { base == record.times }
     (times, found_conflict) = rulings.assess(base, messages)
-    if found_conflict is some(conflict) {
+    obstacle = found_conflict else rulings.find_withdrawal_conflict(record.times, entered, messages)
+    if obstacle is some(conflict) {
       if may_have_posted { return :conflicting_in_doubt(times, conflict) }
       return :conflicting(times, conflict)
     }
@@ -331,11 +345,16 @@ spec fn is_found_in_fetch(
   conflict: Conflict,
 ) -> Bool {
   last Movements.fetch(flight) returned :found(record)
-    and is_found_in(overrule(record.times, entered), messages, times, conflict)
+    and if conflict is :no_actual_to_follow(event) {
+      rulings.would_lose_actual(event, record.times, entered, messages)
+        and times == revised(overrule(record.times, entered), messages)
+    } else {
+      is_found_in(overrule(record.times, entered), messages, times, conflict)
+    }
 }
 
 // The messages don't conflict with the latest fetch, and this record, which the server has, says
-// what that fetch does once it's brought up to date. That includes the entered rulings.
+// what that fetch does once it's brought up to date. That includes what was entered.
 spec fn is_settled(flight: Flight, messages: [Message], entered: Entered, record: Record) -> Bool {
   conflicts.is_in_order(record.times)
     and last Movements.fetch(flight) returned :found(fetched)

@@ -231,6 +231,93 @@ test "a ruling that can't be made without the record has failed, even if the fee
   expect reconcile_flight("RG1", disorder(), :rulings(entered)) is :failed(_)
 }
 
+// ## Withdrawing a ruling
+
+const withdrawal = Entered.withdrawal(:landed)
+
+test "a withdrawn ruling gives way to its event's best message, whenever that was issued" {
+  Movements.record.times.landed = ruling(each("11:00", "11:40"), "wrong flight", issued: "13:00")
+  best = actual(:landed, "11:00", issued: each("11:01", "13:00", "23:00"))
+  messages = [actual(:landed, "10:55"), best, estimate(:landed, "11:30", issued: "23:30")]
+  expect reconcile_flight("RG1", messages, withdrawal) == :corrected(record_of(2, [best]))
+  expect reconcile_flight("RG1", messages, withdrawal) == :unchanged(record_of(2, [best]))
+  expect Movements.post.calls.size == 1
+  expect_posts_to_follow_fetches()
+}
+
+test "a withdrawal leaves the other events' rulings" {
+  withdrawn = each(Event.all)
+  report = ruling("10:00", "tower log")
+  Movements.record.times = Timeline {
+    off_block: report,
+    airborne: report,
+    landed: report,
+    on_block: report,
+  }
+
+  messages = Event.all.map(event => actual(event, "10:00"))
+  expect reconcile_flight("RG1", messages, :withdrawal(withdrawn)) is :corrected(_)
+  for event in Event.all {
+    expect Movements.record.times.at(event)
+      == if event == withdrawn { actual(event, "10:00").report } else { report }
+  }
+}
+
+test "a withdrawal leaves a report that isn't a ruling, and needs no actual then" {
+  Movements.record.times.landed = each(
+    none,
+    some(estimate(:landed, "11:40").report),
+    some(actual(:landed, "11:40").report),
+    some(ruling("11:40", " ")),
+  )
+  record = Movements.record
+  expect reconcile_flight("RG1", [], withdrawal) == :unchanged(record)
+}
+
+test "a ruling isn't withdrawn in favor of an estimate, or of nothing" {
+  Movements.record.times.landed = ruling("11:40", "wrong flight")
+  var messages: List<Message> = [actual(:airborne, "10:00")]
+  if each(false, true) { messages.push(estimate(:landed, "11:00", issued: "23:00")) }
+  expect reconcile_flight("RG1", messages, withdrawal)
+    == :conflicting(merge(Timeline {}, messages), :no_actual_to_follow(:landed))
+  expect Movements.post never called
+}
+
+test "a ruling isn't withdrawn if that would bring a conflict back" {
+  Movements.record.times = Timeline {
+    airborne: ruling("10:00", "tower log"),
+    landed: ruling("11:40", "tower log"),
+  }
+
+  (messages, conflict): (List<Message>, Conflict) = each(
+    ([actual(:landed, "09:55")], :out_of_order(:airborne, :landed)),
+    ([actual(:landed, "11:55"), actual(:on_block, "11:45")], :out_of_order(:landed, :on_block)),
+    ([actual(:landed, "23:00", issued: "09:00")], :ahead_of_its_message(:landed)),
+    ([Message { ..landing(), is_doubtful: true }], :doubtful_day(:landed)),
+    ([Message { ..estimate(:landed, "11:00"), is_doubtful: true }], :doubtful_day(:landed)),
+    (
+      [landing(), actual(:landed, "11:05", issued: "11:00")],
+      :disputed(:landed, landing().report.minute()),
+    ),
+  )
+  expect reconcile_flight("RG1", messages, withdrawal) is :conflicting(_, reported)
+    and reported == conflict
+  expect Movements.post never called
+}
+
+test "a withdrawal that's held back after a lost reply says that a correction may have been taken" {
+  Movements.record = Record { revision: 3, times: Timeline { landed: ruling("11:40", "new") } }
+  Movements.fetch.answer_next(:found(record_of(1, [])))
+  Movements.post.answer_next(:timed_out)
+  expect reconcile_flight("RG1", [estimate(:landed, "11:00")], withdrawal)
+    is :conflicting_in_doubt(_, :no_actual_to_follow(:landed))
+}
+
+test "a withdrawal has failed without the record, even if the feed has a conflict" {
+  Movements.fetch.answer_next(:timed_out)
+  expect reconcile_flight("RG1", disorder(), withdrawal) is :failed(_)
+}
+
 // ## Whatever the true time was
 
 // A message as its sender knew it. `delay` is the true time, in minutes after the reference.

@@ -1,5 +1,5 @@
 // Rulings are times that an analyst has entered, and that the movements server keeps. One takes the
-// place of all of its event's messages.
+// place of all of its event's messages, until it's withdrawn.
 import json
 import time { Timestamp }
 import ./conflicts { Conflict }
@@ -23,7 +23,7 @@ pub fn make(minute: Minute, reason: Reason, now: Moment) -> Report? {
 }
 
 // What the analyst has entered for a flight in this run.
-pub type Entered = nothing | rulings(Rulings)
+pub type Entered = nothing | rulings(Rulings) | withdrawal(Event)
 
 pub type Rulings = Timeline where Event.all.all(event => it.at(event) == it.ruling(event))
 
@@ -36,12 +36,22 @@ pub fn Entered.ruling(self, event: Event) -> Report? {
   times.at(event)
 }
 
-// Puts each entered ruling in place of whatever was recorded, unless that's the same ruling.
+// Returns true if the record has a ruling on this event, and the analyst is taking it back.
+pub fn Entered.withdraws(self, event: Event, recorded: Timeline) -> Bool {
+  // The claims about withdrawals read them through this.
+  claim result == (self == :withdrawal(event) and recorded.ruling(event) is not none)
+
+  self == :withdrawal(event) and recorded.ruling(event) is not none
+}
+
+// Puts each entered ruling in place of whatever was recorded, unless that's the same ruling. A
+// ruling that's withdrawn leaves nothing, so that any message can follow it, however old.
 pub fn overrule(recorded: Timeline, entered: Entered) -> Timeline {
   claim every event: Event {
     ruling = entered.ruling(event)
     is_due = ruling is not none and not says_the_same(ruling, recorded.at(event))
-    result.at(event) == if is_due { ruling } else { recorded.at(event) }
+    kept = if entered.withdraws(event, recorded) { none } else { recorded.at(event) }
+    result.at(event) == if is_due { ruling } else { kept }
   }
 
   claim result.other_events == recorded.other_events
@@ -56,6 +66,7 @@ pub fn overrule(recorded: Timeline, entered: Entered) -> Timeline {
 }
 
 fn overrule_report(event: Event, recorded: Timeline, entered: Entered) -> Report? {
+  if entered.withdraws(event, recorded) { return none }
   ruling = entered.ruling(event)
   if ruling is none or is_same_time(ruling, recorded.at(event)) {
     recorded.at(event)
@@ -140,7 +151,40 @@ pub fn assess(base: Timeline, messages: [Message]) -> (Timeline, Conflict?) {
   (times, conflicts.find(times, base, counted))
 }
 
+// A ruling is an actual, and a correction never drops one or replaces it with an estimate. So it
+// can only be withdrawn if the feed has an actual to take its place.
+pub fn find_withdrawal_conflict(
+  recorded: Timeline,
+  entered: Entered,
+  messages: [Message],
+) -> Conflict? {
+  claim (result is none)
+    == every event: Event { not would_lose_actual(event, recorded, entered, messages) }
+  claim if result is some(conflict) {
+    conflict is :no_actual_to_follow(event)
+      and would_lose_actual(event, recorded, entered, messages)
+  }
+
+  :withdrawal(event) = entered else return none
+  if recorded.ruling(event) is none { return none }
+  if merge(Timeline {}, messages).actual(event) is none {
+    :no_actual_to_follow(event)
+  } else {
+    none
+  }
+}
+
 // ## What's proved
+
+pub spec fn would_lose_actual(
+  event: Event,
+  recorded: Timeline,
+  entered: Entered,
+  messages: [Message],
+) -> Bool {
+  entered.withdraws(event, recorded)
+    and not messages.any(message => message.event == event and message.report.kind is :actual)
+}
 
 pub spec fn has_no_ruling(base: Timeline) -> Bool {
   every event: Event { base.ruling(event) is none }
@@ -193,18 +237,19 @@ pub spec fn is_trusted_message(report: Report?, event: Event, messages: [Message
   })
 }
 
-// The times have a ruling for each one that was entered, with its minute and its reason.
+// The times have a ruling for each one that was entered, with its minute and its reason, and
+// none for an event whose ruling was to be withdrawn.
 pub spec fn has_entered(times: Timeline, entered: Entered) -> Bool {
-  every event: Event {
+  (every event: Event {
     entered.ruling(event) is none or says_the_same(entered.ruling(event), times.ruling(event))
-  }
+  }) and if entered is :withdrawal(event) { times.ruling(event) is none }
 }
 
 pub proof fn rulings_stand(base: Timeline, messages: [Message]) {
   claim every event: Event { revised(base, messages).ruling(event) == base.ruling(event) }
 }
 
-// A record that already says what a correction would has no need of the entered rulings.
+// A record that already says what a correction would has no need of what was entered.
 pub proof fn entered_rulings_are_made(recorded: Timeline, entered: Entered, messages: [Message]) {
   spec base = overrule(recorded, entered)
   claim has_entered(revised(base, messages), entered)
