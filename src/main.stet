@@ -1,6 +1,7 @@
 // reconcile DATE [--requests N] [--per DURATION]
 // reconcile DATE --show FLIGHT
 // reconcile DATE --settle FLIGHT --off-block TIME --why REASON
+// reconcile DATE --withdraw FLIGHT --event EVENT
 //
 // Merges a day's movement messages into one timeline for each flight, and corrects the movements
 // server's records. FEED_URL and MOVEMENTS_URL say where the two servers are.
@@ -37,6 +38,8 @@ data Options {
   landed: Text?,               // the same, for landed
   on_block: Text?,             // the same, for on-block
   why: Reason?,                // the reason for the ruling
+  withdraw: Flight?,           // take back one of this flight's rulings, and reconcile it alone
+  event: Text?,                // the ruling's event: off-block, airborne, landed or on-block
   requests: RequestCount = 5,  // the most requests to send the movements server in one period
   per: Period = 1s,            // the length of that period
 }
@@ -53,14 +56,28 @@ Options is cli.Cli {
   airborne as "--airborne TIME",
   landed as "--landed TIME",
   on_block as "--on-block TIME",
-  why as "--why REASON"
+  why as "--why REASON",
+  withdraw as "--withdraw FLIGHT",
+  event as "--event EVENT"
 }
 
-// Returns the rulings on the command line. There's at least one with `--settle`, and none without.
+// Returns the rulings or the withdrawal on the command line.
 fn Options.entered(self, now: Moment) -> Entered fails cli.Error {
   claim if succeeds { @asks_for(result) }
 
   has_time = (@off_block else @airborne else @landed else @on_block) is not none
+  if @withdraw is not none {
+    if (@show else @settle) is not none or has_time or @why is not none {
+      fail misuse("--withdraw can't be used with --show, --settle, a time or --why")
+    }
+
+    label = @event else fail misuse("--withdraw needs --event")
+    event = Event.all.first_where(known => known.label == label)
+      else fail misuse("--event has to be off-block, airborne, landed or on-block")
+    return :withdrawal(event)
+  }
+
+  if @event is not none { fail misuse("--event needs --withdraw") }
   if @settle is none {
     if has_time or @why is not none { fail misuse("a time or a reason needs --settle") }
     return :nothing
@@ -189,24 +206,28 @@ fn run(options: Options, entered: Entered) -> u8 {
   proved require options.asks_for(entered)
 
   claim after feed.fetch_day(_, _) returned day {
-    if options.show is none and options.settle is none {
+    if options.show is none and options.settle is none and options.withdraw is none {
       (every flight, _ in day.flights { reconcile.reconcile_flight(flight) called })
         and result == due_exit_code(has_unreadable: not day.unreadable.is_empty())
     }
   }
 
   claim after feed.fetch_day(_, _) returned day {
-    if options.settle is some(flight) {
+    if (options.settle else options.withdraw) is some(flight) {
       reconcile.reconcile_flight(flight) called
         and result == due_exit_code(has_unreadable: day.has_unreadable(flight))
     }
   }
 
-  // `--show` changes nothing, `--settle` changes no other flight, and nothing else makes a ruling.
+  // `--show` changes nothing, `--settle` and `--withdraw` change no other flight, and nothing else
+  // makes a ruling or withdraws one.
   claim before reconcile.reconcile_flight(flight, _, given, _) {
-    options.show is none
-      and given == entered
-      and if options.settle is some(settled) { flight == settled } else { given is :nothing }
+    options.show is none and given == entered and match given {
+      :nothing => options.settle is none and options.withdraw is none
+      :rulings(_) => options.settle == flight and options.withdraw is none
+      :withdrawal(event) =>
+        options.withdraw == flight and options.names(event) and options.settle is none
+    }
   }
 
   claim feed.fetch_day returned _ or result is 2 | 3
@@ -226,7 +247,12 @@ fn run(options: Options, entered: Entered) -> u8 {
   max_rate = rate_limit.WindowLimit { n: options.requests, per: options.per }
   with Movements = movements.Server.new(movements_site, options.date, max_rate) {
     if options.show is some(flight) { return show_flight(options.date, day, flight).code }
-    chosen = if options.settle is some(flight) { day.only(flight) } else { day }
+    chosen = if (options.settle else options.withdraw) is some(flight) {
+      day.only(flight)
+    } else {
+      day
+    }
+
     exit_for(reconcile_day(options.date, chosen, entered)).code
   }
 }
@@ -243,11 +269,14 @@ fn main() -> u8 {
 
 spec fn Options.asks_for(self, entered: Entered) -> Bool {
   match entered {
-    :nothing => @settle is none
-    :rulings(times) => times != Timeline {} and @settle is not none and @show is none
-    :withdrawal(_) => false
+    :nothing => @settle is none and @withdraw is none
+    :rulings(times) =>
+      times != Timeline {} and @settle is not none and (@show else @withdraw) is none
+    :withdrawal(event) => @names(event) and @withdraw is not none and (@show else @settle) is none
   }
 }
+
+spec fn Options.names(self, event: Event) -> Bool { @event is some(label) and label == event.label }
 
 spec fn has_unfinished_flight() -> Bool {
   reconcile.reconcile_flight returned :failed(_) | :unconfirmed(_) | :not_tried

@@ -1055,3 +1055,165 @@ test "after any mishaps, a ruling has kept to the limit, and what's said of it i
     expect run.exit_code == if run.stdout.contains("corrected, now") { 0 } else { 3 }
   })
 }
+
+// ## Withdrawing a ruling
+
+const withdraw_landed = "--withdraw RG2 --event landed"
+
+fn add_landed_flight() {
+  add_past("RG2", "off_block", "actual", "1005", issued: "2026-12-01T10:06")
+  add_past("RG2", "airborne", "actual", "1015", issued: "2026-12-01T10:16")
+  add_past("RG2", "landed", "actual", "1215", issued: "2026-12-01T12:16")
+}
+
+// Starts from a ruling that was meant for another flight, and forgets the requests that made it.
+fn with_wrong_ruling(scene: fn()) {
+  add_landed_flight()
+  with_servers(() => {
+    settle = `--settle RG2 --landed 11:40 --why "meant for RG3"`
+    expect_line(settle, "RG2 10:05 10:15 *11:40 - corrected, now revision 2")
+    Peers.requests.clear()
+    scene()
+  })
+}
+
+// An actual on 2026-12-01 as a record has it, with any further fields.
+fn past_actual(time: Str, issued: Str, further: Str = "") -> Text {
+  times = "\"time\":\"2026-12-01T{time}:00Z\",\"issued\":\"2026-12-01T{issued}:00Z\""
+  "\{\"kind\":\"actual\",{times}{further}\}"
+}
+
+test "a ruling is withdrawn, once, and its event follows the feed again" {
+  with_wrong_ruling(() => {
+    expect_line(withdraw_landed, "RG2 10:05 10:15 12:15 - corrected, now revision 3")
+    expect recorded("RG2", "landed") == past_actual("12:15", issued: "12:16")
+
+    expect_line(withdraw_landed, "RG2 10:05 10:15 12:15 - unchanged at revision 3")
+    expect methods() == ["GET", "POST", "GET"]
+
+    add_past("RG2", "landed", "actual", "1218", issued: "2026-12-01T12:30")
+    expect_line("", "RG2 10:05 10:15 12:18 - corrected, now revision 4")
+  })
+}
+
+test "a withdrawal is posted even for the same minute, and leaves none of the ruling's fields" {
+  add_landed_flight()
+  others = [
+    ("off_block", past_actual("10:07", issued: "14:00", `,"ruling":"tower log"`)),
+    ("landed", past_actual("12:15", issued: "12:16")),
+    ("deicing", past_actual("09:50", issued: "09:51")),
+  ]
+  airborne = past_actual("10:15", issued: "14:00", `,"ruling":"checked","desk":"night"`)
+  members = others.map(((event, report)) => "\"{event}\":{report}").join(",")
+  Peers.records["RG2"] = FakeRecord { revision: 5, times: "\{\"airborne\":{airborne},{members}\}" }
+  with_servers(() => {
+    withdraw = "--withdraw RG2 --event airborne"
+    expect_line(withdraw, "RG2 *10:07 10:15 12:15 - corrected, now revision 6")
+    expect recorded("RG2", "airborne") == past_actual("10:15", issued: "10:16")
+    for (event, report) in others { expect recorded("RG2", event) == report }
+  })
+}
+
+test "if the event has no ruling, the flight is just reconciled" {
+  with_wrong_ruling(() => {
+    add_past("RG2", "on_block", "actual", "1222", issued: "2026-12-01T12:23")
+    withdraw = "--withdraw RG2 --event {each("off-block", "airborne", "on-block")}"
+    expect_line(withdraw, "RG2 10:05 10:15 *11:40 12:22 corrected, now revision 3")
+  })
+}
+
+test "a withdrawal goes in one correction with the flight's other new times" {
+  with_wrong_ruling(() => {
+    add_past("RG2", "on_block", "actual", "1222", issued: "2026-12-01T12:23")
+    expect_line(withdraw_landed, "RG2 10:05 10:15 12:15 12:22 corrected, now revision 3")
+    expect methods() == ["GET", "POST"]
+  })
+}
+
+test "a withdrawal keeps a ruling that someone else makes meanwhile, unless it's on that event" {
+  with_wrong_ruling(() => {
+    on_block = past_actual("12:25", issued: "14:00", `,"ruling":"stand log"`)
+    times = Peers.records["RG2"].times.replace("11:40", each("11:40", "11:45"))
+    Peers.rival_times = "\{\"on_block\":{on_block},{times[1..]}"
+    expect_line(withdraw_landed, "RG2 10:05 10:15 12:15 *12:25 corrected, now revision 4")
+    expect methods() == ["GET", "POST", "GET", "POST"] and recorded("RG2", "on_block") == on_block
+  })
+}
+
+test "a withdrawal whose reply is lost isn't posted again" {
+  with_wrong_ruling(() => {
+    Peers.mishaps = [:nothing, :lost_reply]
+    expect_line(withdraw_landed, "RG2 10:05 10:15 12:15 - corrected, now revision 3")
+    expect methods() == ["GET", "POST", "GET"]
+  })
+}
+
+test "--withdraw asks about its own flight alone, and reports only that one's unreadable messages" {
+  with_wrong_ruling(() => {
+    add_past("RG3", "landed", "actual", "1140", issued: "2026-12-01T11:41")
+    add_past("RG9", "landed", "actual", "2460", issued: "2026-12-01T12:00")
+    expect_line(withdraw_landed, "RG2 10:05 10:15 12:15 - corrected, now revision 3")
+    expect flights_asked_for() == ["RG2"]
+
+    missing = "RG7 FAILED: can't fetch its record: the server has none"
+    expect_line("--withdraw RG7 --event landed", missing, exit_code: 3)
+
+    own = run_command("2026-12-01 --withdraw RG9 --event landed")
+    expect own.stderr.lines().size == 1 and own.stderr.ends_with("(flight RG9)\n")
+    expect own.exit_code == 1 and own.stdout.ends_with("0 conflicting; 1 unreadable message\n")
+  })
+}
+
+test "a withdrawal is held back until the feed has an actual for its event" {
+  conflict = "CONFLICT: on-block has no actual in the feed to replace its ruling"
+  withdraw = "--withdraw RG2 --event on-block"
+  with_wrong_ruling(() => {
+    _ = run_command("2026-12-01 --settle RG2 --on-block 12:30 --why x")
+    record = Peers.records["RG2"]
+    expect_line(withdraw, "RG2 10:05 10:15 *11:40 - {conflict}", exit_code: 1)
+
+    add_past("RG2", "on_block", "estimate", "1220", issued: "2026-12-01T12:16")
+    expect_line(withdraw, "RG2 10:05 10:15 *11:40 ~12:20 {conflict}", exit_code: 1)
+    expect Peers.records["RG2"] == record
+
+    add_past("RG2", "on_block", "actual", "1222", issued: "2026-12-01T12:23")
+    expect_line(withdraw, "RG2 10:05 10:15 *11:40 12:22 corrected, now revision 4")
+  })
+}
+
+test "a ruling that settled a conflict isn't withdrawn while the conflict is still in the feed" {
+  add_mistyped_flight()
+  with_servers(() => {
+    _ = run_command("2026-12-01 --settle RG2 --off-block 10:05 --why x")
+    conflict = "RG2 10:50 10:15 - - CONFLICT: airborne is before off-block"
+    expect_line("--withdraw RG2 --event off-block", conflict, exit_code: 1)
+    expect_line("", "RG2 *10:05 10:15 - - unchanged at revision 2")
+  })
+}
+
+test "a withdrawal that's incomplete, or mixed with another command, is refused before any request" {
+  mixed = "--withdraw can't be used with "
+  with_servers(() => {
+    start = scenarios.checkpoint()
+    for (options, complaint) in [
+      ("--withdraw RG2", "--withdraw needs --event"),
+      ("--event landed", "--event needs --withdraw"),
+      ("--event landed --show RG2", "--event needs --withdraw"),
+      ("--event landed --settle RG2 --airborne 10:15 --why x", "--event needs --withdraw"),
+      ("--withdraw RG2 --event deicing", "off-block, airborne, landed"),
+      ("--withdraw RG2 --event off_block", "off-block, airborne, landed"),
+      ("--withdraw RG2 --event Landed", "off-block, airborne, landed"),
+      ("--withdraw ../RG2 --event landed", "letters, digits and hyphens"),
+      ("{withdraw_landed} --why x", mixed),
+      ("{withdraw_landed} --airborne 10:15", mixed),
+      ("{withdraw_landed} --show RG2", mixed),
+      ("{withdraw_landed} --settle RG2", mixed),
+      ("{withdraw_landed} --settle RG2 --airborne 10:15 --why x", mixed),
+    ] {
+      run = run_command("2026-12-01 {options}")
+      expect run.exit_code == 2 and run.stdout == "" and run.stderr.contains(complaint)
+    }
+
+    expect start.outgoing_calls("").is_empty()
+  })
+}
