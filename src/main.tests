@@ -1217,3 +1217,39 @@ test "a withdrawal that's incomplete, or mixed with another command, is refused 
     expect start.outgoing_calls("").is_empty()
   })
 }
+
+test "when analysts withdraw, rule and run at once, only the rulings that they name are removed" {
+  options: [Str] = [
+    withdraw_landed,
+    withdraw_landed,
+    "--withdraw RG2 --event airborne",
+    "--settle RG2 --on-block 12:30 --why third",
+    "",
+  ]
+  with_wrong_ruling(() => {
+    _ = run_command("2026-12-01 --settle RG2 --off-block 10:06 --airborne 10:16 --why second")
+    runs =
+      simulate(only: [], () => tasks.map_index(5, at => run_command("2026-12-01 {options[at]}")))
+    expect runs.all(run => run.exit_code == 0)
+    expect runs[..2].count(run => run.stdout.contains("corrected, now")) == 1
+    expect_line("", "RG2 *10:06 10:15 12:15 *12:30 unchanged at revision 6")
+  })
+}
+
+test "after any mishaps, a withdrawal has kept to the limit, and what's said of it is true" (
+  mishaps: List<Mishap>,
+) {
+  with_wrong_ruling(() => {
+    Peers.limit = (2, 30s)
+    Peers.mishaps = copy mishaps
+    run = run_command("2026-12-01 --requests 2 --per 30s {withdraw_landed}")
+    expect Peers.turned_away == 0
+
+    is_withdrawn = not Peers.records["RG2"].times.contains("ruling")
+    if not run.stdout.contains("UNCONFIRMED: ") {
+      expect run.stdout.contains(if is_withdrawn { "corrected, now" } else { "FAILED: " })
+    }
+
+    expect run.exit_code == if run.stdout.contains("corrected, now") { 0 } else { 3 }
+  })
+}

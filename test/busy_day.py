@@ -147,5 +147,18 @@ ruling = records["RG0"]["times"]["off_block"]
 assert (ruling["time"], ruling["ruling"]) == (timestamp(-2), "tower log"), ruling
 expect_totals("5000 flights: 4901 merged (0 corrected, 4901 unchanged), 99 conflicting")
 
+# That ruling can't be withdrawn until the feed has mended the conflict.
+withdraw = ["--withdraw", "RG0", "--event", "off-block"]
+lines = run_program(*withdraw, exit_code=1)
+assert lines[1].endswith("CONFLICT: airborne is before off-block"), lines
+assert records["RG0"]["times"]["off_block"] == ruling
+
+mended = {"kind": "actual", "time": timestamp(-1), "issued": timestamp(3000)}
+feed.append({"flight": "RG0", "event": "off_block", **mended})
+lines = run_program(*withdraw, exit_code=0)
+assert lines[1].split()[:2] == ["RG0", "23:59-1"] and len(lines) == 3, lines
+assert records["RG0"]["times"]["off_block"] == mended, records["RG0"]
+feed.pop()  # The conflict is back, and no ruling settles it.
+
 is_down = True
 expect_totals("5000 flights: 0 merged (0 corrected, 0 unchanged), 100 conflicting, 4900 failed", 3)
