@@ -247,6 +247,7 @@ fn correct_record(flight: Flight, messages: [Message], entered: Entered) -> Outc
     }
 
     proof rulings.entered_rulings_are_made(record.times, entered, messages)
+    proof rulings.withdrawn_rulings_give_way(record.times, entered, messages)
 
     // A record that has the right minutes can still be out of order by its seconds.
     if times.has_same_times(record.times) and conflicts.find_disorder(record.times) is none {

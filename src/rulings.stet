@@ -36,14 +36,6 @@ pub fn Entered.ruling(self, event: Event) -> Report? {
   times.at(event)
 }
 
-// Returns true if the record has a ruling on this event, and the analyst is taking it back.
-pub fn Entered.withdraws(self, event: Event, recorded: Timeline) -> Bool {
-  // The claims about withdrawals read them through this.
-  claim result == (self == :withdrawal(event) and recorded.ruling(event) is not none)
-
-  self == :withdrawal(event) and recorded.ruling(event) is not none
-}
-
 // Puts each entered ruling in place of whatever was recorded, unless that's the same ruling. A
 // ruling that's withdrawn leaves nothing, so that any message can follow it, however old.
 pub fn overrule(recorded: Timeline, entered: Entered) -> Timeline {
@@ -66,7 +58,7 @@ pub fn overrule(recorded: Timeline, entered: Entered) -> Timeline {
 }
 
 fn overrule_report(event: Event, recorded: Timeline, entered: Entered) -> Report? {
-  if entered.withdraws(event, recorded) { return none }
+  if entered == :withdrawal(event) and recorded.ruling(event) is not none { return none }
   ruling = entered.ruling(event)
   if ruling is none or is_same_time(ruling, recorded.at(event)) {
     recorded.at(event)
@@ -176,6 +168,11 @@ pub fn find_withdrawal_conflict(
 
 // ## What's proved
 
+// The record has a ruling on this event, and the analyst is taking it back.
+pub spec fn Entered.withdraws(self, event: Event, recorded: Timeline) -> Bool {
+  self == :withdrawal(event) and recorded.ruling(event) is not none
+}
+
 pub spec fn would_lose_actual(
   event: Event,
   recorded: Timeline,
@@ -259,6 +256,29 @@ pub proof fn entered_rulings_are_made(recorded: Timeline, entered: Entered, mess
 
   rulings_stand(base, messages)
   prove has_entered(base, entered)
+}
+
+// An event whose ruling is withdrawn gets its best message, so with an actual there, none is lost.
+pub proof fn withdrawn_rulings_give_way(recorded: Timeline, entered: Entered, messages: [Message]) {
+  spec base = overrule(recorded, entered)
+  spec counted = unruled(base, messages)
+  spec times = merge(base, counted)
+  claim every event: Event {
+    if entered.withdraws(event, recorded) {
+      times.at(event) == merge(Timeline {}, messages).at(event)
+    }
+  }
+
+  claim every event: Event {
+    if recorded.actual(event) is not none
+        and not would_lose_actual(event, recorded, entered, messages) {
+      times.actual(event) is not none
+    }
+  }
+
+  if entered is :withdrawal(event) and entered.withdraws(event, recorded) {
+    timeline.other_events_are_ignored(event, base, counted, messages)
+  }
 }
 
 // Running again with the same messages finds nothing more to change.

@@ -200,6 +200,20 @@ pub proof fn order_and_repeats_are_ignored(base: Timeline, a: [Message], b: [Mes
   claim merge(base, a) == merge(base, b)
 }
 
+// An event that `base` doesn't have depends on its own messages alone.
+pub proof fn other_events_are_ignored(
+  event: Event,
+  base: Timeline,
+  counted: [Message],
+  messages: [Message],
+) {
+  require base.at(event) is none
+  require every message in counted { messages.has(message) }
+  require every message in messages { message.event != event or counted.has(message) }
+
+  claim merge(base, counted).at(event) == merge(Timeline {}, messages).at(event)
+}
+
 // Running again with the same messages finds nothing more to change.
 pub proof fn merging_again_changes_nothing(base: Timeline, messages: [Message]) {
   claim merge(merge(base, messages), messages) == merge(base, messages)
