@@ -74,9 +74,40 @@ RG2     *10:05     10:15      12:15      -          corrected, now revision 3
   line that isn't blank.
 - If the flight would still have a conflict, nothing is posted, not even the ruling. Rule on all the
   events that are wrong in one command.
-- A ruling replaces whatever the record has for its event, and only another ruling replaces it.
+- A ruling replaces whatever the record has for its event. It stays until an analyst rules on that
+  event again, or withdraws it.
 - Both options work for a flight that the feed doesn't have, and report only the unreadable messages
   that name their flight.
+
+## Withdrawing a ruling
+
+Say that this ruling was meant for RG3:
+
+```
+$ tmp/main 2026-12-01 --settle RG2 --landed 11:40 --why "tower log"
+flight  off-block  airborne   landed     on-block   result
+RG2     *10:05     10:15      *11:40     -          corrected, now revision 4
+1 flight: 1 merged (1 corrected, 0 unchanged), 0 conflicting
+```
+
+`--withdraw` takes it back, and reconciles that flight alone. Nothing of the ruling is left in the
+record, and the event follows its messages again, whenever they were issued:
+
+```
+$ tmp/main 2026-12-01 --withdraw RG2 --event landed
+flight  off-block  airborne   landed     on-block   result
+RG2     *10:05     10:15      12:15      -          corrected, now revision 5
+1 flight: 1 merged (1 corrected, 0 unchanged), 0 conflicting
+```
+
+- The event is `off-block`, `airborne`, `landed` or `on-block`. `--withdraw` can't be used with
+  `--show`, `--settle`, a time or `--why`. It reports only its own flight's unreadable messages.
+- If the event has no ruling, the flight is just reconciled, so it's safe to give the command twice.
+- If the flight would then have a conflict, nothing is posted, and the ruling stays. So RG2's
+  off-block ruling can't be withdrawn until the feed has corrected its 10:50.
+- The same goes if the feed has only estimates for the event, or nothing, since an actual is never
+  dropped or replaced by an estimate:
+  `CONFLICT: landed has no actual in the feed to replace its ruling`.
 
 ## Limits
 
@@ -150,31 +181,39 @@ An actual there that has text in a field `ruling` is a ruling, and that text is 
 **Merging and conflicts**
 - A merge picks each event's best report, and never replaces an actual with an estimate. Its result
   doesn't depend on the messages' order or on duplicates.
-- A flight is reported as a conflict, with nothing posted, if it has no ruling and its messages'
-  merged actuals are out of order, disputed, or over twelve hours after they were issued. If it has
-  rulings, their events' messages are left out. If the rest give any of those, by themselves or
-  merged with the fetched record and the rulings, it isn't posted, or counted as corrected or
-  unchanged.
-- On a flight with no ruling, a doubtful message that no better one has replaced makes it a
-  conflict, ahead of any other kind, and the first such event is named. On any flight, each time
-  that's posted was already in the record, or is a new ruling, or is from a message that isn't
+- A plain run reports a flight as a conflict, with nothing posted, if it has no ruling and its
+  messages' merged actuals are out of order, disputed, or over twelve hours after they were issued.
+  In any run, the messages of an event whose ruling stays are left out. If the rest give any of
+  those, by themselves or merged with the fetched record and the rulings, the flight isn't posted,
+  or counted as corrected or unchanged.
+- In a plain run, on a flight with no ruling, a doubtful message that no better one has replaced
+  makes it a conflict, ahead of any other kind, and the first such event is named. In any run, each
+  time that's posted was already in the record, or is a new ruling, or is from a message that isn't
   doubtful.
 - A conflict that's reported is a real one, with the right events and time.
 
 **Corrections**
 - Each follows its own fetch of that flight, names that fetch's revision, and has that record's
-  times, with any new rulings, merged with the messages of the events that have no ruling. The
-  revision is never one that has been rejected, or older than another that was fetched.
+  times, with any new rulings and without a withdrawn one, merged with the messages of the events
+  that have no ruling. The revision is never one that has been rejected, or older than another that
+  was fetched.
 - None has actuals out of order, drops one of the fetched record's actuals or replaces it with an
-  estimate. Only a new ruling, or an actual that was issued later, changes its time. Events under
-  other names are kept as they were read.
-- None is posted if the fetched record already has the right times, and any new ruling's reason.
+  estimate. Only a new ruling, a withdrawal, or an actual that was issued later changes its time.
+  Events under other names are kept as they were read.
+- None is posted if the fetched record already has the right times and any new ruling's reason, and
+  has no ruling to withdraw.
 
 **Rulings**
 - A correction sends back each of the fetched record's rulings as it was read, unless the analyst
-  has just ruled on that event. It then has that ruling's minute and reason. No message becomes one.
+  has just ruled on that event, or is withdrawing its ruling. No message becomes one.
+- A new ruling is posted with its minute and reason. A withdrawn one is replaced by just what its
+  event's best message says, and that's always an actual.
 - With `--settle`, a flight only counts as corrected or unchanged if the server has the rulings.
-- `--show` posts nothing, `--settle` reconciles no other flight, and no other run makes a ruling.
+  With `--withdraw`, it only does if the server has no ruling on that event.
+- A withdrawal is only held back for lack of an actual if the event has a ruling, and none of its
+  readable messages is an actual.
+- `--show` posts nothing, and `--settle` and `--withdraw` reconcile no other flight. Only `--settle`
+  makes a ruling, and only `--withdraw` withdraws one.
 
 **Results**
 - A flight only counts as corrected or unchanged if the server accepted its times, or showed that it
@@ -185,8 +224,9 @@ An actual there that has text in a field `ruling` is a ruling, and that text is 
 - A flight that's tried is only given up on if a fetch failed or a correction wasn't accepted.
 - No flight is left untried until three have been given up on as unanswered. One that isn't tried
   makes no request, and only those that were corrected or unchanged are counted as merged.
-- Once the feed has been read, every flight in it gets a result, or with `--settle` that one does,
-  and the exit code is the one in the table. If it hasn't been read, the code is 2 or 3.
+- Once the feed has been read, every flight in it gets a result, or with `--settle` or
+  `--withdraw` that one does, and the exit code is the one in the table. If it hasn't been read, the
+  code is 2 or 3.
 - The movements server is only called through a client that has the analyst's limit, and each fetch
   says `cache-control: no-cache`.
 
