@@ -170,63 +170,65 @@ An actual there that has text in a field `ruling` is a ruling, and that text is 
 
 ## What's proved
 
+Here "the record" is the one that was last fetched, which may not be the server's latest. See
+[where the proofs stop](#where-the-proofs-stop).
+
 **Times**
 - Just the texts 0000 to 2359 are read as HHMM. Each becomes exactly that minute on the reference's
   date in UTC, or on the next day if it would be more than twelve hours before the reference.
 - A message gets that minute, or the one that its timestamp falls in, and is filed under its own
   flight. If it has neither, it's left out as unreadable.
-- Just the HHMM messages that are placed outside the range above are doubtful. One whose true time
-  was inside it is doubtful just if it's placed on the wrong day.
+- An HHMM message is doubtful just if it's placed more than 6 hours before its reference, or 18
+  hours or more after it. If its true time was within that range, it's either placed on the right
+  day and trusted, or on the wrong day and doubtful.
 
 **Merging and conflicts**
 - A merge picks each event's best report, and never replaces an actual with an estimate. Its result
   doesn't depend on the messages' order or on duplicates.
-- A plain run reports a flight as a conflict, with nothing posted, if it has no ruling and its
-  messages' merged actuals are out of order, disputed, or over twelve hours after they were issued.
-  In any run, the messages of an event whose ruling stays are left out. If the rest give any of
-  those, by themselves or merged with the fetched record and the rulings, the flight isn't posted,
-  or counted as corrected or unchanged.
-- In a plain run, on a flight with no ruling, a doubtful message that no better one has replaced
-  makes it a conflict, ahead of any other kind, and the first such event is named. In any run, each
-  time that's posted was already in the record, or is a new ruling, or is from a message that isn't
-  doubtful.
-- A conflict that's reported is a real one, with the right events and time.
+- An event's messages are ignored while it has a ruling.
+- A flight isn't posted, or counted as corrected or unchanged, if its best actuals are out of order,
+  disputed (two times issued at once), or over twelve hours after they were issued. That goes for
+  the messages alone, and for the messages merged with the record and the rulings.
+- Each time that's posted is from the record, a new ruling, or a message that isn't doubtful.
+- In a run over the day, a flight with no ruling is always reported as a conflict if its messages
+  have one. If an event's best message is doubtful, the first such event is the one that's named.
+- A conflict that's reported is a real one, with the right events and time. If the record wasn't
+  fetched, a ruling in it may already have settled that conflict.
 
 **Corrections**
-- Each follows its own fetch of that flight, names that fetch's revision, and has that record's
-  times, with any new rulings and without a withdrawn one, merged with the messages of the events
-  that have no ruling. The revision is never one that has been rejected, or older than another that
-  was fetched.
-- None has actuals out of order, drops one of the fetched record's actuals or replaces it with an
-  estimate. Only a new ruling, a withdrawal, or an actual that was issued later changes its time.
-  Events under other names are kept as they were read.
-- None is posted if the fetched record already has the right times and any new ruling's reason, and
-  has no ruling to withdraw.
+- Each follows its own fetch of that flight, and names that fetch's revision. That's never a
+  revision that has been rejected, or is older than another that was fetched.
+- Each has the record's times, with the analyst's new rulings or withdrawal applied, and then the
+  messages merged in. Events under other names are kept as they were read.
+- None has actuals out of order, drops one of the record's actuals or replaces it with an estimate.
+  An actual's time is only changed by a new ruling, a withdrawal, or an actual that was issued later.
+- None is posted if the record is already right, including its rulings and their reasons.
 
 **Rulings**
-- A correction sends back each of the fetched record's rulings as it was read, unless the analyst
-  has just ruled on that event, or is withdrawing its ruling. No message becomes one.
+- A correction sends back each of the record's rulings as it was read, unless the analyst has just
+  ruled on that event, or is withdrawing its ruling. No message becomes a ruling.
 - A new ruling is posted with its minute and reason. A withdrawn one is replaced by just what its
   event's best message says, and that's always an actual.
-- With `--settle`, a flight only counts as corrected or unchanged if the server has the rulings.
-  With `--withdraw`, it only does if the server has no ruling on that event.
+- With `--settle`, a flight only counts as corrected or unchanged if the new rulings are in the
+  record, or in a correction that the server accepted. With `--withdraw`, it only does if that
+  record or correction has no ruling on the event.
 - A withdrawal is only held back for lack of an actual if the event has a ruling, and none of its
   readable messages is an actual.
 - `--show` posts nothing, and `--settle` and `--withdraw` reconcile no other flight. Only `--settle`
   makes a ruling, and only `--withdraw` withdraws one.
 
 **Results**
-- A flight only counts as corrected or unchanged if the server accepted its times, or showed that it
+- A flight only counts as corrected or unchanged if the server accepted its times, or the record
   already has them. A reply only counts as accepting them if it names a later revision.
 - `FAILED` and unchanged mean that every try at a correction, if there was one, was either not sent
   or answered with a refusal. `UNCONFIRMED` means that one had no clear answer. If a conflict turns
   up after such a try, its line says that an earlier correction may have been taken.
 - A flight that's tried is only given up on if a fetch failed or a correction wasn't accepted.
-- No flight is left untried until three have been given up on as unanswered. One that isn't tried
-  makes no request, and only those that were corrected or unchanged are counted as merged.
-- Once the feed has been read, every flight in it gets a result, or with `--settle` or
-  `--withdraw` that one does, and the exit code is the one in the table. If it hasn't been read, the
-  code is 2 or 3.
+- No flight is left untried until three have gone unanswered. One that isn't tried makes no request,
+  and only those that were corrected or unchanged are counted as merged.
+- In a run over the day, every flight that has a readable message gets a result. One that has only
+  unreadable messages gets none. With `--settle` or `--withdraw`, the named flight gets a result.
+- Those runs' exit code is the one in the table. If the feed hasn't been read, it's 2 or 3.
 - The movements server is only called through a client that has the analyst's limit, and each fetch
   says `cache-control: no-cache`.
 
@@ -235,6 +237,7 @@ An actual there that has text in a field `ruling` is a ruling, and that text is 
 These are only tested:
 - reading and writing JSON, which includes going through all of the feed's messages, and getting
   a record's exact times and its unknown parts into a correction's body
+- that the messages which were read from the feed are the ones handed on to be reconciled
 - which of a record's reports count as rulings, and turning the options into rulings, which includes
   refusing a time that's malformed or in the future
 - the requests' addresses and bodies, and which replies count as a record, an acceptance or a 409
@@ -248,7 +251,11 @@ These are only tested:
 The tests use fake servers that cache, go stale, lose replies and limit requests, and one runs 5,000
 flights through the built program.
 
-The rest depends on the server. Only it can know that a fetched revision is still the latest, so the
-program relies on its 409. A refusal, which is nearly any 4xx, or a 503 or 507 with Retry-After, is
-taken to mean that nothing was changed. Requests are counted as they're sent, so an uneven network
-can bunch them up at the server, and the program then relies on its 429.
+The rest depends on the server. Only it can know that a fetched revision is still the latest. Its 409
+stops a correction that's based on an old one, but **nothing checks a fetch that leads to no
+correction**. So if a cache or a replica gives out an old revision, a flight can be reported as
+unchanged when it's out of date, and `--withdraw` can exit 0 while the ruling is still on the server.
+
+A refusal, which is nearly any 4xx, or a 503 or 507 with Retry-After, is taken to mean that nothing
+was changed. Requests are counted as they're sent, so an uneven network can bunch them up at the
+server, and the program then relies on its 429.
