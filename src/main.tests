@@ -1253,3 +1253,70 @@ test "after any mishaps, a withdrawal has kept to the limit, and what's said of 
     expect run.exit_code == if run.stdout.contains("corrected, now") { 0 } else { 3 }
   })
 }
+
+// ## A time that's a day out
+
+const a_day_out = "CONFLICT: airborne is 24 hours or more after off-block"
+
+fn add_midnight_flight() {
+  add_past("RG2", "off_block", "actual", "0020", issued: "2026-12-02T00:06", reference: "23:50")
+  add_past("RG2", "airborne", "actual", "0015", issued: "2026-12-02T00:16", reference: "23:50")
+}
+
+test "a ruling that lacks its +1 isn't posted, and one that's already recorded can be mended" {
+  add_midnight_flight()
+  with_servers(() => {
+    held_back = "RG2 *00:05 00:15+1 - - {a_day_out}"
+    if each(false, true) {
+      ruling = past_actual("00:05", issued: "14:00", `,"ruling":"log"`)
+      Peers.records["RG2"].times = "\{\"off_block\":{ruling}\}"
+      expect_line("", held_back, exit_code: 1)
+    }
+
+    expect_line("--settle RG2 --off-block 00:05 --why log", held_back, exit_code: 1)
+    expect not methods().has("POST")
+
+    mended = "RG2 *00:05+1 00:15+1 - - corrected, now revision 2"
+    expect_line("--settle RG2 --off-block 00:05+1 --why log", mended)
+  })
+}
+
+test "a timestamp that's far too early doesn't replace a good actual" {
+  (exact, cell) =
+    each(("2026-11-30T10:05:00Z", "10:05-1"), ("0001-01-01T00:00:00Z", "00:00-739950"))
+  add_landed_flight()
+  with_servers(() => {
+    expect_line("", "RG2 10:05 10:15 12:15 - corrected, now revision 2")
+    add_past("RG2", "off_block", "actual", exact, issued: "2026-12-01T10:20")
+    expect_line("", "RG2 {cell} 10:15 12:15 - {a_day_out}", exit_code: 1)
+    expect methods() == ["GET", "POST", "GET"]
+
+    settle = "--settle RG2 --off-block 10:05 --why log"
+    expect_line(settle, "RG2 *10:05 10:15 12:15 - corrected, now revision 3")
+  })
+}
+
+test "a flight's actuals may be a minute short of 24 hours apart, and its estimates any distance" {
+  (kind, clock, ending, exit_code) = each(
+    ("actual", "10:04", "10:04+1 corrected, now revision 2", 0),
+    ("actual", "10:05", "10:05+1 CONFLICT: on-block is 24 hours or more after off-block", 1),
+    ("estimate", "10:05", "~10:05+1 corrected, now revision 2", 0),
+  )
+  add_landed_flight()
+  add_past("RG2", "on_block", kind, "2026-12-02T{clock}:00Z", issued: "2026-12-02T10:06")
+  with_servers(() => expect_line("", "RG2 10:05 10:15 12:15 {ending}", exit_code))
+}
+
+test "a ruling counts as the first actual, even if the other messages are a day apart without it" {
+  add_landed_flight()
+  add_past("RG2", "on_block", "actual", "2026-12-02T12:25:00Z", issued: "2026-12-02T12:26")
+  (cell, conflict) = each(
+    ("10:00", "on-block is 24 hours or more after off-block"),
+    ("12:00-1", "landed is 24 hours or more after off-block"),
+    ("10:20", "airborne is before off-block"),
+  )
+  with_servers(() => {
+    line = "RG2 *{cell} 10:15 12:15 12:25+1 CONFLICT: {conflict}"
+    expect_line("--settle RG2 --off-block {cell} --why log", line, exit_code: 1)
+  })
+}
