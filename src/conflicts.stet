@@ -154,6 +154,38 @@ spec fn may_precede(first: Report?, second: Report?) -> Bool {
   }
 }
 
+// No two actuals are 24 hours or more apart, in whole minutes.
+pub spec fn is_within_a_day(merged: Timeline) -> Bool {
+  every first: Event {
+    every second: Event { not is_a_day_after(merged, first, second) }
+  }
+}
+
+spec fn is_a_day_after(merged: Timeline, first: Event, second: Event) -> Bool {
+  merged.actual(first) is some(a)
+    and merged.actual(second) is some(b)
+    and Int(b.minute()) - Int(a.minute()) >= 1440
+}
+
+// Take any two events of a flight that really took under 24 hours. If their actuals are out by
+// whole days, it's by the same number, so one can't be right while the other is a day out.
+pub proof fn no_actual_is_a_day_out_alone(
+  times: Timeline,
+  first: Event,
+  second: Event,
+  true_first: Minute,
+  true_second: Minute,
+) {
+  require is_in_order(times) and is_within_a_day(times)
+  require happens_before(first, second) and 0 <= Int(true_second) - Int(true_first) < 1440
+
+  claim if times.actual(first) is some(a) and times.actual(second) is some(b) {
+    first_error = Int(a.minute()) - Int(true_first)
+    second_error = Int(b.minute()) - Int(true_second)
+    if first_error % 1440 == 0 and second_error % 1440 == 0 { first_error == second_error }
+  }
+}
+
 spec fn has_no_doubtful_day(merged: Timeline, messages: [Message]) -> Bool {
   every message in messages { not casts_doubt(message, merged) }
 }

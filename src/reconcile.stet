@@ -59,6 +59,10 @@ pub fn reconcile_flight(
       and correction.times.other_events == record.times.other_events
   }
 
+  // Wherever its actuals came from, no flight is posted as having taken a day. Since they're in
+  // order too, `conflicts.no_actual_is_a_day_out_alone` holds of every correction.
+  claim before Movements.post(_, correction) { conflicts.is_within_a_day(correction.times) }
+
   // Whatever the messages say, a ruling goes back as it came, and no message becomes one. The only
   // exceptions are an event that the analyst has just ruled on, which gets that ruling, and one
   // whose ruling is being withdrawn, which gets none.
