@@ -30,6 +30,8 @@
 12. `--show` changes nothing, and `--settle` and `--withdraw` change no other flight.
 13. `--withdraw` only reports a flight as corrected or unchanged if the server has no ruling on that
     event.
+14. If a flight really took under 24 hours, it's never posted with one actual right and another out
+    by whole days.
 
 ## Other rules
 - Of two estimates for an event that were issued at the same instant, the later time wins.
@@ -38,7 +40,7 @@
 - Two actuals may be in the same minute. Estimates may be in any order, and only conflict if their
   day is doubtful.
 - A flight with several conflicts is reported with its first doubtful event, or else with the first
-  conflict that's found.
+  conflict that's found. Actuals that are 24 hours apart are looked for last.
 - The server's record is merged like more messages, so a report there that's better than the feed's
   is kept, and can conflict with the feed's.
 - What a record's `times` has under any other name, such as `deicing`, is sent back as it came, and

@@ -120,6 +120,11 @@ such as a later one with a full timestamp, which is never doubtful. So does a ru
 was really outside that range can still be posted on the wrong day: a flight that's 20 hours late
 can look 4 hours early.
 
+**No flight takes a day.** Actuals that are in order, but 24 hours or more apart in whole minutes,
+are a conflict. Rulings count, and estimates don't. The line names the first actual, and the first
+that's so far after it: `CONFLICT: airborne is 24 hours or more after off-block`. A lone actual, or
+several that are all out by the same day, can't be caught this way.
+
 **A busy server is waited for.** A fetch or a correction that gets a 429 is sent again, after
 pauses, until it has had four tries and has been refused for two minutes. Every try counts toward
 the limit. A Retry-After is obeyed for up to a day, and if it's over ten seconds, standard error
@@ -187,8 +192,11 @@ Here "the record" is the one that was last fetched, which may not be the server'
   doesn't depend on the messages' order or on duplicates.
 - An event's messages are ignored while it has a ruling.
 - A flight isn't posted, or counted as corrected or unchanged, if its best actuals are out of order,
-  disputed (two times issued at once), or over twelve hours after they were issued. That goes for
-  the messages alone, and for the messages merged with the record and the rulings.
+  24 hours or more apart, disputed (two times issued at once), or over twelve hours after they were
+  issued. That goes for the messages alone, and for the messages merged with the record and the
+  rulings.
+- If a flight really took under 24 hours, in whole minutes, it's never posted with one actual right
+  and another out by whole days.
 - Each time that's posted is from the record, a new ruling, or a message that isn't doubtful.
 - In a run over the day, a flight with no ruling is always reported as a conflict if its messages
   have one. If an event's best message is doubtful, the first such event is the one that's named.

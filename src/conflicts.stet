@@ -6,6 +6,7 @@ import ./timeline { Event, Message, Report, Timeline }
 pub type Conflict =
   | doubtful_day(Event)          // Its best message is doubtful, or ties with one that is.
   | out_of_order(Event, Event)   // The second event has an earlier time than the first.
+  | a_day_apart(Event, Event)    // The first actual, and the first that's 24 hours after it.
   | disputed(Event, Minute)      // An actual with this other time was issued at the same instant.
   | ahead_of_its_message(Event)  // It was reported long before it happened, so its day is wrong.
   | no_actual_to_follow(Event)   // Withdrawing its ruling would leave an estimate, or nothing.
@@ -19,6 +20,7 @@ pub fn find(merged: Timeline, base: Timeline, messages: [Message]) -> Conflict? 
     else find_wrong_day(merged)
     else find_disorder(merged)
     else find_dispute(merged, base, messages)
+    else find_day_apart(merged)
 }
 
 // Messages of one kind that were issued at once are tied. Their times can't break that tie here,
@@ -95,6 +97,22 @@ fn is_rival(report: Report, winner: Report?) -> Bool {
   report.kind is :actual and report.issued == chosen.issued and report.minute() != chosen.minute()
 }
 
+// No flight takes a day, so one of two actuals that are so far apart is on the wrong one.
+fn find_day_apart(merged: Timeline) -> Conflict? {
+  proved require is_in_order(merged)
+
+  claim (result is none) == is_within_a_day(merged)
+
+  first = try Event.all.first_where(event => merged.actual(event) is not none)
+  start = (try merged.actual(first)).minute()
+  for event in Event.all {
+    report = merged.actual(event) else continue
+    if report.minute().moment() - start.moment() >= 24h { return :a_day_apart(first, event) }
+  }
+
+  none
+}
+
 // ## What's proved
 
 pub spec fn is_sound(merged: Timeline, base: Timeline, messages: [Message]) -> Bool {
@@ -102,6 +120,7 @@ pub spec fn is_sound(merged: Timeline, base: Timeline, messages: [Message]) -> B
     and is_in_order(merged)
     and has_no_wrong_day(merged)
     and is_undisputed(merged, base, messages)
+    and is_within_a_day(merged)
 }
 
 // The conflict says what's so: it names the right events, and a time that was really reported.
@@ -116,6 +135,12 @@ pub spec fn is_real(
       messages.any(message => message.event == event and casts_doubt(message, merged))
     :out_of_order(first, second) =>
       happens_before(first, second) and not may_precede(merged.at(first), merged.at(second))
+    :a_day_apart(first, second) => is_in_order(merged)
+      and is_a_day_after(merged, first, second)
+      and every event: Event {
+        (if happens_before(event, first) { merged.actual(event) is none })
+          and (if happens_before(event, second) { not is_a_day_after(merged, first, event) })
+      }
     :disputed(event, time) => disputes(base.at(event), merged.at(event), time)
       or messages.any(
         message => message.event == event and disputes(message.report, merged.at(event), time)

@@ -58,6 +58,28 @@ test "an actual can't be more than twelve hours after its message" {
   expect conflict([estimate(:off_block, "23:00", issued: "00:00")]) is none
 }
 
+fn a_day_earlier(message: Message) -> Message {
+  earlier = time.Timestamp.of(message.report.time.moment() - 24h)
+  Message { ..message, report: Report { ..message.report, time: earlier } }
+}
+
+test "any two actuals conflict if they're 24 hours apart, whatever is missing between" {
+  first = each(Event.all)
+  second = each(Event.all)
+  if Int(first) >= Int(second) { return }
+  start = a_day_earlier(actual(first, "10:00"))
+  expect conflict([start, actual(second, "10:00")]) == :a_day_apart(first, second)
+  expect conflict([start, actual(second, "09:59")]) is none
+  expect conflict([start, estimate(second, "10:00")]) is none
+  expect conflict([a_day_earlier(estimate(first, "10:00")), actual(second, "10:00")]) is none
+}
+
+test "a record's seconds don't bring two actuals within a day" {
+  exact = time.Timestamp.parse("2027-02-28T10:05:30Z")
+  base = Timeline { off_block: Report { ..actual(:off_block, "10:05").report, time: exact } }
+  expect conflict([actual(:landed, "10:05")], base) == :a_day_apart(:off_block, :landed)
+}
+
 fn doubtful(message: Message) -> Message { Message { ..message, is_doubtful: true } }
 
 test "a doubtful message does no harm once a better one has replaced it" {

@@ -135,12 +135,28 @@ pub fn assess(base: Timeline, messages: [Message]) -> (Timeline, Conflict?) {
   }
 
   // Nothing in a record but a ruling settles a conflict within the feed.
-  if conflicts.find(merge(Timeline {}, counted), Timeline {}, counted) is some(conflict) {
-    return (merge(only_rulings(base), counted), conflict)
+  ruled = only_rulings(base)
+  if find_feed_conflict(ruled, counted) is some(conflict) {
+    return (merge(ruled, counted), conflict)
   }
 
   times = merge(base, counted)
   (times, conflicts.find(times, base, counted))
+}
+
+// Returns any conflict among the messages that count. A flight's length is measured from its first
+// actual, which may be a ruling, so messages that are a day apart are looked at again with `ruled`.
+fn find_feed_conflict(ruled: Timeline, counted: [Message]) -> Conflict? {
+  proved require every message in counted { ruled.at(message.event) is none }
+
+  spec alone = conflicts.find(merge(Timeline {}, counted), Timeline {}, counted)
+  claim (result is none) == is_feed_sound(counted)
+  claim result == alone or (alone is some(:a_day_apart(_, _)) and ruled != Timeline {})
+  claim if result is some(conflict) { is_found_in_feed(ruled, counted, conflict) }
+
+  conflict = try conflicts.find(merge(Timeline {}, counted), Timeline {}, counted)
+  if conflict is not :a_day_apart(_, _) { return conflict }
+  conflicts.find(merge(ruled, counted), ruled, counted)
 }
 
 // A ruling is an actual, and a correction never drops one or replaces it with an estimate. So it
@@ -213,8 +229,15 @@ pub spec fn is_found_in(
     times == merge(base, counted) and conflicts.is_real(conflict, times, base, counted)
   } else {
     times == merge(only_rulings(base), counted)
-      and conflicts.is_real(conflict, merge(Timeline {}, counted), Timeline {}, counted)
+      and is_found_in_feed(only_rulings(base), counted, conflict)
   }
+}
+
+// A conflict that names a flight's first actual has to take the rulings into account.
+spec fn is_found_in_feed(ruled: Timeline, counted: [Message], conflict: Conflict) -> Bool {
+  conflicts.is_real(conflict, merge(ruled, counted), ruled, counted)
+    or (conflict is not :a_day_apart(_, _)
+      and conflicts.is_real(conflict, merge(Timeline {}, counted), Timeline {}, counted))
 }
 
 pub spec fn is_replaced(message: Message, messages: [Message]) -> Bool {
