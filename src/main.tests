@@ -1320,3 +1320,38 @@ test "a ruling counts as the first actual, even if the other messages are a day 
     expect_line("--settle RG2 --off-block {cell} --why log", line, exit_code: 1)
   })
 }
+
+// ## A time that hadn't yet come
+
+const too_soon = "CONFLICT: off-block is over 10 minutes after its message was issued"
+
+test "an actual may be ten minutes after its message, and an estimate any time after" {
+  (kind, clock, ending, exit_code) = each(
+    ("actual", "1016", "10:16 - - - corrected, now revision 2", 0),
+    ("actual", "1017", "10:17 - - - {too_soon}", 1),
+    ("actual", "1050", "10:50 - - - {too_soon}", 1),
+    ("estimate", "1050", "~10:50 - - - corrected, now revision 2", 0),
+  )
+  add_past("RG2", "off_block", kind, clock, issued: "2026-12-01T10:06")
+  with_servers(() => {
+    expect_line("", "RG2 {ending}", exit_code)
+    expect methods().has("POST") == (exit_code == 0)
+  })
+}
+
+test "a mistyped actual is named ahead of the disorder that it causes, until the feed mends it" {
+  add_mistyped_flight()
+  with_servers(() => {
+    expect_line("", "RG2 10:50 10:15 - - {too_soon}", exit_code: 1)
+    add_past("RG2", "off_block", "actual", "1005", issued: "2026-12-01T10:20")
+    expect_line("", "RG2 10:05 10:15 - - corrected, now revision 2")
+  })
+}
+
+test "a recorded actual or ruling isn't sent back if it's over the ten minutes, even by seconds" {
+  (further, cell) = each(("", "10:16"), (`,"ruling":"log"`, "*10:16"))
+  report = past_actual("10:16", issued: "10:06", further).replace("10:16:00", "10:16:30")
+  add_past("RG2", "landed", "actual", "1215", issued: "2026-12-01T12:16")
+  Peers.records["RG2"].times = "\{\"off_block\":{report}\}"
+  with_servers(() => expect_line("", "RG2 {cell} - 12:15 - {too_soon}", exit_code: 1))
+}
