@@ -32,6 +32,7 @@
     event.
 14. If a flight really took under 24 hours, it's never posted with one actual right and another out
     by whole days.
+15. No flight is posted with an actual, among its four, that's over ten minutes after it was issued.
 
 ## Other rules
 - Of two estimates for an event that were issued at the same instant, the later time wins.
@@ -69,7 +70,8 @@
 - Each run paces only itself, so analysts who run it at the same time have to share out the limit.
 - A timestamp's seconds are dropped from a message's time and reference. A time that's already in
   the record keeps them, and agrees with a message for the same minute. But they count for order: a
-  recorded off-block at 10:05:30 conflicts with an airborne message for 10:05.
+  recorded off-block at 10:05:30 conflicts with an airborne message for 10:05. They count toward
+  the ten minutes too, so a recorded 10:16:30 that was issued at 10:06:00 is a conflict.
 - A fetch gets four tries after errors or lost replies, or fewer once the server has been failing
   for a while. A 429 doesn't use one up.
 - For the row of three, a connection that's refused or dropped is no reply, but a status whose body
@@ -79,7 +81,7 @@
 - A ruling goes back with the same instants and fields, but its timestamps are written in UTC, as
   any report's are.
 - A ruling is checked like any actual in the record, so it can be out of order with another event,
-  or over twelve hours after it was issued.
+  24 hours from one, or over ten minutes after it was issued.
 - A ruling is issued at the second when the command starts. It keeps none of the fields of the
   report that it replaces. One that the record already has, with that minute and that reason, is
   left as it is, even if the command's other rulings are posted.

@@ -34,7 +34,7 @@ this:
 ```
 $ tmp/main 2026-12-01
 flight  off-block  airborne   landed     on-block   result
-RG2     10:50      10:15      -          -          CONFLICT: airborne is before off-block
+RG2     10:50      10:15      -          -          CONFLICT: off-block is over 10 minutes after its message was issued
 1 flight: 0 merged (0 corrected, 0 unchanged), 1 conflicting
 ```
 
@@ -120,6 +120,10 @@ such as a later one with a full timestamp, which is never doubtful. So does a ru
 was really outside that range can still be posted on the wrong day: a flight that's 20 hours late
 can look 4 hours early.
 
+**An actual has to have happened.** Ten minutes are allowed for clocks that differ. Beyond that it's
+`CONFLICT: off-block is over 10 minutes after its message was issued`, which is reported ahead of a
+conflict in order.
+
 **No flight takes a day.** Actuals that are in order, but 24 hours or more apart in whole minutes,
 are a conflict. Rulings count, and estimates don't. The line names the first actual, and the first
 that's so far after it: `CONFLICT: airborne is 24 hours or more after off-block`. A lone actual, or
@@ -192,7 +196,7 @@ Here "the record" is the one that was last fetched, which may not be the server'
   doesn't depend on the messages' order or on duplicates.
 - An event's messages are ignored while it has a ruling.
 - A flight isn't posted, or counted as corrected or unchanged, if its best actuals are out of order,
-  24 hours or more apart, disputed (two times issued at once), or over twelve hours after they were
+  24 hours or more apart, disputed (two times issued at once), or over ten minutes after they were
   issued. That goes for the messages alone, and for the messages merged with the record and the
   rulings.
 - If a flight really took under 24 hours, in whole minutes, it's never posted with one actual right

@@ -1,14 +1,17 @@
 // Finds the reasons not to trust a merged timeline. Any time can be on a doubtful day. Otherwise
 // only actuals conflict, since an estimate that has been overtaken is just out of date.
+import time { Timestamp }
 import ./minutes { Minute }
 import ./timeline { Event, Message, Report, Timeline }
+
+const max_lead_seconds = 10 * 60  // how far an actual may be after its message, as clocks differ
 
 pub type Conflict =
   | doubtful_day(Event)          // Its best message is doubtful, or ties with one that is.
   | out_of_order(Event, Event)   // The second event has an earlier time than the first.
   | a_day_apart(Event, Event)    // The first actual, and the first that's 24 hours after it.
   | disputed(Event, Minute)      // An actual with this other time was issued at the same instant.
-  | ahead_of_its_message(Event)  // It was reported long before it happened, so its day is wrong.
+  | ahead_of_its_message(Event)  // It was reported over ten minutes before it happened.
   | no_actual_to_follow(Event)   // Withdrawing its ruling would leave an estimate, or nothing.
 
 // Returns the first conflict in `merged`, which was made from `base` and the messages.
@@ -17,7 +20,7 @@ pub fn find(merged: Timeline, base: Timeline, messages: [Message]) -> Conflict? 
   claim if result is some(conflict) { is_real(conflict, merged, base, messages) }
 
   find_doubtful_day(merged, messages)
-    else find_wrong_day(merged)
+    else find_premature(merged)
     else find_disorder(merged)
     else find_dispute(merged, base, messages)
     else find_day_apart(merged)
@@ -64,13 +67,14 @@ pub fn find_disorder(merged: Timeline) -> Conflict? {
   none
 }
 
-// An actual that's long after its own message has the wrong day, even if it came as a timestamp.
-fn find_wrong_day(merged: Timeline) -> Conflict? {
-  claim (result is none) == has_no_wrong_day(merged)
+// An actual for a time that hadn't yet come is wrong, even if it came as a timestamp.
+fn find_premature(merged: Timeline) -> Conflict? {
+  claim (result is none) == has_nothing_premature(merged)
 
   for event in Event.all {
     report = merged.actual(event) else continue
-    if report.minute().moment() - report.issued.moment() > 12h {
+    (seconds, nanos) = report.time.to_parts()
+    if (seconds - max_lead_seconds, nanos) > report.issued.to_parts() {
       return :ahead_of_its_message(event)
     }
   }
@@ -118,7 +122,7 @@ fn find_day_apart(merged: Timeline) -> Conflict? {
 pub spec fn is_sound(merged: Timeline, base: Timeline, messages: [Message]) -> Bool {
   has_no_doubtful_day(merged, messages)
     and is_in_order(merged)
-    and has_no_wrong_day(merged)
+    and has_nothing_premature(merged)
     and is_undisputed(merged, base, messages)
     and is_within_a_day(merged)
 }
@@ -221,14 +225,21 @@ spec fn casts_doubt(message: Message, merged: Timeline) -> Bool {
     and (best.kind, best.issued) == (message.report.kind, message.report.issued)
 }
 
-spec fn has_no_wrong_day(merged: Timeline) -> Bool {
+spec fn has_nothing_premature(merged: Timeline) -> Bool {
   every event: Event { not is_ahead_of_its_message(merged.at(event)) }
 }
 
 spec fn is_ahead_of_its_message(chosen: Report?) -> Bool {
-  chosen is some(report)
-    and report.kind is :actual
-    and (Int(report.minute()) - 720) * 60_000_000 > report.issued.moment().micros()
+  chosen is some(report) and report.kind is :actual and not had_come(report)
+}
+
+// It had happened by the time that it was issued, allowing ten minutes for clocks that differ.
+pub spec fn had_come(report: Report) -> Bool {
+  nanos_of(report.time) <= nanos_of(report.issued) + 10 * 60 * 1_000_000_000
+}
+
+spec fn nanos_of(instant: Timestamp) -> Int {
+  instant.to_parts().0 * 1_000_000_000 + instant.to_parts().1
 }
 
 spec fn is_undisputed(merged: Timeline, base: Timeline, messages: [Message]) -> Bool {

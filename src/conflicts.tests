@@ -51,9 +51,9 @@ test "two different actuals that were issued at once are disputed until a later 
   expect conflict([one, other, actual(:landed, "11:02", issued: "11:30")]) is none
 }
 
-test "an actual can't be more than twelve hours after its message" {
-  expect conflict([actual(:off_block, "12:00", issued: "00:00")]) is none
-  expect conflict([actual(:off_block, "12:01", issued: "00:00")])
+test "an actual can't be more than ten minutes after its message" {
+  expect conflict([actual(:off_block, "00:10", issued: "00:00")]) is none
+  expect conflict([actual(:off_block, "00:11", issued: "00:00")])
     == :ahead_of_its_message(:off_block)
   expect conflict([estimate(:off_block, "23:00", issued: "00:00")]) is none
 }

@@ -460,7 +460,9 @@ test "a timestamp isn't doubtful, but an actual long after its message is still 
   Peers.add_message("RG1", "off_block", "actual", "2027-03-02T23:58:00Z", issued: "01T23:59")
   with_servers(() => {
     run = run_command("2027-03-01")
-    expect run.stdout.contains("CONFLICT: off-block is over 12 hours after its message was issued")
+    expect run.stdout.contains(
+      "CONFLICT: off-block is over 10 minutes after its message was issued"
+    )
     expect run.exit_code == 1 and Peers.records["RG1"] == FakeRecord {}
   })
 }
@@ -841,6 +843,8 @@ fn add_mistyped_flight() {
   add_past("RG2", "airborne", "actual", "1015", issued: "2026-12-01T10:16")
 }
 
+const too_soon = "CONFLICT: off-block is over 10 minutes after its message was issued"
+
 const mistyped_evidence = """
   off-block  ~10:00     2026-12-01T09:00:00Z  feed
   off-block  10:50      2026-12-01T10:06:00Z  feed
@@ -852,7 +856,7 @@ test "a conflict is fetched once and isn't posted, and --show lists its messages
   add_mistyped_flight()
   with_servers(() => {
     run = run_command("2026-12-01")
-    expect run.stdout.contains("CONFLICT: airborne is before off-block")
+    expect run.stdout.contains(too_soon)
     expect run.exit_code == 1 and methods() == ["GET"]
 
     expect run_command("2026-12-01 --show RG2") == CommandResult { stdout: mistyped_evidence }
@@ -1185,7 +1189,7 @@ test "a ruling that settled a conflict isn't withdrawn while the conflict is sti
   add_mistyped_flight()
   with_servers(() => {
     _ = run_command("2026-12-01 --settle RG2 --off-block 10:05 --why x")
-    conflict = "RG2 10:50 10:15 - - CONFLICT: airborne is before off-block"
+    conflict = "RG2 10:50 10:15 - - {too_soon}"
     expect_line("--withdraw RG2 --event off-block", conflict, exit_code: 1)
     expect_line("", "RG2 *10:05 10:15 - - unchanged at revision 2")
   })
@@ -1322,8 +1326,6 @@ test "a ruling counts as the first actual, even if the other messages are a day 
 }
 
 // ## A time that hadn't yet come
-
-const too_soon = "CONFLICT: off-block is over 10 minutes after its message was issued"
 
 test "an actual may be ten minutes after its message, and an estimate any time after" {
   (kind, clock, ending, exit_code) = each(

@@ -1,11 +1,10 @@
 // Brings one flight's record on the movements server up to date with its messages, and with
 // any rulings or withdrawal that the analyst has entered.
 import tasks
-import time { Timestamp }
 import ./conflicts { Conflict }
 import ./movements { Correction, Movements, Record, Trouble }
 import ./rulings { Entered, has_entered, is_feed_sound, is_found_in, overrule, revised, unruled }
-import ./timeline { Event, Flight, Message, Report, Timeline, keeps_actuals, merge }
+import ./timeline { Event, Flight, Message, Timeline, keeps_actuals, merge }
 
 const max_rounds = 5
 const first_pause = 500ms  // It doubles after each round.
@@ -68,7 +67,7 @@ pub fn reconcile_flight(
   // report that's only being sent back.
   claim before Movements.post(_, correction) {
     every event: Event {
-      if correction.times.actual(event) is some(report) { had_come(report) }
+      if correction.times.actual(event) is some(report) { conflicts.had_come(report) }
     }
   }
 
@@ -335,15 +334,6 @@ spec fn may_be_latest(revision: Int) -> Bool {
     and (every Movements.post(_, correction) returned answer {
       if answer is :outdated { correction.supersedes < revision }
     })
-}
-
-// It had happened by the time that it was issued, allowing ten minutes for clocks that differ.
-spec fn had_come(report: Report) -> Bool {
-  nanos(report.time) <= nanos(report.issued) + 10 * 60 * 1_000_000_000
-}
-
-spec fn nanos(instant: Timestamp) -> Int {
-  instant.to_parts().0 * 1_000_000_000 + instant.to_parts().1
 }
 
 spec fn only_later_actuals_overrule(earlier: Timeline, later: Timeline) -> Bool {
