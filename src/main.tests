@@ -1357,3 +1357,45 @@ test "a recorded actual or ruling isn't sent back if it's over the ten minutes, 
   Peers.records["RG2"].times = "\{\"off_block\":{report}\}"
   with_servers(() => expect_line("", "RG2 {cell} - 12:15 - {too_soon}", exit_code: 1))
 }
+
+// ## An option that's given twice
+
+fn expect_refused_as_repeated(options: Str, repeated: Str) {
+  start = scenarios.checkpoint()
+  run = run_command("2026-12-01 {options}")
+  expect run.exit_code == 2 and run.stdout == ""
+  expect run.stderr.contains("{repeated} was given twice") and start.outgoing_calls("").is_empty()
+}
+
+test "a second flight, event or reason doesn't take the place of the first" {
+  (options, repeated) = each(
+    ("--settle RG2 --landed 11:41 --settle RG3 --airborne 10:20 --why x", "--settle"),
+    ("--withdraw RG2 --event landed --event airborne", "--event"),
+    ("--settle RG2 --landed 11:41 --why a --airborne 10:20 --why b", "--why"),
+    ("--show RG2 --show=RG2", "--show"),
+    ("--requests 1 --requests 100", "--requests"),
+  )
+  add_landed_flight()
+  with_servers(() => expect_refused_as_repeated(options, repeated))
+}
+
+test "any option is refused the second time, even with the same value" {
+  (option, value) = each(
+    (each("--show", "--settle", "--withdraw"), "RG2"),
+    (each("--off-block", "--airborne", "--landed", "--on-block"), "11:41"),
+    ("--why", "x"),
+    ("--event", "landed"),
+    ("--requests", "5"),
+    ("--per", "1s"),
+  )
+  with_servers(() => expect_refused_as_repeated("{option}={value} {option} {value}", option))
+}
+
+test "a reason that looks like an option isn't a repeat of it" {
+  add_landed_flight()
+  with_servers(() => {
+    settle = "--settle RG2 --landed 11:41 --why=--landed"
+    expect_line(settle, "RG2 10:05 10:15 *11:41 - corrected, now revision 2")
+    expect recorded("RG2", "landed").contains(`"ruling":"--landed"`)
+  })
+}
