@@ -95,8 +95,7 @@
   conflict.
 - A withdrawal takes back the ruling that its latest fetch shows, even one that someone else made
   while the command was running. It doesn't bring back the report that the ruling replaced.
-- `--event` has to be written as the table's heading is, so `off_block` is refused. If it's given
-  twice, the last one counts, as with any option.
+- `--event` has to be written as the table's heading is, so `off_block` is refused.
 - A withdrawal that's held back is printed with the times that it would have left, so its event has
   no star, though the ruling stays. Any other conflict is reported ahead of the lack of an actual.
 - `--show` exits 3 for a flight that the server has no record of, and 0 in spite of unreadable

@@ -21,7 +21,7 @@ the movements server at most 5 requests a second. For another limit, add `--requ
 |-|-|
 | 0 | Every flight is up to date. |
 | 1 | There are conflicts or unreadable messages to look at. |
-| 2 | An option or a setting is wrong. |
+| 2 | An option or a setting is wrong, or an option is given twice, even with the same value. |
 | 3 | The feed couldn't be read, or a flight is `FAILED` (its record wasn't changed) or `UNCONFIRMED` (it may have been). |
 
 If its output can't be written, it stops with 101, or with 141 for a closed pipe.

@@ -258,7 +258,7 @@ fn run(options: Options, entered: Entered) -> u8 {
 }
 
 fn main() -> u8 {
-  options = cli.read<Options>("reconcile") catch e { return cli.report(e) }
+  options = cli.read<Options>("reconcile", reject_repeats: true) catch e { return cli.report(e) }
   entered = options.entered(Clock.now()) catch e { return cli.report(e) }
 
   // A call that fails is reported on its flight's line, so the client needn't log it too.
