@@ -53,6 +53,7 @@ shared type Servers {
   refusals: Map<Text, FakeResponse> = Map(),  // the only reply to a call, such as "POST RG1"
   first_replies: List<FakeResponse?> = [],  // for the first requests; none serves one as usual
   rival_times: Text? = none,  // what someone else posts just ahead of the next correction
+  later_rival_times: Text? = none,  // the same, just after the next correction that's taken
   mishaps: List<Mishap> = [],  // one for each of the movements server's first requests
   corrected: Set<Text> = Set(),  // each flight that it has taken a correction for
   requests: List<PeerRequest> = [],  // all that the movements server has been sent
@@ -138,16 +139,18 @@ fn Servers.fetch(edit self, flight: Str, request: PeerRequest) -> FakeResponse {
 fn Servers.correct(edit self, flight: Str, request: PeerRequest) -> FakeResponse {
   supersedes = request.int_at("supersedes")
   expect @fetched.has((flight, supersedes))
-  if @rival_times.take() is some(times) {
-    @records[flight] = FakeRecord { revision: @records[flight].revision + 1, times }
-  }
-
+  if @rival_times.take() is some(times) { @revise(flight, times) }
   if supersedes != @records[flight].revision { return FakeResponse { status: 409 } }
 
   body = json.parse(request.body) catch _ { panic("a correction is JSON") }
-  @records[flight] = FakeRecord { revision: supersedes + 1, times: body.at("times").json() }
+  @revise(flight, body.at("times").json())
   @corrected.add(flight)
+  if @later_rival_times.take() is some(times) { @revise(flight, times) }
   FakeResponse { status: 201, body: "\{\"revision\":{supersedes + 1}\}" }
+}
+
+fn Servers.revise(edit self, flight: Str, times: Str) {
+  @records[flight] = FakeRecord { revision: @records[flight].revision + 1, times }
 }
 
 // Adds a message to the feed, and gives its flight a record. `issued` is DDTHH:MM in March 2027.
@@ -1397,5 +1400,67 @@ test "a reason that looks like an option isn't a repeat of it" {
     settle = "--settle RG2 --landed 11:41 --why=--landed"
     expect_line(settle, "RG2 10:05 10:15 *11:41 - corrected, now revision 2")
     expect recorded("RG2", "landed").contains(`"ruling":"--landed"`)
+  })
+}
+
+// ## A colleague who rules meanwhile
+
+const settle_landed = "--settle RG2 --landed 12:10 --why mine"
+const ruled_meanwhile = "CONFLICT: landed was ruled on by someone else meanwhile"
+
+// RG2's three actuals as a record has them, with a colleague's ruling on landed or on-block.
+fn colleagues_times(event: Str, clock: Str) -> Text {
+  var reports = Map.of_pairs([
+    ("off_block", past_actual("10:05", issued: "10:06")),
+    ("airborne", past_actual("10:15", issued: "10:16")),
+    ("landed", past_actual("12:15", issued: "12:16")),
+  ])
+  reports[event] = past_actual(clock, issued: "14:00", `,"ruling":"theirs"`)
+  "\{{reports.map((name, report) => "\"{name}\":{report}").join(",")}\}"
+}
+
+test "a ruling that a colleague makes meanwhile stays, until the command is given again" {
+  (command, cells) = each(
+    (withdraw_landed, "12:15 -"),
+    (settle_landed, "*12:10 -"),
+    ("{settle_landed} --on-block 12:30", "*12:10 *12:30"),
+  )
+  theirs = colleagues_times("landed", "12:20")
+  with_wrong_ruling(() => {
+    Peers.rival_times = theirs
+    expect_line(command, "RG2 10:05 10:15 *12:20 - {ruled_meanwhile}", exit_code: 1)
+    expect methods() == ["GET", "POST", "GET"]
+    expect Peers.records["RG2"] == FakeRecord { revision: 3, times: theirs }
+
+    expect_line(command, "RG2 10:05 10:15 {cells} corrected, now revision 4")
+  })
+}
+
+test "a colleague who has just made the same ruling leaves nothing to do" {
+  with_wrong_ruling(() => {
+    Peers.rival_times = colleagues_times("landed", "12:20")
+    settle = "--settle RG2 --landed 12:20 --why theirs"
+    expect_line(settle, "RG2 10:05 10:15 *12:20 - unchanged at revision 3")
+  })
+}
+
+test "a ruling that a colleague makes after a lost reply stays" {
+  theirs = colleagues_times("landed", "12:20")
+  with_wrong_ruling(() => {
+    Peers.mishaps = [:nothing, :lost_reply]
+    Peers.later_rival_times = theirs
+    line = "RG2 10:05 10:15 *12:20 - {ruled_meanwhile}; an earlier correction may have been taken"
+    expect_line(each(withdraw_landed, settle_landed), line, exit_code: 1)
+    expect methods() == ["GET", "POST", "GET"]
+    expect Peers.records["RG2"] == FakeRecord { revision: 4, times: theirs }
+  })
+}
+
+test "a colleague's ruling on another event, after a lost reply, doesn't stop a withdrawal" {
+  with_wrong_ruling(() => {
+    Peers.mishaps = [:nothing, :lost_reply]
+    Peers.later_rival_times = colleagues_times("on_block", "12:25")
+    expect_line(withdraw_landed, "RG2 10:05 10:15 12:15 *12:25 corrected, now revision 4")
+    expect methods() == ["GET", "POST", "GET"]
   })
 }
