@@ -4,7 +4,7 @@ import tasks
 import ./conflicts { Conflict }
 import ./movements { Correction, Movements, Record, Trouble }
 import ./rulings { Entered, has_entered, is_feed_sound, is_found_in, overrule, revised, unruled }
-import ./timeline { Event, Flight, Message, Timeline, keeps_actuals, merge }
+import ./timeline { Event, Flight, Message, Report, Timeline, keeps_actuals, merge, says_the_same }
 
 const max_rounds = 5
 const first_pause = 500ms  // It doubles after each round.
@@ -82,6 +82,16 @@ pub fn reconcile_flight(
           correction.times.ruling(event) == record.times.ruling(event)
         }
       }
+  }
+
+  // Whatever was entered, and however many rounds it takes, a correction only changes or removes a
+  // ruling that the first fetch showed.
+  claim before Movements.post(_, correction) {
+    last Movements.fetch(flight) returned :found(record) and every event: Event {
+      record.times.ruling(event) is none
+        or correction.times.at(event) == record.times.at(event)
+        or was_in_first_fetch(event, record.times.ruling(event))
+    }
   }
 
   // Nothing is left of a ruling that's withdrawn. Its event gets the best of its messages.
@@ -324,6 +334,12 @@ spec fn has_fetched_ruling() -> Bool {
   any Movements.fetch(_) returned answer {
     answer is :found(record) and not rulings.has_no_ruling(record.times)
   }
+}
+
+spec fn was_in_first_fetch(event: Event, ruling: Report?) -> Bool {
+  Movements.fetch.calls.size > 0
+    and Movements.fetch.calls[0].result is :found(first)
+    and says_the_same(first.times.ruling(event), ruling)
 }
 
 // No fetch has shown a later revision, and neither this one nor a later one has been rejected.
