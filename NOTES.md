@@ -33,6 +33,7 @@
 14. If a flight really took under 24 hours, it's never posted with one actual right and another out
     by whole days.
 15. No flight is posted with an actual, among its four, that's over ten minutes after it was issued.
+16. A command only changes or removes a ruling that its first fetch showed.
 
 ## Other rules
 - Of two estimates for an event that were issued at the same instant, the later time wins.
@@ -93,11 +94,14 @@
 - `--settle` and `--withdraw` say `FAILED` if they can't fetch the record, even if the feed has a
   conflict. So does any run whose fetch fails after an earlier one has shown that rulings settle the
   conflict.
-- A withdrawal takes back the ruling that its latest fetch shows, even one that someone else made
-  while the command was running. It doesn't bring back the report that the ruling replaced.
+- A ruling that someone else made meanwhile is reported ahead of any other conflict, and the first
+  such event is named. The line has the times that a plain run would print, so it shows none of the
+  command's rulings that the record lacks. A fetch that's ignored doesn't count for this.
+- A withdrawal doesn't bring back the report that the ruling replaced.
 - `--event` has to be written as the table's heading is, so `off_block` is refused.
-- A withdrawal that's held back is printed with the times that it would have left, so its event has
-  no star, though the ruling stays. Any other conflict is reported ahead of the lack of an actual.
+- Unless someone else has ruled meanwhile, a withdrawal that's held back is printed with the times
+  that it would have left, so its event has no star, though the ruling stays. Any other conflict is
+  reported ahead of the lack of an actual.
 - `--show` exits 3 for a flight that the server has no record of, and 0 in spite of unreadable
   messages. Messages that were issued at once go by their times. A character in a reason that isn't
   safe to print, such as a line break, is shown as U+FFFD.

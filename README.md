@@ -109,6 +109,14 @@ RG2     *10:05     10:15      12:15      -          corrected, now revision 5
   dropped or replaced by an estimate:
   `CONFLICT: landed has no actual in the feed to replace its ruling`.
 
+## When a colleague rules meanwhile
+
+After a 409 or a lost reply, `--settle` and `--withdraw` fetch the record again. If one of the
+command's events then has a ruling that's neither the one that the first fetch showed nor the one
+being entered, nothing more is posted. Rulings are the same if their minute and reason are. The line
+shows theirs, and says `CONFLICT: landed was ruled on by someone else meanwhile`. Giving the command
+again goes ahead. Rulings on other events are kept, and don't stop it.
+
 ## Limits
 
 **HHMM can't settle the day.** It's placed on its reference's date, or on the next day if it would
@@ -219,6 +227,9 @@ Here "the record" is the one that was last fetched, which may not be the server'
 **Rulings**
 - A correction sends back each of the record's rulings as it was read, unless the analyst has just
   ruled on that event, or is withdrawing its ruling. No message becomes a ruling.
+- A correction only changes or removes a ruling if the command's first fetch showed one on that
+  event with the same minute and reason. If a line says that someone else ruled meanwhile, the record
+  has a ruling on one of the command's events that's neither that one nor the one being entered.
 - A new ruling is posted with its minute and reason. A withdrawn one is replaced by just what its
   event's best message says, and that's always an actual.
 - With `--settle`, a flight only counts as corrected or unchanged if the new rulings are in the

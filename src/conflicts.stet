@@ -13,6 +13,7 @@ pub type Conflict =
   | disputed(Event, Minute)      // An actual with this other time was issued at the same instant.
   | ahead_of_its_message(Event)  // It was reported over ten minutes before it happened.
   | no_actual_to_follow(Event)   // Withdrawing its ruling would leave an estimate, or nothing.
+  | ruled_meanwhile(Event)       // Someone else ruled on it while the command was under way.
 
 // Returns the first conflict in `merged`, which was made from `base` and the messages.
 pub fn find(merged: Timeline, base: Timeline, messages: [Message]) -> Conflict? {
@@ -150,7 +151,7 @@ pub spec fn is_real(
         message => message.event == event and disputes(message.report, merged.at(event), time)
       )
     :ahead_of_its_message(event) => is_ahead_of_its_message(merged.at(event))
-    :no_actual_to_follow(_) => false  // No merge has this one. Only a withdrawal does.
+    :no_actual_to_follow(_) | :ruled_meanwhile(_) => false  // Only what's entered can have these.
   }
 }
 

@@ -1137,13 +1137,21 @@ test "a withdrawal goes in one correction with the flight's other new times" {
   })
 }
 
-test "a withdrawal keeps a ruling that someone else makes meanwhile, unless it's on that event" {
+test "a withdrawal keeps a ruling that someone else makes meanwhile, and stops if it's on that event" {
   with_wrong_ruling(() => {
     on_block = past_actual("12:25", issued: "14:00", `,"ruling":"stand log"`)
-    times = Peers.records["RG2"].times.replace("11:40", each("11:40", "11:45"))
+    landed = each("11:40", "11:45")
+    times = Peers.records["RG2"].times.replace("11:40", landed)
     Peers.rival_times = "\{\"on_block\":{on_block},{times[1..]}"
-    expect_line(withdraw_landed, "RG2 10:05 10:15 12:15 *12:25 corrected, now revision 4")
-    expect methods() == ["GET", "POST", "GET", "POST"] and recorded("RG2", "on_block") == on_block
+    if landed == "11:40" {
+      expect_line(withdraw_landed, "RG2 10:05 10:15 12:15 *12:25 corrected, now revision 4")
+      expect methods() == ["GET", "POST", "GET", "POST"]
+    } else {
+      expect_line(withdraw_landed, "RG2 10:05 10:15 *11:45 *12:25 {ruled_meanwhile}", exit_code: 1)
+      expect methods() == ["GET", "POST", "GET"]
+    }
+
+    expect recorded("RG2", "on_block") == on_block
   })
 }
 
@@ -1462,5 +1470,16 @@ test "a colleague's ruling on another event, after a lost reply, doesn't stop a 
     Peers.later_rival_times = colleagues_times("on_block", "12:25")
     expect_line(withdraw_landed, "RG2 10:05 10:15 12:15 *12:25 corrected, now revision 4")
     expect methods() == ["GET", "POST", "GET"]
+  })
+}
+
+test "of analysts who change one event at once, each is taken or is told of another's ruling" {
+  options: [Str] = [settle_landed, "--settle RG2 --landed 12:20 --why theirs", withdraw_landed]
+  with_wrong_ruling(() => {
+    runs =
+      simulate(only: [], () => tasks.map_index(3, at => run_command("2026-12-01 {options[at]}")))
+    taken = runs.count(run => run.exit_code == 0 and run.stdout.contains("corrected, now"))
+    told = runs.count(run => run.exit_code == 1 and run.stdout.contains(ruled_meanwhile))
+    expect taken >= 1 and taken + told == 3 and Peers.records["RG2"].revision == 2 + taken
   })
 }

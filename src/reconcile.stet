@@ -203,15 +203,19 @@ fn correct_record(flight: Flight, messages: [Message], entered: Entered) -> Outc
     or has_fetched_ruling()
     or reports_any_feed_conflict(messages, result)
 
+  var first_times: Timeline? = none
   var newest_revision: Int? = none
   var is_newest_rejected = false
   var may_have_posted = false
   var problem = Trouble { reason: "" }
   for round in 0..max_rounds {
     invariant if round == 0 {
-      newest_revision is none and not may_have_posted
+      Movements.fetch never called
+        and first_times is none
+        and newest_revision is none
+        and not may_have_posted
     } else {
-      Movements.fetch called
+      Movements.fetch called and first_times is not none and first_times == first_fetched()
     }
 
     invariant every Movements.fetch(_) returned answer {
@@ -254,15 +258,19 @@ fn correct_record(flight: Flight, messages: [Message], entered: Entered) -> Outc
     newest_revision = record.revision
     is_newest_rejected = false
 
+    first = first_times else record.times
+    first_times = first
+    if rulings.find_rival_ruling(first, record.times, entered) is some(conflict) {
+      (theirs, _) = rulings.assess(record.times, messages)
+      return hold_back(theirs, conflict, may_have_posted)
+    }
+
     // The record may have reports that the feed doesn't, and a correction replaces all its times.
     base = overrule(record.times, entered)
     prove if entered is :nothing { base == record.times }
     (times, found_conflict) = rulings.assess(base, messages)
     obstacle = found_conflict else rulings.find_withdrawal_conflict(record.times, entered, messages)
-    if obstacle is some(conflict) {
-      if may_have_posted { return :conflicting_in_doubt(times, conflict) }
-      return :conflicting(times, conflict)
-    }
+    if obstacle is some(conflict) { return hold_back(times, conflict, may_have_posted) }
 
     prove only_later_actuals_overrule(base, times) by {
       undisputed_actuals_stand(base, unruled(base, messages))
@@ -309,6 +317,14 @@ pub fn fetch_record(flight: Flight) -> Record {
   }
 }
 
+fn hold_back(times: Timeline, conflict: Conflict, may_have_posted: Bool) -> Outcome {
+  if may_have_posted {
+    :conflicting_in_doubt(times, conflict)
+  } else {
+    :conflicting(times, conflict)
+  }
+}
+
 fn give_up(trouble: Trouble, may_have_posted: Bool) -> Outcome {
   if may_have_posted { :unconfirmed(trouble) } else { :failed(trouble) }
 }
@@ -337,9 +353,15 @@ spec fn has_fetched_ruling() -> Bool {
 }
 
 spec fn was_in_first_fetch(event: Event, ruling: Report?) -> Bool {
-  Movements.fetch.calls.size > 0
-    and Movements.fetch.calls[0].result is :found(first)
-    and says_the_same(first.times.ruling(event), ruling)
+  first_fetched() is some(first) and says_the_same(first.ruling(event), ruling)
+}
+
+spec fn first_fetched() -> Timeline? {
+  if Movements.fetch.calls.size > 0 and Movements.fetch.calls[0].result is :found(record) {
+    record.times
+  } else {
+    none
+  }
 }
 
 // No fetch has shown a later revision, and neither this one nor a later one has been rejected.
@@ -377,6 +399,10 @@ spec fn is_found_in_fetch(
     and if conflict is :no_actual_to_follow(event) {
       rulings.would_lose_actual(event, record.times, entered, messages)
         and times == revised(overrule(record.times, entered), messages)
+    } else if conflict is :ruled_meanwhile(event) {
+      first_fetched() is some(first)
+        and rulings.has_rival(event, first, record.times, entered)
+        and times.ruling(event) == record.times.ruling(event)
     } else {
       is_found_in(overrule(record.times, entered), messages, times, conflict)
     }

@@ -310,12 +310,58 @@ test "a withdrawal that's held back after a lost reply says that a correction ma
   Movements.fetch.answer_next(:found(record_of(1, [])))
   Movements.post.answer_next(:timed_out)
   expect reconcile_flight("RG1", [estimate(:landed, "11:00")], withdrawal)
-    is :conflicting_in_doubt(_, :no_actual_to_follow(:landed))
+    is :conflicting_in_doubt(_, :ruled_meanwhile(:landed))
 }
 
 test "a withdrawal has failed without the record, even if the feed has a conflict" {
   Movements.fetch.answer_next(:timed_out)
   expect reconcile_flight("RG1", disorder(), withdrawal) is :failed(_)
+}
+
+// ## A ruling that's made meanwhile
+
+// The first fetch shows `first`, and its correction gets a 409, since the record now has `latest`.
+fn overtaken(first: Timeline, latest: Timeline, entered: Entered) -> Outcome {
+  Movements.fetch.answer_next(:found(Record { revision: 1, times: first }))
+  Movements.record = Record { revision: 2, times: latest }
+  reconcile_flight("RG1", [landing()], entered)
+}
+
+fn landed_commands() -> [Entered; 2] {
+  [withdrawal, :rulings(Timeline { landed: ruling("11:10", "mine") })]
+}
+
+test "a ruling is someone else's if its minute or its reason is new, or there was none" {
+  first = Timeline {
+    landed: each(none, some(ruling("11:45", "old")), some(ruling("11:40", "older"))),
+  }
+
+  latest = Timeline { landed: ruling("11:40", "old") }
+  expect overtaken(first, latest, each(landed_commands()))
+    == :conflicting(latest, :ruled_meanwhile(:landed))
+  expect Movements.post.calls.size == 1
+}
+
+test "a ruling that's only been issued again, or has gone, doesn't stop the command" {
+  first = Timeline { landed: ruling("11:40", "old") }
+  latest = Timeline {
+    landed: each(
+      none,
+      some(ruling("11:40", "old", issued: "14:00")),
+      some(actual(:landed, "10:55").report),
+    ),
+  }
+
+  expect overtaken(first, latest, each(landed_commands())) is :corrected(_)
+}
+
+test "a ruling in a revision that's older than the first fetch's wasn't made meanwhile" {
+  Movements.record = Record { revision: 3, times: Timeline { landed: ruling("11:40", "old") } }
+  stale = Record { revision: 2, times: Timeline { landed: ruling("11:45", "older") } }
+  Movements.fetch.answer_next(:found(Movements.record))
+  Movements.fetch.answer_next(:found(stale))
+  Movements.post.answer_next(:timed_out)
+  expect reconcile_flight("RG1", [landing()], each(landed_commands())) is :corrected(_)
 }
 
 // ## Whatever the true time was

@@ -182,7 +182,33 @@ pub fn find_withdrawal_conflict(
   }
 }
 
+// What was entered mustn't undo a ruling that someone else has made since the `first` fetch.
+pub fn find_rival_ruling(first: Timeline, latest: Timeline, entered: Entered) -> Conflict? {
+  claim (result is none) == every event: Event { not has_rival(event, first, latest, entered) }
+  claim if result is some(conflict) {
+    conflict is :ruled_meanwhile(event) and has_rival(event, first, latest, entered)
+  }
+
+  for event in Event.all {
+    if entered.ruling(event) is none and entered != :withdrawal(event) { continue }
+    ruling = latest.ruling(event) else continue
+    is_known = is_same_time(ruling, first.at(event)) or is_same_time(ruling, entered.ruling(event))
+    if not is_known { return :ruled_meanwhile(event) }
+  }
+
+  none
+}
+
 // ## What's proved
+
+// It's one of the command's events, and its ruling is neither the first fetch's nor the one
+// entered.
+pub spec fn has_rival(event: Event, first: Timeline, latest: Timeline, entered: Entered) -> Bool {
+  (entered.ruling(event) is not none or entered == :withdrawal(event))
+    and latest.ruling(event) is not none
+    and not says_the_same(latest.ruling(event), first.ruling(event))
+    and not says_the_same(latest.ruling(event), entered.ruling(event))
+}
 
 // The record has a ruling on this event, and the analyst is taking it back.
 pub spec fn Entered.withdraws(self, event: Event, recorded: Timeline) -> Bool {

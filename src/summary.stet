@@ -98,5 +98,6 @@ fn Layout.describe(self, conflict: Conflict) -> Text {
     :disputed(event, other) => "{event.label} was also reported as {other.text_on(@date)}"
     :ahead_of_its_message(event) => "{event.label} is over 10 minutes after its message was issued"
     :no_actual_to_follow(event) => "{event.label} has no actual in the feed to replace its ruling"
+    :ruled_meanwhile(event) => "{event.label} was ruled on by someone else meanwhile"
   }
 }
