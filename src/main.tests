@@ -43,6 +43,7 @@ shared type Servers {
   records: Map<Text, FakeRecord> = Map(),
   fetched: Set<(Text, Int)> = Set(),  // each flight and revision that has been given out
   cached: Map<Text, Text> = Map(),    // the last reply for each flight, as a cache would keep it
+  cached_feed: Text? = none,          // the same for the feed
   limit: (Int, Duration)? = none,     // how many requests the movements server answers in a period
   answered_at: List<Moment> = [],
   turned_away: Int = 0,
@@ -92,9 +93,7 @@ Servers is Peers {
 
 fn Servers.serve(edit self, request: PeerRequest) -> FakeResponse {
   match (request.peer, request.route) {
-    ("feed", ["GET", "days", date, "messages"]) if date == @date => FakeResponse {
-      body: json.object().raw_list("messages", @messages).finish(),
-    }
+    ("feed", ["GET", "days", date, "messages"]) if date == @date => @fetch_feed(request)
     ("movements", ["GET", "days", date, "flights", flight]) if date == @date =>
       @fetch(flight, request)
     ("movements", ["POST", "days", date, "flights", flight, "corrections"]) if date == @date =>
@@ -123,6 +122,16 @@ fn Servers.is_busy(edit self, now: Moment) -> Bool {
   _ = @busy_spells.remove(0)
   @busy_since = none
   false
+}
+
+fn Servers.fetch_feed(edit self, request: PeerRequest) -> FakeResponse {
+  if request.header("cache-control") != "no-cache" and @cached_feed is some(body) {
+    return FakeResponse { body }
+  }
+
+  body = json.object().raw_list("messages", @messages).finish()
+  @cached_feed = body
+  FakeResponse { body }
 }
 
 fn Servers.fetch(edit self, flight: Str, request: PeerRequest) -> FakeResponse {
@@ -1481,5 +1490,23 @@ test "of analysts who change one event at once, each is taken or is told of anot
     taken = runs.count(run => run.exit_code == 0 and run.stdout.contains("corrected, now"))
     told = runs.count(run => run.exit_code == 1 and run.stdout.contains(ruled_meanwhile))
     expect taken >= 1 and taken + told == 3 and Peers.records["RG2"].revision == 2 + taken
+  })
+}
+
+// ## A cache in front of the feed
+
+test "a cache doesn't hide a new message from any command" {
+  add_landed_flight()
+  with_servers(() => {
+    expect_line("", "RG2 10:05 10:15 12:15 - corrected, now revision 2")
+    add_past("RG2", "landed", "actual", "1218", issued: "2026-12-01T12:30")
+    if each(true, false) {
+      expect run_command("2026-12-01 --show RG2").stdout
+        .contains("landed     12:18      2026-12-01T12:30:00Z  feed\n")
+    }
+
+    (command, on_block) =
+      each(("", "-"), (withdraw_landed, "-"), ("--settle RG2 --on-block 12:30 --why x", "*12:30"))
+    expect_line(command, "RG2 10:05 10:15 12:18 {on_block} corrected, now revision 3")
   })
 }
