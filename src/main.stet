@@ -28,6 +28,11 @@ claim never uses Movements.post except [reconcile.reconcile_flight]
 // Apart from reading the feed, there's no way to make a request that the limit doesn't count.
 claim never uses web.Http.send except [feed.fetch_day, Movements.fetch, Movements.post]
 
+// Whichever server it reads from, it tells any cache on the way to ask that server.
+claim never uses web.Http.send except [web.Client.request, web.Client.send]
+claim before web.Client.request(_, _, call) { gets_past_caches(call) }
+claim before web.Client.send(_, _, call) { gets_past_caches(call) }
+
 // Reconciles a day's flight movements. Set FEED_URL and MOVEMENTS_URL to the two servers.
 data Options {
   date: time.Date,             // the day of the flights, such as 2027-03-01
@@ -266,6 +271,10 @@ fn main() -> u8 {
 }
 
 // ## What's proved
+
+spec fn gets_past_caches(call: web.Request) -> Bool {
+  call.method == "POST" or call.headers.has(("cache-control", "no-cache"))
+}
 
 spec fn Options.asks_for(self, entered: Entered) -> Bool {
   match entered {
