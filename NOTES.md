@@ -34,6 +34,7 @@
     by whole days.
 15. No flight is posted with an actual, among its four, that's over ten minutes after it was issued.
 16. A command only changes or removes a ruling that its first fetch showed.
+17. Every command reads the feed as it now stands, even behind a cache, if that obeys `no-cache`.
 
 ## Other rules
 - Of two estimates for an event that were issued at the same instant, the later time wins.

@@ -252,8 +252,8 @@ Here "the record" is the one that was last fetched, which may not be the server'
 - In a run over the day, every flight that has a readable message gets a result. One that has only
   unreadable messages gets none. With `--settle` or `--withdraw`, the named flight gets a result.
 - Those runs' exit code is the one in the table. If the feed hasn't been read, it's 2 or 3.
-- The movements server is only called through a client that has the analyst's limit, and each fetch
-  says `cache-control: no-cache`.
+- The movements server is only called through a client that has the analyst's limit.
+- Each fetch, of the feed or of a record, says `cache-control: no-cache`.
 
 ### Where the proofs stop
 

@@ -34,7 +34,8 @@ data FeedMessage is Json {
 
 pub fn fetch_day(site: web.Site, date: time.Date) -> Day {
   api = web.Client { site, timeout: 1m, retry: web.Retry { first_delay: 1s } }
-  response = api.request("/days/{date}/messages", web.Request { max_body: system.no_limit })
+  call = web.Request { headers: [("cache-control", "no-cache")], max_body: system.no_limit }
+  response = api.request("/days/{date}/messages", call)
   parse_day(response.full_body())
 }
 
