@@ -1,10 +1,7 @@
 # Notes
 
 ## Open questions
-- **Should a ruling be withdrawable when the feed has no actual for its event?** It isn't. A ruling
-  is an actual, so going back to an estimate, or to no time at all, would break rule 2, which the
-  ticket for `--withdraw` doesn't lift. The flight is reported as a conflict, and the ruling stays
-  until the feed has an actual. So a ruling on an event that never happened can't be taken back.
+None.
 
 ## Rules that must always hold
 1. An HHMM time becomes exactly that minute on the reference's date, or on the next day if it would
@@ -22,16 +19,16 @@
    failed, unchanged or a plain conflict if none of its corrections can have been taken.
 8. An HHMM time that was really between 6 hours before its reference and just under 18 hours after
    it is never posted on the wrong day. Both are counted in whole minutes.
-9. In a run over the day, every flight in the feed gets one line. One that wasn't tried is never
-   counted as merged.
+9. In a run over the day, every flight that has a readable message gets one line. One that wasn't
+   tried is never counted as merged.
 10. A ruling on the server is only changed or removed by an analyst's new ruling or withdrawal on
     that same event. No message can do it, in any run.
 11. A ruling or a withdrawal is a correction like any other, so rules 2 and 4 to 7 hold for it.
 12. `--show` changes nothing, and `--settle` and `--withdraw` change no other flight.
-13. `--withdraw` only reports a flight as corrected or unchanged if the server has no ruling on that
-    event.
-14. If a flight really took under 24 hours, it's never posted with one actual right and another out
-    by whole days.
+13. `--withdraw` only reports a flight as corrected or unchanged if the record, as last fetched or as
+    it has just corrected it, has no ruling on that event.
+14. If a flight really took under 24 hours, in whole minutes, it's never posted with one actual right
+    and another out by whole days.
 15. No flight is posted with an actual, among its four, that's over ten minutes after it was issued.
 16. A command only changes or removes a ruling that its first fetch showed.
 17. Every command reads the feed as it now stands, even behind a cache, if that obeys `no-cache`.
@@ -61,21 +58,26 @@
 - If a reply was lost and a later fetch shows the right times, the flight counts as corrected, even
   though someone else may have posted them. If it shows a conflict, the flight counts as
   conflicting, and its line adds that an earlier correction may have been taken.
-- A 429 pauses all requests for as long as its Retry-After says, up to a day. A correction that got
-  one is then sent again as it was, since a new fetch could use up the allowance every time.
+- A 429 from the movements server pauses all requests for as long as its Retry-After says, up to a
+  day. A correction that got one is then sent again as it was, since a new fetch could use up the
+  allowance every time.
 - A long wait is announced for any Retry-After that's obeyed: one on a 429, a 503 or a 507, or on an
   error that a fetch tries again after. It's announced even if the run then has nothing more to ask.
   The feed server's waits aren't announced.
-- After a 429, the call is sent again after pauses that grow from 1 to 8 seconds, or after its
-  Retry-After if that's longer. Once it has had four tries, and one that was sent two minutes or
-  more after the first 429 gets another, the flight is given up on, with no more rounds.
+- After a 429 from the movements server, the call is sent again after pauses that grow from 1 to 8
+  seconds, or after its Retry-After if that's longer. Once it has had four tries, and one that was
+  sent two minutes or more after the first 429 gets another, the flight is given up on, with no more
+  rounds.
 - Each run paces only itself, so analysts who run it at the same time have to share out the limit.
 - A timestamp's seconds are dropped from a message's time and reference. A time that's already in
   the record keeps them, and agrees with a message for the same minute. But they count for order: a
   recorded off-block at 10:05:30 conflicts with an airborne message for 10:05. They count toward
   the ten minutes too, so a recorded 10:16:30 that was issued at 10:06:00 is a conflict.
-- A fetch gets four tries after errors or lost replies, or fewer once the server has been failing
-  for a while. A 429 doesn't use one up.
+- A record's fetch gets four tries after a lost reply, a 500, 502, 503 or 504, or a 507 with
+  Retry-After, or fewer once the server has been failing for a while. A 429 doesn't use one up. Any
+  other status, such as a 408 or a 524, isn't tried again.
+- The feed gets up to four tries after a lost reply, a 429, 502, 503 or 504, or a 507 with
+  Retry-After. Any other error, even a 500, ends the run, and so does a Retry-After of some minutes.
 - For the row of three, a connection that's refused or dropped is no reply, but a status whose body
   breaks off is a reply. A conflict with the server's record breaks the row.
 - A `ruling` that's blank, isn't a string or is on an estimate doesn't make a ruling, and is sent
@@ -98,6 +100,8 @@
 - A ruling that someone else made meanwhile is reported ahead of any other conflict, and the first
   such event is named. The line has the times that a plain run would print, so it shows none of the
   command's rulings that the record lacks. A fetch that's ignored doesn't count for this.
+- A ruling can't be withdrawn until the feed has an actual for its event, so one on an event that
+  never happened can't be taken back.
 - A withdrawal doesn't bring back the report that the ruling replaced.
 - `--event` has to be written as the table's heading is, so `off_block` is refused.
 - Unless someone else has ruled meanwhile, a withdrawal that's held back is printed with the times

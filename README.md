@@ -137,10 +137,12 @@ are a conflict. Rulings count, and estimates don't. The line names the first act
 that's so far after it: `CONFLICT: airborne is 24 hours or more after off-block`. A lone actual, or
 several that are all out by the same day, can't be caught this way.
 
-**A busy server is waited for.** A fetch or a correction that gets a 429 is sent again, after
-pauses, until it has had four tries and has been refused for two minutes. Every try counts toward
-the limit. A Retry-After is obeyed for up to a day, and if it's over ten seconds, standard error
-says so as the wait begins: `reconcile: the movements server asks for a wait of 20 s`.
+**A busy movements server is waited for.** A fetch or a correction that gets a 429 is sent again,
+after pauses, until it has had four tries and has been refused for two minutes. Every try counts
+toward the limit. A Retry-After is obeyed for up to a day, and if it's over ten seconds, standard
+error says so as the wait begins: `reconcile: the movements server asks for a wait of 20 s`. The
+feed server gets four tries at most, and then the run ends with 3. With either server, only some
+errors are tried again, which NOTES.md lists.
 
 **A dead server is given up on** once three flights in a row have ended `FAILED` or `UNCONFIRMED`,
 or as a conflict within the feed, with their last request getting no reply, or a 429, 502, 503 or
@@ -264,7 +266,7 @@ These are only tested:
 - which of a record's reports count as rulings, and turning the options into rulings, which includes
   refusing a time that's malformed or in the future
 - the requests' addresses and bodies, and which replies count as a record, an acceptance or a 409
-- that it tries again after a failure, how long it waits, and that it announces a long wait
+- that it tries again after some failures, how long it waits, and that it announces a long wait
 - which requests count as unanswered, and that it stops asking just after three such flights in a
   row
 - that the client keeps to its limit, even through errors, 409s, 429s and lost replies
