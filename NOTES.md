@@ -25,10 +25,10 @@ None.
     that same event. No message can do it, in any run.
 11. A ruling or a withdrawal is a correction like any other, so rules 2 and 4 to 7 hold for it.
 12. `--show` changes nothing, and `--settle` and `--withdraw` change no other flight.
-13. `--withdraw` only reports a flight as corrected or unchanged if the record, as last fetched or as
-    it has just corrected it, has no ruling on that event.
-14. If a flight really took under 24 hours, in whole minutes, it's never posted with one actual right
-    and another out by whole days.
+13. `--withdraw` only reports a flight as corrected or unchanged if the record as last fetched has no
+    ruling on that event, or the server has taken a correction that removes it.
+14. If a flight really took under 24 hours, in whole minutes, it's never posted with one actual
+    right and another out by whole days.
 15. No flight is posted with an actual, among its four, that's over ten minutes after it was issued.
 16. A command only changes or removes a ruling that its first fetch showed.
 17. Every command reads the feed as it now stands, even behind a cache, if that obeys `no-cache`.

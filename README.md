@@ -230,8 +230,9 @@ Here "the record" is the one that was last fetched, which may not be the server'
 - A correction sends back each of the record's rulings as it was read, unless the analyst has just
   ruled on that event, or is withdrawing its ruling. No message becomes a ruling.
 - A correction only changes or removes a ruling if the command's first fetch showed one on that
-  event with the same minute and reason. If a line says that someone else ruled meanwhile, the record
-  has a ruling on one of the command's events that's neither that one nor the one being entered.
+  event with the same minute and reason. If a line says that someone else ruled meanwhile, the
+  record has a ruling on one of the command's events that's neither that one nor the one being
+  entered.
 - A new ruling is posted with its minute and reason. A withdrawn one is replaced by just what its
   event's best message says, and that's always an actual.
 - With `--settle`, a flight only counts as corrected or unchanged if the new rulings are in the
