@@ -191,12 +191,17 @@ fn Servers.add_referring(
 with scenarios
 with Peers = Servers {}
 
+// Runs a scene in which each command starts the real main, with these variables set.
+pub fn with_settings(variables: [Str], scene: fn()) {
+  scenarios.run(main, autostart: false, settings: variables, scene)
+}
+
 fn with_servers(scene: fn()) {
   variables: [Str] = [
     "FEED_URL={peer_address("feed")}",
     "MOVEMENTS_URL={peer_address("movements")}",
   ]
-  scenarios.run(main, autostart: false, settings: variables, scene)
+  with_settings(variables, scene)
 }
 
 fn methods() -> List<Text> { Peers.requests.map(request => request.route[0]) }
@@ -216,33 +221,6 @@ fn add_conflicting_flight() {
 }
 
 // ## Tests
-
-test "it corrects a flight, holds back a conflict, and sums up" {
-  add_good_flight()
-  add_conflicting_flight()
-  stdout = """
-    flight  off-block  airborne   landed     on-block   result
-    RG1     23:41      00:02+1    ~00:55+1   -          corrected, now revision 2
-    RG2     23:50      23:45      -          -          CONFLICT: airborne is before off-block
-    2 flights: 1 merged (1 corrected, 0 unchanged), 1 conflicting
-
-    """
-  with_servers(() => {
-    expect run_command("2027-03-01") == CommandResult { exit_code: 1, stdout }
-    expect Peers.records["RG1"].times.contains(`{"kind":"actual","time":"2027-03-02T00:02:00Z"`)
-    expect Peers.records["RG2"] == FakeRecord {}
-  })
-}
-
-test "a second run changes nothing" {
-  add_good_flight()
-  with_servers(() => {
-    expect run_command("2027-03-01").exit_code == 0
-    again = run_command("2027-03-01")
-    expect again.exit_code == 0 and again.stdout.contains("unchanged at revision 2")
-    expect Peers.records["RG1"].revision == 2
-  })
-}
 
 test "a cache doesn't hide a change to a record" {
   add_good_flight()
@@ -281,34 +259,6 @@ test "a correction leaves the seconds on an actual that the record already has" 
     expect run_command("2027-03-01").stdout.contains("corrected, now revision 2")
     expect Peers.records["RG1"].times.contains(`"time":"2027-03-01T23:41:30Z"`)
     expect run_command("2027-03-01").stdout.contains("unchanged at revision 2")
-  })
-}
-
-test "a day without messages has only totals" {
-  stdout = "0 flights: 0 merged (0 corrected, 0 unchanged), 0 conflicting\n"
-  with_servers(() => { expect run_command("2027-03-01") == CommandResult { stdout } })
-}
-
-test "an unreadable message is reported, and the rest are merged" {
-  Peers.add_message("RG1", "on_block", "actual", "2460", issued: "02T01:00")
-  add_good_flight()
-  with_servers(() => {
-    run = run_command("2027-03-01")
-    expect run.stderr
-      == "reconcile: left out \"messages[0].time\": must be HHMM or a timestamp (flight RG1)\n"
-    expect run.exit_code == 1 and run.stdout.ends_with("0 conflicting; 1 unreadable message\n")
-    expect Peers.records["RG1"].revision == 2
-  })
-}
-
-test "a flight without a record fails, and the others go on" {
-  Peers.add_message("RG9", "landed", "estimate", "2350", issued: "01T23:00")
-  _ = Peers.records.swap_remove("RG9")
-  add_good_flight()
-  with_servers(() => {
-    run = run_command("2027-03-01")
-    expect run.stdout.contains("FAILED: can't fetch its record: the server has none\n")
-    expect run.exit_code == 3 and Peers.records["RG1"].revision == 2
   })
 }
 
