@@ -233,35 +233,6 @@ test "a cache doesn't hide a change to a record" {
   })
 }
 
-test "a correction sends back the events and the fields that it doesn't know" {
-  deicing = `"deicing":{"kind":"actual","time":"2027-03-01T23:20:30Z","crew":[1,{"lead":null}]}`
-  report = `"kind":"actual","time":"2027-03-01T23:41:00Z","issued":"2027-03-01T23:42:00Z"`
-  off_block = "\"off_block\":\{{report},\"stand\":\"B4\"\}"  // The feed has this report too.
-  add_good_flight()
-  Peers.records["RG1"].times = "\{{deicing},{off_block}\}"
-  with_servers(() => {
-    expect run_command("2027-03-01").stdout.contains("corrected, now revision 2")
-    times = Peers.records["RG1"].times
-    expect times.contains(deicing) and times.contains(off_block) and times.contains(`"airborne"`)
-    expect run_command("2027-03-01").stdout.contains("unchanged at revision 2")
-  })
-}
-
-test "a correction leaves the seconds on an actual that the record already has" {
-  report = `"kind":"actual","time":"2027-03-01T23:41:30Z","issued":"2027-03-01T23:42:00Z"`
-  if each(false, true) {
-    Peers.add_message("RG1", "off_block", "actual", "2341", issued: "01T23:42")  // the same report
-  }
-
-  Peers.add_message("RG1", "landed", "estimate", "0055", issued: "02T00:03")
-  Peers.records["RG1"].times = "\{\"off_block\":\{{report}\}\}"
-  with_servers(() => {
-    expect run_command("2027-03-01").stdout.contains("corrected, now revision 2")
-    expect Peers.records["RG1"].times.contains(`"time":"2027-03-01T23:41:30Z"`)
-    expect run_command("2027-03-01").stdout.contains("unchanged at revision 2")
-  })
-}
-
 test "nothing is posted if the feed can't be read" {
   add_good_flight()
   with_servers(() => {
@@ -406,89 +377,6 @@ test "a limit that allows nothing is refused" {
   with_servers(() => {
     expect run_command("2027-03-01 {each("--requests 0", "--per 0s")}").exit_code == 2
   })
-}
-
-test "a flight that's due just after midnight and leaves just before isn't posted a day late" {
-  Peers.add_message("RG1", "off_block", "actual", "2358", issued: "01T23:59")
-  Peers.messages[0] = Peers.messages[0].replace("2027-03-01T23:30", "2027-03-02T00:05")
-  with_servers(() => {
-    run = run_command("2027-03-01")
-    expect run.stdout.contains("CONFLICT: off-block may be on the wrong day")
-    expect run.exit_code == 1 and Peers.records["RG1"] == FakeRecord {}
-  })
-}
-
-test "a timestamp isn't doubtful, but an actual long after its message is still held back" {
-  Peers.add_message("RG1", "off_block", "actual", "2027-03-02T23:58:00Z", issued: "01T23:59")
-  with_servers(() => {
-    run = run_command("2027-03-01")
-    expect run.stdout.contains(
-      "CONFLICT: off-block is over 10 minutes after its message was issued"
-    )
-    expect run.exit_code == 1 and Peers.records["RG1"] == FakeRecord {}
-  })
-}
-
-// ## Times on a doubtful day
-
-// Runs on a day of one flight, which has to be held back with these words on its line.
-fn expect_held_back(cell: Str, event: Str) {
-  run = run_command("2027-03-01")
-  line = run.stdout.lines()[1]
-  expect line.contains(" {cell} ") and line.ends_with("CONFLICT: {event} may be on the wrong day")
-  expect run.exit_code == 1 and methods() == ["GET"]
-}
-
-fn expect_corrected_to(cell: Str) {
-  run = run_command("2027-03-01")
-  line = run.stdout.lines()[1]
-  expect line.contains(" {cell} ") and line.ends_with("corrected, now revision 2")
-  expect run.exit_code == 0
-}
-
-test "an estimate for just before midnight is held back until an actual replaces it" {
-  Peers.add_referring("03-01T00:05", "RG1", "off_block", "estimate", "2358", issued: "02-28T23:30")
-  with_servers(() => {
-    expect_held_back("~23:58", "off-block")
-    Peers.add_referring("03-01T00:05", "RG1", "off_block", "actual", "0003", issued: "03-01T00:04")
-    expect_corrected_to("00:03")
-  })
-}
-
-test "a flight that's 13 hours late is held back until a timestamp settles its day" {
-  Peers.add_referring("03-01T18:00", "RG1", "off_block", "actual", "0700", issued: "03-02T07:01")
-  with_servers(() => {
-    expect_held_back("07:00", "off-block")
-    exact = "2027-03-02T07:00:00Z"
-    Peers.add_referring("03-01T18:00", "RG1", "off_block", "actual", exact, issued: "03-02T07:05")
-    expect_corrected_to("07:00+1")
-  })
-}
-
-test "HHMM is trusted from 6 hours before its reference until just under 18 hours after" {
-  Peers.add_referring("03-01T18:00", "RG1", "off_block", "estimate", "1200", issued: "03-01T01:00")
-  Peers.add_referring("03-01T18:00", "RG2", "off_block", "estimate", "1159", issued: "03-01T01:00")
-  Peers.add_referring("03-01T02:00", "RG3", "off_block", "estimate", "1959", issued: "03-01T01:00")
-  Peers.add_referring("03-01T02:00", "RG4", "off_block", "estimate", "2000", issued: "03-01T01:00")
-  stdout = """
-    flight  off-block  airborne   landed     on-block   result
-    RG1     ~12:00     -          -          -          corrected, now revision 2
-    RG2     ~11:59     -          -          -          CONFLICT: off-block may be on the wrong day
-    RG3     ~19:59     -          -          -          corrected, now revision 2
-    RG4     ~20:00     -          -          -          CONFLICT: off-block may be on the wrong day
-    4 flights: 2 merged (2 corrected, 0 unchanged), 2 conflicting
-
-    """
-  with_servers(() => {
-    expect run_command("2027-03-01") == CommandResult { exit_code: 1, stdout }
-    expect Peers.corrected.keys() == ["RG1", "RG3"]
-  })
-}
-
-test "a doubtful day is reported ahead of the disorder that it causes" {
-  Peers.add_referring("03-01T11:00", "RG1", "off_block", "actual", "1105", issued: "03-01T11:06")
-  Peers.add_referring("03-01T11:00", "RG1", "landed", "actual", "0010", issued: "03-02T00:11")
-  with_servers(() => expect_held_back("00:10", "landed"))
 }
 
 // ## A busy server
@@ -754,29 +642,6 @@ test "a server that goes down just after an error has left that flight unanswere
     set_peer("movements", :down)
     expect run.wait_for_exit(1m) == 3 and Peers.requests.size == 1
     expect run.stdout().count(not_tried) == 1
-  })
-}
-
-// ## Rulings
-
-test "only an actual that has text in `ruling` is one, and any other goes back as it came" {
-  (kind, value, cell) = each(
-    ("actual", `"tower \u006cog"`, "*23:35"),
-    ("estimate", `"tower log"`, "~23:35"),
-    ("actual", each(`""`, `" "`, "null", "true", "7", `{"by":["x"]}`), "23:35"),
-  )
-  times = `"time":"2027-03-01T23:35:30Z","issued":"2027-03-01T23:36:00Z"`
-  report = "\{\"kind\":\"{kind}\",{times},\"ruling\":{value},\"desk\":4\}"
-  Peers.add_message("RG1", "landed", "estimate", "0055", issued: "02T00:03")
-  Peers.records["RG1"].times = "\{\"off_block\":{report}\}"
-  with_servers(() => {
-    expect_corrected_to(cell)
-    expect Peers.requests[1].body.contains(report)
-
-    Peers.add_message("RG1", "off_block", "actual", "2341", issued: "01T23:42")
-    run = run_command("2027-03-01")
-    expect run.exit_code == 0 and run.stdout.contains(" 23:41 ") == not cell.starts_with("*")
-    expect Peers.records["RG1"].revision == if cell.starts_with("*") { 2 } else { 3 }
   })
 }
 
@@ -1226,106 +1091,6 @@ test "after any mishaps, a withdrawal has kept to the limit, and what's said of 
 
     expect run.exit_code == if run.stdout.contains("corrected, now") { 0 } else { 3 }
   })
-}
-
-// ## A time that's a day out
-
-const a_day_out = "CONFLICT: airborne is 24 hours or more after off-block"
-
-fn add_midnight_flight() {
-  add_past("RG2", "off_block", "actual", "0020", issued: "2026-12-02T00:06", reference: "23:50")
-  add_past("RG2", "airborne", "actual", "0015", issued: "2026-12-02T00:16", reference: "23:50")
-}
-
-test "a ruling that lacks its +1 isn't posted, and one that's already recorded can be mended" {
-  add_midnight_flight()
-  with_servers(() => {
-    held_back = "RG2 *00:05 00:15+1 - - {a_day_out}"
-    if each(false, true) {
-      ruling = past_actual("00:05", issued: "14:00", `,"ruling":"log"`)
-      Peers.records["RG2"].times = "\{\"off_block\":{ruling}\}"
-      expect_line("", held_back, exit_code: 1)
-    }
-
-    expect_line("--settle RG2 --off-block 00:05 --why log", held_back, exit_code: 1)
-    expect not methods().has("POST")
-
-    mended = "RG2 *00:05+1 00:15+1 - - corrected, now revision 2"
-    expect_line("--settle RG2 --off-block 00:05+1 --why log", mended)
-  })
-}
-
-test "a timestamp that's far too early doesn't replace a good actual" {
-  (exact, cell) =
-    each(("2026-11-30T10:05:00Z", "10:05-1"), ("0001-01-01T00:00:00Z", "00:00-739950"))
-  add_landed_flight()
-  with_servers(() => {
-    expect_line("", "RG2 10:05 10:15 12:15 - corrected, now revision 2")
-    add_past("RG2", "off_block", "actual", exact, issued: "2026-12-01T10:20")
-    expect_line("", "RG2 {cell} 10:15 12:15 - {a_day_out}", exit_code: 1)
-    expect methods() == ["GET", "POST", "GET"]
-
-    settle = "--settle RG2 --off-block 10:05 --why log"
-    expect_line(settle, "RG2 *10:05 10:15 12:15 - corrected, now revision 3")
-  })
-}
-
-test "a flight's actuals may be a minute short of 24 hours apart, and its estimates any distance" {
-  (kind, clock, ending, exit_code) = each(
-    ("actual", "10:04", "10:04+1 corrected, now revision 2", 0),
-    ("actual", "10:05", "10:05+1 CONFLICT: on-block is 24 hours or more after off-block", 1),
-    ("estimate", "10:05", "~10:05+1 corrected, now revision 2", 0),
-  )
-  add_landed_flight()
-  add_past("RG2", "on_block", kind, "2026-12-02T{clock}:00Z", issued: "2026-12-02T10:06")
-  with_servers(() => expect_line("", "RG2 10:05 10:15 12:15 {ending}", exit_code))
-}
-
-test "a ruling counts as the first actual, even if the other messages are a day apart without it" {
-  add_landed_flight()
-  add_past("RG2", "on_block", "actual", "2026-12-02T12:25:00Z", issued: "2026-12-02T12:26")
-  (cell, conflict) = each(
-    ("10:00", "on-block is 24 hours or more after off-block"),
-    ("12:00-1", "landed is 24 hours or more after off-block"),
-    ("10:20", "airborne is before off-block"),
-  )
-  with_servers(() => {
-    line = "RG2 *{cell} 10:15 12:15 12:25+1 CONFLICT: {conflict}"
-    expect_line("--settle RG2 --off-block {cell} --why log", line, exit_code: 1)
-  })
-}
-
-// ## A time that hadn't yet come
-
-test "an actual may be ten minutes after its message, and an estimate any time after" {
-  (kind, clock, ending, exit_code) = each(
-    ("actual", "1016", "10:16 - - - corrected, now revision 2", 0),
-    ("actual", "1017", "10:17 - - - {too_soon}", 1),
-    ("actual", "1050", "10:50 - - - {too_soon}", 1),
-    ("estimate", "1050", "~10:50 - - - corrected, now revision 2", 0),
-  )
-  add_past("RG2", "off_block", kind, clock, issued: "2026-12-01T10:06")
-  with_servers(() => {
-    expect_line("", "RG2 {ending}", exit_code)
-    expect methods().has("POST") == (exit_code == 0)
-  })
-}
-
-test "a mistyped actual is named ahead of the disorder that it causes, until the feed mends it" {
-  add_mistyped_flight()
-  with_servers(() => {
-    expect_line("", "RG2 10:50 10:15 - - {too_soon}", exit_code: 1)
-    add_past("RG2", "off_block", "actual", "1005", issued: "2026-12-01T10:20")
-    expect_line("", "RG2 10:05 10:15 - - corrected, now revision 2")
-  })
-}
-
-test "a recorded actual or ruling isn't sent back if it's over the ten minutes, even by seconds" {
-  (further, cell) = each(("", "10:16"), (`,"ruling":"log"`, "*10:16"))
-  report = past_actual("10:16", issued: "10:06", further).replace("10:16:00", "10:16:30")
-  add_past("RG2", "landed", "actual", "1215", issued: "2026-12-01T12:16")
-  Peers.records["RG2"].times = "\{\"off_block\":{report}\}"
-  with_servers(() => expect_line("", "RG2 {cell} - 12:15 - {too_soon}", exit_code: 1))
 }
 
 // ## An option that's given twice

@@ -21,3 +21,22 @@ pub fn add_flight(flight: Str, has_conflict: Bool = false) {
     add_message(flight, "airborne", "actual", "1000", issued: "10:16")
   }
 }
+
+// RG2 has three good actuals.
+pub fn add_landed_flight() {
+  add_message("RG2", "off_block", "actual", "1005", issued: "10:06")
+  add_message("RG2", "airborne", "actual", "1015", issued: "10:16")
+  add_message("RG2", "landed", "actual", "1215", issued: "12:16")
+}
+
+// RG2's off-block was 10:05, but was sent as 1050, twice.
+pub fn add_mistyped_flight() {
+  add_message("RG2", "off_block", "estimate", "1000", issued: "09:00")
+  for _ in 0..2 {
+    add_message("RG2", "off_block", "actual", "1050", issued: "10:06")
+  }
+
+  add_message("RG2", "airborne", "actual", "1015", issued: "10:16")
+}
+
+pub const after_its_message = "CONFLICT: off-block is over 10 minutes after its message was issued"

@@ -10,7 +10,7 @@ pub fn timestamp(written: Str) -> Text {
   if written.contains("T") { return written }
   clock = time.parse("{date}T{written[..5]}:00Z") else panic("expected HH:MM")
   days = if written.size == 5 { 0 } else { written[5..].to_int() else panic("expected +N or -N") }
-  "{clock + 24h * days}"
+  "{time.Timestamp.of(clock + 24h * days)}"
 }
 
 // The name of a further field, and its value as JSON.
