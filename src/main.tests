@@ -314,17 +314,6 @@ fn add_flights(count: Int) {
   }
 }
 
-test "it stays under the server's limit, and isn't much slower" {
-  (options, most, period) = each(("", 5, 1s), ("--requests 3 --per 1m", 3, 1m))
-  Peers.limit = (most, period)
-  add_flights(15)
-  with_servers(() => {
-    expect run_command("2027-03-01 {options}").stdout.contains("15 corrected")
-    expect Peers.turned_away == 0 and Peers.answered_at.size == 30
-    expect Peers.answered_at[29] - Peers.answered_at[0] <= period * (30 / most)
-  })
-}
-
 // Runs on three flights, against a server that has these mishaps and a limit.
 fn run_with_mishaps(mishaps: [Mishap], most: Int, period: Duration) -> CommandResult {
   Peers.limit = (most, period)
@@ -364,118 +353,9 @@ test "after any mishaps, it has kept to the limit, and what it says is true" (
   expect run.exit_code == if lines.all(line => line.contains("corrected, now")) { 0 } else { 3 }
 }
 
-test "if the server's limit is lower than it was told, it waits as long as it's asked to" {
-  Peers.limit = (1, 2m)
-  add_flights(3)
-  with_servers(() => {
-    expect run_command("2027-03-01").stdout.contains("3 corrected")
-    expect Peers.turned_away == 5  // once for each request after the first
-  })
-}
-
 test "a limit that allows nothing is refused" {
   with_servers(() => {
     expect run_command("2027-03-01 {each("--requests 0", "--per 0s")}").exit_code == 2
-  })
-}
-
-// ## A busy server
-
-test "twenty flights get through a limit of 30 a minute, though its 429 names no wait" {
-  Peers.quota = Quota { most: 30, period: 1m }
-  add_flights(20)
-  with_servers(() => {
-    run = run_command("2027-03-01")
-    expect run.stdout.count("corrected, now revision 2") == 20
-    expect run.exit_code == 0 and run.stderr == ""
-  })
-}
-
-type SpellSeconds = Int where 0 <= it <= 120
-
-test "whichever calls are refused for up to two minutes, every flight is corrected, within the limit" (
-  seconds: [SpellSeconds; 6],
-  is_slow: Bool,
-  names_wait: Bool,
-) {
-  if names_wait { Peers.busy_reply = asking_for_wait(429, 1) }
-  Peers.busy_spells = seconds.map(count => 1s * count)
-  run = if is_slow { run_with_mishaps([], 2, 30s) } else { run_with_mishaps([], 5, 1s) }
-  expect run.exit_code == 0 and run.stderr == "" and Peers.corrected.size == 3
-  expect Peers.turned_away == 0
-}
-
-test "a call that's refused for good is given up on soon after two minutes" {
-  (method, spells) = each(("GET", [1h, 0s]), ("POST", [0s, 1h]))
-  Peers.busy_spells = copy spells
-  add_flights(1)
-  with_servers(() => {
-    run = run_command("2027-03-01")
-    expect run.exit_code == 3 and run.stdout.contains("FAILED: ") and run.stdout.contains("429")
-
-    tries = Peers.requests.filter(request => request.route[0] == method).map(request => request.at)
-    expect 2m <= tries[tries.size - 1] - tries[0] < 2m + 10s
-    for at in 1..tries.size { expect tries[at] - tries[at - 1] >= 1s }
-    expect Peers.requests.size == tries.size + if method == "POST" { 1 } else { 0 }
-  })
-}
-
-test "429s don't use up the tries that a fetch has for errors" {
-  mishaps = [Mishap.too_fast, :too_fast, :too_fast, :error_before_work, :too_fast, :lost_request]
-  expect run_with_mishaps(mishaps, 5, 1s).exit_code == 0
-}
-
-test "a call whose 429s name a wait obeys it, and gets four tries and two minutes, but no more" {
-  method = each("GET", "POST")
-  seconds = each(0, 2, 45, 100)
-  Peers.refusals["{method} RG0"] = asking_for_wait(429, seconds)
-  add_flights(1)
-  with_servers(() => {
-    run = run_command("2027-03-01")
-    expect run.exit_code == 3 and run.stdout.contains("FAILED: ") and run.stdout.contains("429")
-
-    tries = Peers.requests.filter(request => request.route[0] == method).map(request => request.at)
-    expect tries.size >= 4 and tries[tries.size - 1] - tries[0] >= 2m
-    expect tries.size == 4 or tries[tries.size - 2] - tries[0] < 2m + 1s
-    for at in 1..tries.size { expect tries[at] - tries[at - 1] >= 1s * max(seconds, 1) }
-    expect Peers.requests.size == tries.size + if method == "POST" { 1 } else { 0 }
-  })
-}
-
-fn asking_for_wait(status: Int, seconds: Int) -> FakeResponse {
-  FakeResponse { status, headers: [("retry-after", "{seconds}")] }
-}
-
-test "a wait of over ten seconds is announced once, as it begins" {
-  (seconds, stderr) =
-    each((20, "reconcile: the movements server asks for a wait of 20 s\n"), (10, ""))
-  Peers.first_replies = [asking_for_wait(429, seconds)]
-  add_flights(1)
-  with_servers(() => {
-    run = start_command("2027-03-01")
-    wait(1s)
-    expect run.stderr() == stderr and Peers.requests.size == 1
-
-    expect run.wait_for_exit(1m) == 0 and run.stderr() == stderr
-    expect run.stdout().contains("corrected, now revision 2")
-  })
-}
-
-test "whatever asks for a long wait, it's announced just if the program then waits" {
-  status = each(404, 408, 409, 429, 500, 502, 503, 504, 507)
-
-  // It strikes a fetch, a correction, or the last try that a fetch gets after errors or 429s.
-  error = FakeResponse { status: 502 }
-  too_fast = asking_for_wait(429, 1)
-  earlier: List<FakeResponse?> =
-    each([], [none], [error, error, error], [too_fast, too_fast, too_fast])
-  Peers.first_replies = earlier + [asking_for_wait(status, 11)]
-  add_flights(2)
-  with_servers(() => {
-    run = run_command("2027-03-01")
-    has_waited = Peers.requests[earlier.size + 1].at - Peers.requests[earlier.size].at >= 11s
-    notice = "reconcile: the movements server asks for a wait of 11 s\n"
-    expect run.stderr == if has_waited { notice } else { "" }
   })
 }
 
@@ -496,17 +376,6 @@ fn flights_asked_for() -> List<Text> {
 
 fn add_ten_flights() {
   for number in 1..=10 { add_flight("RG{number}", has_conflict: number is 2 | 7) }
-}
-
-test "a minute of 429s that each name a wait of a second doesn't stop the day" {
-  add_ten_flights()
-  Peers.busy_spells = [1m]
-  Peers.busy_reply = asking_for_wait(429, 1)
-  with_servers(() => {
-    run = run_command("2027-03-01")
-    expect run.stdout.ends_with("10 flights: 8 merged (8 corrected, 0 unchanged), 2 conflicting\n")
-    expect run.exit_code == 1
-  })
 }
 
 test "after three flights get only 503s, the rest aren't tried" {

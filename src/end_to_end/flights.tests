@@ -40,3 +40,8 @@ pub fn add_mistyped_flight() {
 }
 
 pub const after_its_message = "CONFLICT: off-block is over 10 minutes after its message was issued"
+
+// Adds RG0, RG1 and so on.
+pub fn add_flights(count: Int) {
+  for number in 0..count { add_flight("RG{number}") }
+}

@@ -6,7 +6,7 @@ import server/scenarios {
 }
 import ../main
 import ./fake_feed { FakeFeed }
-import ./fake_movements { FakeMovements, FakeRecord }
+import ./fake_movements { FakeMovements, FakeRecord, Limit }
 import ./written { Field, date, finish_with, timestamp }
 
 pub shared type Servers {
@@ -63,6 +63,12 @@ pub fn with_servers(scene: fn()) {
 
 pub fn run_with(options: Str = "") -> CommandResult { run_command("{date} {options}") }
 
+// Gives the server a limit, and tells the program of it.
+pub fn run_within(most: Int, period: Duration, options: Str = "") -> CommandResult {
+  Peers.movements.limit = Limit { most, period }
+  run_with("--requests {most} --per {period} {options}")
+}
+
 // Runs the program, and expects a table of one flight that has just these words on its line.
 pub fn expect_line(options: Str, words: Str, exit_code: Int = 0) {
   run = run_with(options)
@@ -76,3 +82,12 @@ pub fn expect_line(options: Str, words: Str, exit_code: Int = 0) {
 pub fn record_of(flight: Str) -> FakeRecord { Peers.movements.records[flight] }
 
 pub fn methods() -> List<Text> { Peers.movements.requests.map(request => request.route[0]) }
+
+pub fn flights_asked_for() -> List<Text> {
+  Set.of(Peers.movements.requests.map(request => request.route[4])).keys()
+}
+
+// The server's limit, which has counted the requests that it answered and turned away.
+pub fn limit() -> Limit {
+  Peers.movements.limit else panic("the test has set no limit")
+}
