@@ -215,33 +215,7 @@ fn add_good_flight() {
   Peers.add_message("RG1", "off_block", "actual", "2341", issued: "01T23:42")
 }
 
-fn add_conflicting_flight() {
-  Peers.add_message("RG2", "off_block", "actual", "2350", issued: "01T23:51")
-  Peers.add_message("RG2", "airborne", "actual", "2345", issued: "01T23:55")
-}
-
 // ## Tests
-
-test "a cache doesn't hide a change to a record" {
-  add_good_flight()
-  with_servers(() => {
-    _ = run_command("2027-03-01")
-    expect run_command("2027-03-01").stdout.contains("unchanged at revision 2")
-
-    Peers.records["RG1"] = FakeRecord { revision: 3 }  // Someone has cleared its times.
-    expect run_command("2027-03-01").stdout.contains("corrected, now revision 4")
-  })
-}
-
-test "nothing is posted if the feed can't be read" {
-  add_good_flight()
-  with_servers(() => {
-    set_peer_behavior("feed", each(Behavior { response: :status(503) }, Behavior { body: "[" }))
-    run = run_command("2027-03-01")
-    expect run.exit_code == 3 and run.stderr.starts_with("reconcile: can't read the feed: ")
-    expect run.stdout == "" and Peers.fetched.is_empty()
-  })
-}
 
 test "a missing MOVEMENTS_URL is refused" {
   variables: [Str] = ["FEED_URL={peer_address("feed")}"]
@@ -259,21 +233,6 @@ test "a wrong date or a missing setting is refused" {
   })
 }
 
-test "whatever fails, a flight is corrected once, and what's said of it is true" {
-  add_good_flight()
-  add_conflicting_flight()
-  with_servers(() => {
-    first = simulate(() => run_command("2027-03-01"))
-    if first.stdout.contains("corrected, now") { expect Peers.records["RG1"].revision == 2 }
-
-    wait(1m)  // A call that's still on its way has now arrived.
-    if first.stdout.contains("FAILED") { expect Peers.records["RG1"].revision == 1 }
-
-    expect run_command("2027-03-01").exit_code == 1
-    expect Peers.records["RG1"].revision == 2 and Peers.records["RG2"] == FakeRecord {}
-  })
-}
-
 test "when three analysts run it at once, one of them makes the correction" {
   add_good_flight()
   with_servers(() => {
@@ -282,75 +241,6 @@ test "when three analysts run it at once, one of them makes the correction" {
     expect runs.count(run => run.stdout.contains("corrected, now revision 2")) == 1
     expect Peers.records["RG1"].revision == 2
   })
-}
-
-test "a correction that's refused is reported with the server's status" {
-  add_good_flight()
-  with_servers(() => {
-    path = "/days/2027-03-01/flights/RG1/corrections"
-    set_peer_behavior("movements", Behavior { path, response: :status(403) })
-    run = run_command("2027-03-01")
-    expect run.exit_code == 3 and run.stdout.contains("FAILED: the correction was refused: ")
-    expect run.stdout.contains("403")
-  })
-}
-
-test "a correction that never gets an answer is unconfirmed, and the run is incomplete" {
-  add_good_flight()
-  if each(false, true) { add_conflicting_flight() }
-  with_servers(() => {
-    path = "/days/2027-03-01/flights/RG1/corrections"
-    response = each(PeerResponse.stall, :drop, :status(500))
-    set_peer_behavior("movements", Behavior { path, response })
-    run = run_command("2027-03-01")
-    expect run.stdout.contains("UNCONFIRMED: the correction may have been taken: ")
-    expect run.exit_code == 3 and run.stdout.ends_with(" conflicting, 1 unconfirmed\n")
-  })
-}
-
-fn add_flights(count: Int) {
-  for number in 0..count {
-    Peers.add_message("RG{number}", "off_block", "actual", "2341", issued: "01T23:42")
-  }
-}
-
-// Runs on three flights, against a server that has these mishaps and a limit.
-fn run_with_mishaps(mishaps: [Mishap], most: Int, period: Duration) -> CommandResult {
-  Peers.limit = (most, period)
-  Peers.mishaps = copy mishaps
-  add_flights(3)
-  var run = CommandResult {}
-  with_servers(() => run = run_command("2027-03-01 --requests {most} --per {period}"))
-  run
-}
-
-test "retries count toward the limit, whatever they're for" {
-  mishap = each(Mishap.all)
-  (most, period) = each((1, 1m), (3, 10s))
-
-  // It strikes the first two fetches, or else the first correction and the request after it.
-  mishaps: List<Mishap> = each([mishap, mishap], [:nothing, mishap, mishap])
-  run = run_with_mishaps(mishaps, most, period)
-  expect Peers.turned_away == 0
-  expect run.exit_code == 0 and run.stdout.contains("3 corrected") and Peers.corrected.size == 3
-}
-
-test "after any mishaps, it has kept to the limit, and what it says is true" (
-  mishaps: List<Mishap>,
-) {
-  run = run_with_mishaps(mishaps, 2, 30s)
-  expect Peers.turned_away == 0
-
-  lines = run.stdout.lines().filter(line => line.starts_with("RG"))
-  expect lines.size == 3
-  for line in lines {
-    (flight, _) = line.cut(' ')
-    if not line.contains("UNCONFIRMED: ") {
-      expect line.contains(if Peers.corrected.has(flight) { "corrected, now" } else { "FAILED: " })
-    }
-  }
-
-  expect run.exit_code == if lines.all(line => line.contains("corrected, now")) { 0 } else { 3 }
 }
 
 test "a limit that allows nothing is refused" {
@@ -588,25 +478,6 @@ test "when analysts rule on different events at once, beside a plain run, no rul
   })
 }
 
-test "after any mishaps, a ruling has kept to the limit, and what's said of it is true" (
-  mishaps: List<Mishap>,
-) {
-  add_mistyped_flight()
-  Peers.limit = (2, 30s)
-  Peers.mishaps = mishaps
-  with_servers(() => {
-    run = run_command("2026-12-01 --requests 2 --per 30s --settle RG2 --off-block 10:05 --why x")
-    expect Peers.turned_away == 0
-
-    is_made = Peers.records["RG2"].times.contains(`"ruling":"x"`)
-    if not run.stdout.contains("UNCONFIRMED: ") {
-      expect run.stdout.contains(if is_made { "corrected, now" } else { "FAILED: " })
-    }
-
-    expect run.exit_code == if run.stdout.contains("corrected, now") { 0 } else { 3 }
-  })
-}
-
 // ## Withdrawing a ruling
 
 const withdraw_landed = "--withdraw RG2 --event landed"
@@ -795,24 +666,6 @@ test "when analysts withdraw, rule and run at once, only the rulings that they n
   })
 }
 
-test "after any mishaps, a withdrawal has kept to the limit, and what's said of it is true" (
-  mishaps: List<Mishap>,
-) {
-  with_wrong_ruling(() => {
-    Peers.limit = (2, 30s)
-    Peers.mishaps = copy mishaps
-    run = run_command("2026-12-01 --requests 2 --per 30s {withdraw_landed}")
-    expect Peers.turned_away == 0
-
-    is_withdrawn = not Peers.records["RG2"].times.contains("ruling")
-    if not run.stdout.contains("UNCONFIRMED: ") {
-      expect run.stdout.contains(if is_withdrawn { "corrected, now" } else { "FAILED: " })
-    }
-
-    expect run.exit_code == if run.stdout.contains("corrected, now") { 0 } else { 3 }
-  })
-}
-
 // ## An option that's given twice
 
 fn expect_refused_as_repeated(options: Str, repeated: Str) {
@@ -925,23 +778,5 @@ test "of analysts who change one event at once, each is taken or is told of anot
     taken = runs.count(run => run.exit_code == 0 and run.stdout.contains("corrected, now"))
     told = runs.count(run => run.exit_code == 1 and run.stdout.contains(ruled_meanwhile))
     expect taken >= 1 and taken + told == 3 and Peers.records["RG2"].revision == 2 + taken
-  })
-}
-
-// ## A cache in front of the feed
-
-test "a cache doesn't hide a new message from any command" {
-  add_landed_flight()
-  with_servers(() => {
-    expect_line("", "RG2 10:05 10:15 12:15 - corrected, now revision 2")
-    add_past("RG2", "landed", "actual", "1218", issued: "2026-12-01T12:30")
-    if each(true, false) {
-      expect run_command("2026-12-01 --show RG2").stdout
-        .contains("landed     12:18      2026-12-01T12:30:00Z  feed\n")
-    }
-
-    (command, on_block) =
-      each(("", "-"), (withdraw_landed, "-"), ("--settle RG2 --on-block 12:30 --why x", "*12:30"))
-    expect_line(command, "RG2 10:05 10:15 12:18 {on_block} corrected, now revision 3")
   })
 }

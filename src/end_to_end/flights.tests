@@ -1,6 +1,6 @@
 // The flights that several subjects' tests start from.
 import server/scenarios { Peers }
-import ./scene { Servers, add_message }
+import ./scene { Servers, add_message, expect_line, with_servers }
 
 with scenarios
 with Peers = Servers {}
@@ -45,3 +45,17 @@ pub const after_its_message = "CONFLICT: off-block is over 10 minutes after its 
 pub fn add_flights(count: Int) {
   for number in 0..count { add_flight("RG{number}") }
 }
+
+// Starts from RG2 at revision 2, with a ruling that was meant for another flight. The requests that
+// made it are forgotten.
+pub fn with_wrong_ruling(scene: fn()) {
+  add_landed_flight()
+  with_servers(() => {
+    settle = `--settle RG2 --landed 11:40 --why "meant for RG3"`
+    expect_line(settle, "RG2 10:05 10:15 *11:40 - corrected, now revision 2")
+    Peers.movements.requests.clear()
+    scene()
+  })
+}
+
+pub const withdraw_landed = "--withdraw RG2 --event landed"
