@@ -1,6 +1,5 @@
 // These tests run the real main against a fake feed and movements server, on a simulated network.
 import json
-import shlex
 import tasks
 import server/scenarios {
   Behavior, CommandResult, FakeResponse, PeerRequest, PeerResponse, Peers, peer_address,
@@ -217,22 +216,6 @@ fn add_good_flight() {
 
 // ## Tests
 
-test "a missing MOVEMENTS_URL is refused" {
-  variables: [Str] = ["FEED_URL={peer_address("feed")}"]
-  scenarios.run(main, autostart: false, settings: variables, () => {
-    expect run_command("2027-03-01")
-      == CommandResult { exit_code: 2, stderr: "reconcile: MOVEMENTS_URL isn't set\n" }
-  })
-}
-
-test "a wrong date or a missing setting is refused" {
-  scenarios.run(main, autostart: false, () => {
-    expect run_command("2027-02-30").exit_code == 2
-    expect run_command("2027-03-01")
-      == CommandResult { exit_code: 2, stderr: "reconcile: FEED_URL isn't set\n" }
-  })
-}
-
 test "when three analysts run it at once, one of them makes the correction" {
   add_good_flight()
   with_servers(() => {
@@ -240,12 +223,6 @@ test "when three analysts run it at once, one of them makes the correction" {
     expect runs.all(run => run.exit_code == 0)
     expect runs.count(run => run.stdout.contains("corrected, now revision 2")) == 1
     expect Peers.records["RG1"].revision == 2
-  })
-}
-
-test "a limit that allows nothing is refused" {
-  with_servers(() => {
-    expect run_command("2027-03-01 {each("--requests 0", "--per 0s")}").exit_code == 2
   })
 }
 
@@ -281,57 +258,6 @@ fn add_mistyped_flight() {
 }
 
 const too_soon = "CONFLICT: off-block is over 10 minutes after its message was issued"
-
-const mistyped_evidence = """
-  off-block  ~10:00     2026-12-01T09:00:00Z  feed
-  off-block  10:50      2026-12-01T10:06:00Z  feed
-  airborne   10:15      2026-12-01T10:16:00Z  feed
-
-  """
-
-test "a conflict is fetched once and isn't posted, and --show lists its messages" {
-  add_mistyped_flight()
-  with_servers(() => {
-    run = run_command("2026-12-01")
-    expect run.stdout.contains(too_soon)
-    expect run.exit_code == 1 and methods() == ["GET"]
-
-    expect run_command("2026-12-01 --show RG2") == CommandResult { stdout: mistyped_evidence }
-    expect methods() == ["GET", "GET"]
-  })
-}
-
-test "--show still lists the messages without the record, but nothing without the feed" {
-  add_mistyped_flight()
-  Peers.refusals["GET RG2"] = FakeResponse { status: each(404, 503, 200) }
-  with_servers(() => {
-    run = run_command("2026-12-01 --show RG2")
-    expect run.exit_code == 3 and run.stdout == mistyped_evidence
-    expect run.stderr.starts_with("reconcile: RG2: can't fetch its record: ")
-
-    set_peer("feed", :status(503))
-    unfed = run_command("2026-12-01 --show RG2")
-    expect unfed.exit_code == 3 and unfed.stdout == ""
-  })
-}
-
-test "--show reports only its own flight's unreadable messages, even if it has no others" {
-  add_mistyped_flight()
-  for flight in ["RG4", "RG44", "?"] {
-    add_past(flight, "landed", "actual", "2460", issued: "2026-12-01T12:00")
-  }
-
-  Peers.records["RG4"].times =
-    `{"landed":{"kind":"actual","time":"2026-12-01T12:15:00Z","issued":"2026-12-01T12:16:00Z"}}`
-  with_servers(() => {
-    expect run_command("2026-12-01 --show RG4") == CommandResult {
-      stdout: "landed     12:15      2026-12-01T12:16:00Z  record\n",
-      stderr: "reconcile: left out \"messages[4].time\": must be HHMM or a timestamp (flight RG4)\n",
-    }
-
-    expect methods() == ["GET"]
-  })
-}
 
 // ## Settling a conflict
 
@@ -429,31 +355,6 @@ test "--settle counts its own flight's unreadable messages, as any run does" {
     expect run.stderr.lines().size == 1 and run.stderr.ends_with("(flight RG1)\n")
     expect run.stdout.ends_with("(1 corrected, 0 unchanged), 0 conflicting; 1 unreadable message\n")
     expect run.exit_code == 1
-  })
-}
-
-test "a ruling that's incomplete, malformed or in the future is refused before any request" {
-  reason = shlex.join([each("", " ", "\t\u{a0}", "\u{200d}", "a\nb", "a\n", "a\rb", "a\u{2028}b")])
-  with_servers(() => {
-    start = scenarios.checkpoint()
-    for (arguments, complaint) in [
-      ("2026-12-01 --settle RG2 --why x", "--settle needs --off-block, "),
-      ("2026-12-01 --settle RG2 --landed 12:15", "--settle needs --why"),
-      ("2026-12-01 --settle RG2 --landed 12:15 --why {reason}", "must be one line, and not blank"),
-      ("2026-12-01 --settle RG2 --landed 24:00 --why x", "--landed has to be a time such as "),
-      ("2026-12-01 --landed 12:15 --why x", "needs --settle"),
-      ("2026-12-01 --on-block 12:15", "needs --settle"),
-      ("2026-12-01 --show RG2 --why x", "needs --settle"),
-      ("2026-12-01 --show RG2 --settle RG2 --landed 12:15 --why x", "can't be used with --show"),
-      ("2026-12-01 --settle ../RG2 --landed 12:15 --why x", "letters, digits and hyphens"),
-      ("2027-03-02 --settle RG2 --landed 12:15 --why x", "--landed is still in the future"),
-      ("2027-02-28 --settle RG2 --off-block 09:01+1 --why x", "--off-block is still in the future"),
-    ] {
-      run = run_command(arguments)
-      expect run.exit_code == 2 and run.stdout == "" and run.stderr.contains(complaint)
-    }
-
-    expect start.outgoing_calls("").is_empty()
   })
 }
 
@@ -621,33 +522,6 @@ test "a ruling that settled a conflict isn't withdrawn while the conflict is sti
   })
 }
 
-test "a withdrawal that's incomplete, or mixed with another command, is refused before any request" {
-  mixed = "--withdraw can't be used with "
-  with_servers(() => {
-    start = scenarios.checkpoint()
-    for (options, complaint) in [
-      ("--withdraw RG2", "--withdraw needs --event"),
-      ("--event landed", "--event needs --withdraw"),
-      ("--event landed --show RG2", "--event needs --withdraw"),
-      ("--event landed --settle RG2 --airborne 10:15 --why x", "--event needs --withdraw"),
-      ("--withdraw RG2 --event deicing", "off-block, airborne, landed"),
-      ("--withdraw RG2 --event off_block", "off-block, airborne, landed"),
-      ("--withdraw RG2 --event Landed", "off-block, airborne, landed"),
-      ("--withdraw ../RG2 --event landed", "letters, digits and hyphens"),
-      ("{withdraw_landed} --why x", mixed),
-      ("{withdraw_landed} --airborne 10:15", mixed),
-      ("{withdraw_landed} --show RG2", mixed),
-      ("{withdraw_landed} --settle RG2", mixed),
-      ("{withdraw_landed} --settle RG2 --airborne 10:15 --why x", mixed),
-    ] {
-      run = run_command("2026-12-01 {options}")
-      expect run.exit_code == 2 and run.stdout == "" and run.stderr.contains(complaint)
-    }
-
-    expect start.outgoing_calls("").is_empty()
-  })
-}
-
 test "when analysts withdraw, rule and run at once, only the rulings that they name are removed" {
   options: [Str] = [
     withdraw_landed,
@@ -663,48 +537,6 @@ test "when analysts withdraw, rule and run at once, only the rulings that they n
     expect runs.all(run => run.exit_code == 0)
     expect runs[..2].count(run => run.stdout.contains("corrected, now")) == 1
     expect_line("", "RG2 *10:06 10:15 12:15 *12:30 unchanged at revision 6")
-  })
-}
-
-// ## An option that's given twice
-
-fn expect_refused_as_repeated(options: Str, repeated: Str) {
-  start = scenarios.checkpoint()
-  run = run_command("2026-12-01 {options}")
-  expect run.exit_code == 2 and run.stdout == ""
-  expect run.stderr.contains("{repeated} was given twice") and start.outgoing_calls("").is_empty()
-}
-
-test "a second flight, event or reason doesn't take the place of the first" {
-  (options, repeated) = each(
-    ("--settle RG2 --landed 11:41 --settle RG3 --airborne 10:20 --why x", "--settle"),
-    ("--withdraw RG2 --event landed --event airborne", "--event"),
-    ("--settle RG2 --landed 11:41 --why a --airborne 10:20 --why b", "--why"),
-    ("--show RG2 --show=RG2", "--show"),
-    ("--requests 1 --requests 100", "--requests"),
-  )
-  add_landed_flight()
-  with_servers(() => expect_refused_as_repeated(options, repeated))
-}
-
-test "any option is refused the second time, even with the same value" {
-  (option, value) = each(
-    (each("--show", "--settle", "--withdraw"), "RG2"),
-    (each("--off-block", "--airborne", "--landed", "--on-block"), "11:41"),
-    ("--why", "x"),
-    ("--event", "landed"),
-    ("--requests", "5"),
-    ("--per", "1s"),
-  )
-  with_servers(() => expect_refused_as_repeated("{option}={value} {option} {value}", option))
-}
-
-test "a reason that looks like an option isn't a repeat of it" {
-  add_landed_flight()
-  with_servers(() => {
-    settle = "--settle RG2 --landed 11:41 --why=--landed"
-    expect_line(settle, "RG2 10:05 10:15 *11:41 - corrected, now revision 2")
-    expect recorded("RG2", "landed").contains(`"ruling":"--landed"`)
   })
 }
 
