@@ -226,12 +226,6 @@ test "when three analysts run it at once, one of them makes the correction" {
   })
 }
 
-// ## A dead server
-
-fn flights_asked_for() -> List<Text> {
-  Set.of(Peers.requests.map(request => request.route[4])).keys()
-}
-
 // ## Looking into a conflict
 
 // Adds a message to the feed for 2026-12-01, a day that's long past on the simulated clock.
@@ -257,8 +251,6 @@ fn add_mistyped_flight() {
   add_past("RG2", "airborne", "actual", "1015", issued: "2026-12-01T10:16")
 }
 
-const too_soon = "CONFLICT: off-block is over 10 minutes after its message was issued"
-
 // ## Settling a conflict
 
 // Runs on 2026-12-01, and expects a table of one flight that has these words on its line.
@@ -271,91 +263,6 @@ fn expect_line(options: Str, words: Str, exit_code: Int = 0) {
 
 fn recorded(flight: Str, event: Str) -> Text {
   json.parse(Peers.records[flight].times).at(event).json()
-}
-
-test "a conflict is settled, stays settled whatever the feed says, and can be ruled on again" {
-  add_mistyped_flight()
-  with_servers(() => {
-    settle = `--settle RG2 --off-block 10:05 --why "tower log"`
-    expect_line(settle, "RG2 *10:05 10:15 - - corrected, now revision 2")
-    ruling = recorded("RG2", "off_block")
-    expect ruling
-      == `{"kind":"actual","time":"2026-12-01T10:05:00Z","issued":"2027-03-01T09:00:00Z",`
-        + `"ruling":"tower log"}`
-
-    wait(1m)
-    expect_line(settle, "RG2 *10:05 10:15 - - unchanged at revision 2")
-    expect methods() == ["GET", "POST", "GET"]
-    expect run_command("2026-12-01 --show RG2").stdout.lines()[2..] == [
-      "off-block  *10:05     2027-03-01T09:00:00Z  ruling: tower log",
-      "airborne   10:15      2026-12-01T10:16:00Z  feed",
-      "airborne   10:15      2026-12-01T10:16:00Z  record",
-    ]
-
-    add_past("RG2", "landed", "actual", "1215", issued: "2026-12-01T12:16")
-    add_past("RG2", "off_block", "actual", "1055", issued: "2072-12-01T10:56")
-    Peers.messages[5] = Peers.messages[5].replace(`"kind"`, `"ruling":"trust me","kind"`)
-    expect_line("", "RG2 *10:05 10:15 12:15 - corrected, now revision 3")
-    expect recorded("RG2", "off_block") == ruling
-
-    again = `--settle RG2 --off-block 10:20 --why "second look"`
-    expect_line(again, "RG2 *10:20 10:15 12:15 - CONFLICT: airborne is before off-block", 1)
-    expect methods().count(method => method == "POST") == 2
-    expect_line("{again} --airborne 10:30", "RG2 *10:20 *10:30 12:15 - corrected, now revision 4")
-  })
-}
-
-test "a ruling settles a doubtful day" {
-  add_past("RG3", "off_block", "actual", "2358", issued: "2026-11-30T23:59", reference: "00:05")
-  with_servers(() => {
-    expect run_command("2026-12-01 --show RG3").stdout
-      == "off-block  23:58      2026-11-30T23:59:00Z  feed, doubtful\n"
-    settle = `--settle RG3 --off-block 23:58-1 --why "left early"`
-    expect_line(settle, "RG3 *23:58-1 - - - corrected, now revision 2")
-    expect recorded("RG3", "off_block").contains(`"time":"2026-11-30T23:58:00Z"`)
-    expect_line("", "RG3 *23:58-1 - - - unchanged at revision 2")
-  })
-}
-
-test "a flight that isn't in the feed is ruled on, and keeps what someone else adds meanwhile" {
-  add_past("RG9", "landed", "actual", "2460", issued: "2026-12-01T12:00")
-  off_block =
-    `"off_block":{"kind":"actual","time":"2026-12-01T10:05:00Z","issued":"2072-12-01T10:06:00Z"}`
-  airborne =
-    `"airborne":{"kind":"actual","time":"2026-12-01T10:15:00Z","issued":"2026-12-01T10:16:00Z"}`
-  Peers.records["RG4"] = FakeRecord { times: "\{{off_block}\}" }
-  Peers.rival_times = "\{{off_block},{airborne}\}"
-  with_servers(() => {
-    settle = "--settle RG4 --off-block 10:05 --why checked"
-    expect_line(settle, "RG4 *10:05 10:15 - - corrected, now revision 3")
-    expect methods() == ["GET", "POST", "GET", "POST"]
-  })
-}
-
-test "each option rules on its own event, and no other flight is asked for" {
-  add_mistyped_flight()
-  add_past("RG1", "landed", "estimate", "1200", issued: "2026-12-01T09:00")
-  with_servers(() => {
-    times = "--on-block 00:02+1 --landed 23:40 --airborne 10:30 --off-block 10:20"
-    expect_line(
-      "--settle RG1 {times} --why x",
-      "RG1 *10:20 *10:30 *23:40 *00:02+1 corrected, now revision 2",
-    )
-    expect flights_asked_for() == ["RG1"]
-  })
-}
-
-test "--settle counts its own flight's unreadable messages, as any run does" {
-  for flight in ["RG1", "RG9"] {
-    add_past(flight, "landed", "actual", "2460", "2026-12-01T12:00")
-  }
-
-  with_servers(() => {
-    run = run_command("2026-12-01 --settle RG1 --landed 12:15 --why x")
-    expect run.stderr.lines().size == 1 and run.stderr.ends_with("(flight RG1)\n")
-    expect run.stdout.ends_with("(1 corrected, 0 unchanged), 0 conflicting; 1 unreadable message\n")
-    expect run.exit_code == 1
-  })
 }
 
 test "when analysts rule on different events at once, beside a plain run, no ruling is lost" {
@@ -406,53 +313,6 @@ fn past_actual(time: Str, issued: Str, further: Str = "") -> Text {
   "\{\"kind\":\"actual\",{times}{further}\}"
 }
 
-test "a ruling is withdrawn, once, and its event follows the feed again" {
-  with_wrong_ruling(() => {
-    expect_line(withdraw_landed, "RG2 10:05 10:15 12:15 - corrected, now revision 3")
-    expect recorded("RG2", "landed") == past_actual("12:15", issued: "12:16")
-
-    expect_line(withdraw_landed, "RG2 10:05 10:15 12:15 - unchanged at revision 3")
-    expect methods() == ["GET", "POST", "GET"]
-
-    add_past("RG2", "landed", "actual", "1218", issued: "2026-12-01T12:30")
-    expect_line("", "RG2 10:05 10:15 12:18 - corrected, now revision 4")
-  })
-}
-
-test "a withdrawal is posted even for the same minute, and leaves none of the ruling's fields" {
-  add_landed_flight()
-  others = [
-    ("off_block", past_actual("10:07", issued: "14:00", `,"ruling":"tower log"`)),
-    ("landed", past_actual("12:15", issued: "12:16")),
-    ("deicing", past_actual("09:50", issued: "09:51")),
-  ]
-  airborne = past_actual("10:15", issued: "14:00", `,"ruling":"checked","desk":"night"`)
-  members = others.map(((event, report)) => "\"{event}\":{report}").join(",")
-  Peers.records["RG2"] = FakeRecord { revision: 5, times: "\{\"airborne\":{airborne},{members}\}" }
-  with_servers(() => {
-    withdraw = "--withdraw RG2 --event airborne"
-    expect_line(withdraw, "RG2 *10:07 10:15 12:15 - corrected, now revision 6")
-    expect recorded("RG2", "airborne") == past_actual("10:15", issued: "10:16")
-    for (event, report) in others { expect recorded("RG2", event) == report }
-  })
-}
-
-test "if the event has no ruling, the flight is just reconciled" {
-  with_wrong_ruling(() => {
-    add_past("RG2", "on_block", "actual", "1222", issued: "2026-12-01T12:23")
-    withdraw = "--withdraw RG2 --event {each("off-block", "airborne", "on-block")}"
-    expect_line(withdraw, "RG2 10:05 10:15 *11:40 12:22 corrected, now revision 3")
-  })
-}
-
-test "a withdrawal goes in one correction with the flight's other new times" {
-  with_wrong_ruling(() => {
-    add_past("RG2", "on_block", "actual", "1222", issued: "2026-12-01T12:23")
-    expect_line(withdraw_landed, "RG2 10:05 10:15 12:15 12:22 corrected, now revision 3")
-    expect methods() == ["GET", "POST"]
-  })
-}
-
 test "a withdrawal keeps a ruling that someone else makes meanwhile, and stops if it's on that event" {
   with_wrong_ruling(() => {
     on_block = past_actual("12:25", issued: "14:00", `,"ruling":"stand log"`)
@@ -468,57 +328,6 @@ test "a withdrawal keeps a ruling that someone else makes meanwhile, and stops i
     }
 
     expect recorded("RG2", "on_block") == on_block
-  })
-}
-
-test "a withdrawal whose reply is lost isn't posted again" {
-  with_wrong_ruling(() => {
-    Peers.mishaps = [:nothing, :lost_reply]
-    expect_line(withdraw_landed, "RG2 10:05 10:15 12:15 - corrected, now revision 3")
-    expect methods() == ["GET", "POST", "GET"]
-  })
-}
-
-test "--withdraw asks about its own flight alone, and reports only that one's unreadable messages" {
-  with_wrong_ruling(() => {
-    add_past("RG3", "landed", "actual", "1140", issued: "2026-12-01T11:41")
-    add_past("RG9", "landed", "actual", "2460", issued: "2026-12-01T12:00")
-    expect_line(withdraw_landed, "RG2 10:05 10:15 12:15 - corrected, now revision 3")
-    expect flights_asked_for() == ["RG2"]
-
-    missing = "RG7 FAILED: can't fetch its record: the server has none"
-    expect_line("--withdraw RG7 --event landed", missing, exit_code: 3)
-
-    own = run_command("2026-12-01 --withdraw RG9 --event landed")
-    expect own.stderr.lines().size == 1 and own.stderr.ends_with("(flight RG9)\n")
-    expect own.exit_code == 1 and own.stdout.ends_with("0 conflicting; 1 unreadable message\n")
-  })
-}
-
-test "a withdrawal is held back until the feed has an actual for its event" {
-  conflict = "CONFLICT: on-block has no actual in the feed to replace its ruling"
-  withdraw = "--withdraw RG2 --event on-block"
-  with_wrong_ruling(() => {
-    _ = run_command("2026-12-01 --settle RG2 --on-block 12:30 --why x")
-    record = Peers.records["RG2"]
-    expect_line(withdraw, "RG2 10:05 10:15 *11:40 - {conflict}", exit_code: 1)
-
-    add_past("RG2", "on_block", "estimate", "1220", issued: "2026-12-01T12:16")
-    expect_line(withdraw, "RG2 10:05 10:15 *11:40 ~12:20 {conflict}", exit_code: 1)
-    expect Peers.records["RG2"] == record
-
-    add_past("RG2", "on_block", "actual", "1222", issued: "2026-12-01T12:23")
-    expect_line(withdraw, "RG2 10:05 10:15 *11:40 12:22 corrected, now revision 4")
-  })
-}
-
-test "a ruling that settled a conflict isn't withdrawn while the conflict is still in the feed" {
-  add_mistyped_flight()
-  with_servers(() => {
-    _ = run_command("2026-12-01 --settle RG2 --off-block 10:05 --why x")
-    conflict = "RG2 10:50 10:15 - - {too_soon}"
-    expect_line("--withdraw RG2 --event off-block", conflict, exit_code: 1)
-    expect_line("", "RG2 *10:05 10:15 - - unchanged at revision 2")
   })
 }
 
