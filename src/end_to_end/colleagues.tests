@@ -2,7 +2,9 @@
 import tasks
 import server/scenarios { CommandResult, Peers }
 import ./fake_movements { FakeRecord, Times }
-import ./flights { add_mistyped_flight, add_night_flight, with_wrong_ruling, withdraw_landed }
+import ./flights {
+  add_landed_flight, add_mistyped_flight, add_night_flight, with_wrong_ruling, withdraw_landed,
+}
 import ./scene { Servers, add_message, expect_line, methods, record_of, run_with, with_servers }
 import ./written { report, ruling }
 
@@ -38,6 +40,18 @@ test "a ruling that a colleague makes meanwhile stays, until the command is give
     expect record_of("RG2") == FakeRecord { revision: 3, times: theirs }
 
     expect_line(command, "RG2 10:05 10:15 {cells} corrected, now revision 4")
+  })
+}
+
+test "the first event that a colleague has ruled on is named, ahead of any other conflict" {
+  add_landed_flight()
+  theirs: Times =
+    Map.of_pairs([("airborne", ruling("12:30", "theirs")), ("landed", ruling("12:20", "theirs"))])
+  Peers.movements.script = [:served, :overtaken(theirs)]
+  with_servers(() => {
+    line = "RG2 10:05 *12:30 *12:20 - CONFLICT: airborne was ruled on by someone else meanwhile"
+    expect_line("{settle_landed} --airborne 10:20", line, exit_code: 1)
+    expect methods() == ["GET", "POST", "GET"]
   })
 }
 

@@ -2,8 +2,7 @@
 import server/scenarios { CommandResult, Peers }
 import ./fake_movements { FakeRecord }
 import ./flights { add_flight, add_night_flight }
-import ./scene { Servers, add_message, record_of, run_with, with_servers }
-import ./written { report }
+import ./scene { Servers, add_message, flights_asked_for, record_of, run_with, with_servers }
 
 with scenarios
 with Peers = Servers {}
@@ -61,5 +60,26 @@ test "a flight without a record fails, and the others go on" {
     run = run_with()
     expect run.stdout.contains("FAILED: can't fetch its record: the server has none\n")
     expect run.exit_code == 3 and record_of("RG1").revision == 2
+  })
+}
+
+test "each flight has its own result, and one with no readable message gets no line or request" {
+  add_flight("RG1")
+  add_flight("RG2", has_conflict: true)
+  add_flight("RG3")
+  _ = Peers.movements.records.swap_remove("RG3")
+  add_message("RG4", "landed", "actual", "2400", issued: "12:16")
+  stdout = """
+    flight  off-block  airborne   landed     on-block   result
+    RG1     10:05      -          -          -          corrected, now revision 2
+    RG2     10:05      10:00      -          -          CONFLICT: airborne is before off-block
+    RG3                                                 FAILED: can't fetch its record: the server has none
+    3 flights: 1 merged (1 corrected, 0 unchanged), 1 conflicting, 1 failed; 1 unreadable message
+
+    """
+  stderr = "reconcile: left out \"messages[4].time\": must be HHMM or a timestamp (flight RG4)\n"
+  with_servers(() => {
+    expect run_with() == CommandResult { exit_code: 3, stdout, stderr }
+    expect flights_asked_for() == ["RG1", "RG2", "RG3"]
   })
 }

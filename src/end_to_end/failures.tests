@@ -1,11 +1,13 @@
 // What's said and done when a request fails.
-import server/scenarios { Behavior, PeerResponse, Peers, set_peer_behavior, wait }
+import server/scenarios { Behavior, PeerResponse, Peers, set_peer, set_peer_behavior, wait }
 import ./fake_movements { FakeRecord, Turn, refusal }
 import ./flights {
-  add_flight, add_flights, add_mistyped_flight, add_night_flight, with_wrong_ruling,
-  withdraw_landed,
+  add_flight, add_landed_flight, add_flights, add_mistyped_flight, add_night_flight,
+  with_wrong_ruling, withdraw_landed,
 }
-import ./scene { Servers, limit, methods, record_of, run_with, run_within, with_servers }
+import ./scene {
+  Servers, expect_line, limit, methods, record_of, run_with, run_within, with_servers,
+}
 import ./written { date }
 
 with scenarios
@@ -18,6 +20,33 @@ test "nothing is posted if the feed can't be read" {
     run = run_with()
     expect run.exit_code == 3 and run.stderr.starts_with("reconcile: can't read the feed: ")
     expect run.stdout == "" and methods().is_empty()
+  })
+}
+
+test "the feed isn't asked again after a 500" {
+  add_landed_flight()
+  with_servers(() => {
+    set_peer("feed", :status(500))
+    start = scenarios.checkpoint()
+    run = run_with()
+    expect run.exit_code == 3 and run.stdout == ""
+    expect start.outgoing_calls("").size == 1 and methods().is_empty()
+  })
+}
+
+test "a record is fetched again after a 500, but not after a 408" {
+  status = each(408, 500)
+  add_landed_flight()
+  Peers.movements.script = [:refused(refusal(status))]
+  with_servers(() => {
+    if status == 500 {
+      expect_line("", "RG2 10:05 10:15 12:15 - corrected, now revision 2")
+      expect methods() == ["GET", "GET", "POST"]
+    } else {
+      line = "RG2 FAILED: can't fetch its record: the peer responded with 408"
+      expect_line("", line, exit_code: 3)
+      expect methods() == ["GET"]
+    }
   })
 }
 

@@ -119,6 +119,38 @@ test "a recorded actual or ruling isn't sent back if it's over the ten minutes, 
   with_servers(() => expect_line("", "RG2 {cell} - 12:15 - {after_its_message}", exit_code: 1))
 }
 
+// ## A disputed actual
+
+test "a disputed actual is held back, shown and settled, and its ruling then can't be withdrawn" {
+  add_landed_flight()
+  add_message("RG2", "landed", "actual", "1217", issued: "12:16")
+  with_servers(() => {
+    disputed = "RG2 10:05 10:15 12:17 - CONFLICT: landed was also reported as 12:15"
+    expect_line("", disputed, exit_code: 1)
+    expect run_with("--show RG2").stdout.lines() == [
+      "off-block  10:05      2026-12-01T10:06:00Z  feed",
+      "airborne   10:15      2026-12-01T10:16:00Z  feed",
+      "landed     12:15      2026-12-01T12:16:00Z  feed",
+      "landed     12:17      2026-12-01T12:16:00Z  feed",
+    ]
+
+    settle = "--settle RG2 --landed 12:15 --why radar"
+    expect_line(settle, "RG2 10:05 10:15 *12:15 - corrected, now revision 2")
+    expect_line("--withdraw RG2 --event landed", disputed, exit_code: 1)
+    expect methods() == ["GET", "GET", "GET", "POST", "GET"]
+  })
+}
+
+test "a dispute is named ahead of actuals that are a day apart" {
+  add_landed_flight()
+  for exact in ["2026-12-02T12:25:00Z", "2026-12-02T12:26:00Z"] {
+    add_message("RG2", "on_block", "actual", exact, issued: "12:30+1")
+  }
+
+  line = "RG2 10:05 10:15 12:15 12:26+1 CONFLICT: on-block was also reported as 12:25+1"
+  with_servers(() => expect_line("", line, exit_code: 1))
+}
+
 // ## Actuals that are a day apart
 
 const a_day_apart = "CONFLICT: airborne is 24 hours or more after off-block"
@@ -153,6 +185,18 @@ test "a timestamp that's far too early doesn't replace a good actual" {
 
     settle = "--settle RG2 --off-block 10:05 --why log"
     expect_line(settle, "RG2 *10:05 10:15 12:15 - corrected, now revision 3")
+  })
+}
+
+test "a recorded actual that's a day early holds the flight back until it's ruled on" {
+  add_landed_flight()
+  set_recorded("RG2", "off_block", report("actual", "10:05-1", issued: "10:20"))
+  with_servers(() => {
+    expect_line("", "RG2 10:05-1 10:15 12:15 - {a_day_apart}", exit_code: 1)
+    expect methods() == ["GET"]
+
+    settle = "--settle RG2 --off-block 10:05 --why log"
+    expect_line(settle, "RG2 *10:05 10:15 12:15 - corrected, now revision 2")
   })
 }
 

@@ -1,8 +1,8 @@
 // What a correction sends back of the record that it replaces.
 import server/scenarios { Peers }
-import ./flights { add_night_flight }
+import ./flights { add_landed_flight, add_night_flight }
 import ./scene { Servers, add_message, expect_line, record_of, set_recorded, with_servers }
-import ./written { report }
+import ./written { report, ruling }
 
 with scenarios
 with Peers = Servers {}
@@ -33,6 +33,20 @@ test "a correction leaves the seconds on an actual that the record already has" 
     expect_line("", "RG1 10:05 - ~12:15 - corrected, now revision 2")
     expect record_of("RG1").times["off_block"] == off_block
     expect_line("", "RG1 10:05 - ~12:15 - unchanged at revision 2")
+  })
+}
+
+test "a replaced report loses its seconds and fields, and a ruling goes back in UTC with its own" {
+  add_landed_flight()
+  (exact, issued) = ("2026-12-01T10:05:30Z", "2026-12-01T10:05:40Z")
+  set_recorded("RG2", "off_block", report("actual", exact, issued, fields: [("stand", `"B4"`)]))
+  (ruled, ruled_at) = ("2026-12-01T13:10:00+01:00", "2026-12-01T15:00:00+01:00")
+  set_recorded("RG2", "landed", ruling(ruled, "log", ruled_at, fields: [("desk", "4")]))
+  with_servers(() => {
+    expect_line("", "RG2 10:05 10:15 *12:10 - corrected, now revision 2")
+    times = record_of("RG2").times
+    expect times["off_block"] == report("actual", "10:05", issued: "10:06")
+    expect times["landed"] == ruling("12:10", "log", issued: "14:00", fields: [("desk", "4")])
   })
 }
 

@@ -44,6 +44,17 @@ test "a withdrawal is posted even for the same minute, and leaves none of the ru
   })
 }
 
+test "a withdrawal doesn't bring back the report that the ruling replaced" {
+  add_landed_flight()
+  set_recorded("RG2", "landed", report("actual", "12:18", issued: "12:40"))
+  with_servers(() => {
+    expect_line("", "RG2 10:05 10:15 12:18 - corrected, now revision 2")
+    settle = "--settle RG2 --landed 11:40 --why x"
+    expect_line(settle, "RG2 10:05 10:15 *11:40 - corrected, now revision 3")
+    expect_line(withdraw_landed, "RG2 10:05 10:15 12:15 - corrected, now revision 4")
+  })
+}
+
 test "if the event has no ruling, the flight is just reconciled" {
   with_wrong_ruling(() => {
     add_message("RG2", "on_block", "actual", "1222", issued: "12:23")
