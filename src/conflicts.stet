@@ -4,24 +4,24 @@ import time { Timestamp }
 import ./minutes { Minute }
 import ./timeline { Event, Message, Report, Timeline }
 
-const max_lead_seconds = 10 * 60  // how far an actual may be after its message, as clocks differ
+const max_seconds_after_message = 10 * 60  // This much is allowed, since clocks differ.
 
 pub type Conflict =
-  | doubtful_day(Event)          // Its best message is doubtful, or ties with one that is.
-  | out_of_order(Event, Event)   // The second event has an earlier time than the first.
-  | a_day_apart(Event, Event)    // The first actual, and the first that's 24 hours after it.
-  | disputed(Event, Minute)      // An actual with this other time was issued at the same instant.
-  | ahead_of_its_message(Event)  // It was reported over ten minutes before it happened.
-  | no_actual_to_follow(Event)   // Withdrawing its ruling would leave an estimate, or nothing.
-  | ruled_meanwhile(Event)       // Someone else ruled on it while the command was under way.
+  | doubtful_day(Event)         // Its best message is doubtful, or ties with one that is.
+  | out_of_order(Event, Event)  // The second event has an earlier time than the first.
+  | a_day_apart(Event, Event)   // The first actual, and the first that's 24 hours after it.
+  | disputed(Event, Minute)     // An actual with this other time was issued at the same instant.
+  | after_its_message(Event)    // Its actual is over ten minutes after it was issued.
+  | no_actual_to_follow(Event)  // Withdrawing its ruling would leave an estimate, or nothing.
+  | ruled_meanwhile(Event)      // Someone else ruled on it while the command was under way.
 
 // Returns the first conflict in `merged`, which was made from `base` and the messages.
 pub fn find(merged: Timeline, base: Timeline, messages: [Message]) -> Conflict? {
-  claim (result is none) == is_sound(merged, base, messages)
+  claim (result is none) == is_conflict_free(merged, base, messages)
   claim if result is some(conflict) { is_real(conflict, merged, base, messages) }
 
   find_doubtful_day(merged, messages)
-    else find_premature(merged)
+    else find_after_its_message(merged)
     else find_disorder(merged)
     else find_dispute(merged, base, messages)
     else find_day_apart(merged)
@@ -69,14 +69,14 @@ pub fn find_disorder(merged: Timeline) -> Conflict? {
 }
 
 // An actual for a time that hadn't yet come is wrong, even if it came as a timestamp.
-fn find_premature(merged: Timeline) -> Conflict? {
-  claim (result is none) == has_nothing_premature(merged)
+fn find_after_its_message(merged: Timeline) -> Conflict? {
+  claim (result is none) == has_none_after_its_message(merged)
 
   for event in Event.all {
     report = merged.actual(event) else continue
     (seconds, nanos) = report.time.to_parts()
-    if (seconds - max_lead_seconds, nanos) > report.issued.to_parts() {
-      return :ahead_of_its_message(event)
+    if (seconds - max_seconds_after_message, nanos) > report.issued.to_parts() {
+      return :after_its_message(event)
     }
   }
 
@@ -87,17 +87,19 @@ fn find_dispute(merged: Timeline, base: Timeline, messages: [Message]) -> Confli
   claim (result is none) == is_undisputed(merged, base, messages)
 
   for event in Event.all {
-    if base.at(event) is some(report) and is_rival(report, merged.actual(event)) {
+    if base.at(event) is some(report) and is_in_dispute(report, merged.actual(event)) {
       return :disputed(event, report.minute())
     }
   }
 
-  rival =
-    try messages.first_where(message => is_rival(message.report, merged.actual(message.event)))
-  :disputed(rival.event, rival.report.minute())
+  other = try messages.first_where(message => {
+    is_in_dispute(message.report, merged.actual(message.event))
+  })
+
+  :disputed(other.event, other.report.minute())
 }
 
-fn is_rival(report: Report, winner: Report?) -> Bool {
+fn is_in_dispute(report: Report, winner: Report?) -> Bool {
   chosen = winner else return false
   report.kind is :actual and report.issued == chosen.issued and report.minute() != chosen.minute()
 }
@@ -120,10 +122,10 @@ fn find_day_apart(merged: Timeline) -> Conflict? {
 
 // ## What's proved
 
-pub spec fn is_sound(merged: Timeline, base: Timeline, messages: [Message]) -> Bool {
+pub spec fn is_conflict_free(merged: Timeline, base: Timeline, messages: [Message]) -> Bool {
   has_no_doubtful_day(merged, messages)
     and is_in_order(merged)
-    and has_nothing_premature(merged)
+    and has_none_after_its_message(merged)
     and is_undisputed(merged, base, messages)
     and is_within_a_day(merged)
 }
@@ -150,7 +152,7 @@ pub spec fn is_real(
       or messages.any(
         message => message.event == event and disputes(message.report, merged.at(event), time)
       )
-    :ahead_of_its_message(event) => is_ahead_of_its_message(merged.at(event))
+    :after_its_message(event) => is_after_its_message(merged.at(event))
     :no_actual_to_follow(_) | :ruled_meanwhile(_) => false  // Only what's entered can have these.
   }
 }
@@ -164,8 +166,8 @@ spec fn happens_before(first: Event, second: Event) -> Bool {
   }
 }
 
-spec fn disputes(rival: Report?, chosen: Report?, time: Minute) -> Bool {
-  rival is some(report) and report.minute() == time and not may_coexist(chosen, rival)
+spec fn disputes(other: Report?, chosen: Report?, time: Minute) -> Bool {
+  other is some(report) and report.minute() == time and not may_coexist(chosen, other)
 }
 
 // The actuals that are present keep the order off-block, airborne, landed, on-block.
@@ -226,17 +228,15 @@ spec fn casts_doubt(message: Message, merged: Timeline) -> Bool {
     and (best.kind, best.issued) == (message.report.kind, message.report.issued)
 }
 
-spec fn has_nothing_premature(merged: Timeline) -> Bool {
-  every event: Event { not is_ahead_of_its_message(merged.at(event)) }
+pub spec fn has_none_after_its_message(merged: Timeline) -> Bool {
+  every event: Event { not is_after_its_message(merged.at(event)) }
 }
 
-spec fn is_ahead_of_its_message(chosen: Report?) -> Bool {
-  chosen is some(report) and report.kind is :actual and not had_come(report)
-}
-
-// It had happened by the time that it was issued, allowing ten minutes for clocks that differ.
-pub spec fn had_come(report: Report) -> Bool {
-  nanos_of(report.time) <= nanos_of(report.issued) + 10 * 60 * 1_000_000_000
+// It hadn't happened by the time that it was issued, even allowing ten minutes.
+spec fn is_after_its_message(chosen: Report?) -> Bool {
+  chosen is some(report)
+    and report.kind is :actual
+    and nanos_of(report.time) > nanos_of(report.issued) + 10 * 60 * 1_000_000_000
 }
 
 spec fn nanos_of(instant: Timestamp) -> Int {

@@ -53,8 +53,7 @@ test "two different actuals that were issued at once are disputed until a later 
 
 test "an actual can't be more than ten minutes after its message" {
   expect conflict([actual(:off_block, "00:10", issued: "00:00")]) is none
-  expect conflict([actual(:off_block, "00:11", issued: "00:00")])
-    == :ahead_of_its_message(:off_block)
+  expect conflict([actual(:off_block, "00:11", issued: "00:00")]) == :after_its_message(:off_block)
   expect conflict([estimate(:off_block, "23:00", issued: "00:00")]) is none
 }
 

@@ -3,7 +3,9 @@
 import tasks
 import ./conflicts { Conflict }
 import ./movements { Correction, Movements, Record, Trouble }
-import ./rulings { Entered, has_entered, is_feed_sound, is_found_in, overrule, revised, unruled }
+import ./rulings {
+  Entered, has_entered, is_feed_conflict_free, is_found_in, overrule, revised, unruled,
+}
 import ./timeline { Event, Flight, Message, Report, Timeline, keeps_actuals, merge, says_the_same }
 
 const max_rounds = 5
@@ -43,7 +45,7 @@ pub fn reconcile_flight(
   // No correction has a conflict of any kind, within the feed or between the feed and the record.
   claim before Movements.post(_, _) {
     last Movements.fetch(flight) returned :found(record)
-      and rulings.is_sound(overrule(record.times, entered), messages)
+      and rulings.can_be_merged(overrule(record.times, entered), messages)
   }
 
   // Whatever the merge does, the server never loses an actual or gets actuals that are out of
@@ -63,12 +65,10 @@ pub fn reconcile_flight(
   // order too, `conflicts.no_actual_is_a_day_out_alone` holds of every correction.
   claim before Movements.post(_, correction) { conflicts.is_within_a_day(correction.times) }
 
-  // No actual is posted for a time that hadn't yet come, whether it's a message, a ruling or a
-  // report that's only being sent back.
+  // No actual is posted that's over ten minutes after it was issued, whether it's a message, a
+  // ruling or a report that's only being sent back.
   claim before Movements.post(_, correction) {
-    every event: Event {
-      if correction.times.actual(event) is some(report) { conflicts.had_come(report) }
-    }
+    conflicts.has_none_after_its_message(correction.times)
   }
 
   // Whatever the messages say, a ruling goes back as it came, and no message becomes one. The only
@@ -106,7 +106,7 @@ pub fn reconcile_flight(
   // A record that's already right isn't posted to, so a duplicate or a second run changes nothing.
   claim before Movements.post(_, correction) {
     last Movements.fetch(flight) returned :found(record)
-      and not (correction.times.has_same_times(record.times)
+      and not (correction.times.is_equivalent_to(record.times)
         and conflicts.is_in_order(record.times))
   }
 
@@ -148,8 +148,9 @@ pub fn reconcile_flight(
     is_found_in_fetch(flight, messages, entered, times, conflict)
   }
 
-  // A server that's down isn't asked, and that's the only reason not to try a sound flight.
-  claim (result is :not_tried) == (is_server_down and is_feed_sound(messages))
+  // A server that's down isn't asked, and that's the only reason not to try a flight with no
+  // conflict.
+  claim (result is :not_tried) == (is_server_down and is_feed_conflict_free(messages))
   claim if is_server_down {
     Movements.fetch never called and Movements.post never called
   } else {
@@ -175,7 +176,7 @@ pub fn reconcile_flight(
 
 // A conflict within the feed stands until a record has been fetched, whose rulings may settle it.
 fn conflict_in_feed(messages: [Message], is_unanswered: Bool) -> Outcome? {
-  claim (result is none) == is_feed_sound(messages)
+  claim (result is none) == is_feed_conflict_free(messages)
   claim if result is some(outcome) {
     outcome is :conflicting_in_feed(times, conflict, _)
       and times == merge(Timeline {}, messages)
@@ -231,7 +232,7 @@ fn correct_record(flight: Flight, messages: [Message], entered: Entered) -> Outc
     }
 
     invariant round == 0
-      or is_feed_sound(messages)
+      or is_feed_conflict_free(messages)
       or entered is not :nothing
       or has_fetched_ruling()
 
@@ -260,7 +261,7 @@ fn correct_record(flight: Flight, messages: [Message], entered: Entered) -> Outc
 
     first = first_times else record.times
     first_times = first
-    if rulings.find_rival_ruling(first, record.times, entered) is some(conflict) {
+    if rulings.find_ruled_meanwhile(first, record.times, entered) is some(conflict) {
       (theirs, _) = rulings.assess(record.times, messages)
       return hold_back(theirs, conflict, may_have_posted)
     }
@@ -280,7 +281,7 @@ fn correct_record(flight: Flight, messages: [Message], entered: Entered) -> Outc
     proof rulings.withdrawn_rulings_give_way(record.times, entered, messages)
 
     // A record that has the right minutes can still be out of order by its seconds.
-    if times.has_same_times(record.times) and conflicts.find_disorder(record.times) is none {
+    if times.is_equivalent_to(record.times) and conflicts.find_disorder(record.times) is none {
       return if may_have_posted { :corrected(record) } else { :unchanged(record) }
     }
 
@@ -339,7 +340,7 @@ fn unanswered(reason: Str) -> Trouble { Trouble { reason, is_unanswered: true } 
 
 // If the messages conflict, the outcome has their own times and conflict, and nothing was posted.
 spec fn reports_any_feed_conflict(messages: [Message], outcome: Outcome) -> Bool {
-  is_feed_sound(messages)
+  is_feed_conflict_free(messages)
     or (outcome is :conflicting_in_feed(times, conflict, _) | :conflicting(times, conflict)
       and times == merge(Timeline {}, messages)
       and conflicts.find(times, Timeline {}, messages) == some(conflict)
@@ -383,7 +384,7 @@ spec fn only_later_actuals_overrule(earlier: Timeline, later: Timeline) -> Bool 
 }
 
 proof fn undisputed_actuals_stand(base: Timeline, messages: [Message]) {
-  require conflicts.is_sound(merge(base, messages), base, messages)
+  require conflicts.is_conflict_free(merge(base, messages), base, messages)
 
   claim only_later_actuals_overrule(base, merge(base, messages))
 }
@@ -401,7 +402,7 @@ spec fn is_found_in_fetch(
         and times == revised(overrule(record.times, entered), messages)
     } else if conflict is :ruled_meanwhile(event) {
       first_fetched() is some(first)
-        and rulings.has_rival(event, first, record.times, entered)
+        and rulings.was_ruled_meanwhile(event, first, record.times, entered)
         and times.ruling(event) == record.times.ruling(event)
     } else {
       is_found_in(overrule(record.times, entered), messages, times, conflict)
@@ -414,14 +415,14 @@ spec fn is_settled(flight: Flight, messages: [Message], entered: Entered, record
   conflicts.is_in_order(record.times)
     and last Movements.fetch(flight) returned :found(fetched)
     and may_be_latest(fetched.revision)
-    and rulings.is_sound(overrule(fetched.times, entered), messages)
+    and rulings.can_be_merged(overrule(fetched.times, entered), messages)
     and says_all_of(record.times, revised(overrule(fetched.times, entered), messages))
     and has_entered(record.times, entered)
     and is_on_server(flight, record)
 }
 
 spec fn says_all_of(held: Timeline, due: Timeline) -> Bool {
-  held == due or due.has_same_times(held)
+  held == due or due.is_equivalent_to(held)
 }
 
 spec fn is_on_server(flight: Flight, record: Record) -> Bool {

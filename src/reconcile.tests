@@ -129,10 +129,10 @@ test "an actual on the server that disputes the feed's isn't posted over, or tak
   expect Movements.post never called
 }
 
-test "an actual on the server that's far ahead of its message holds the flight back" {
+test "an actual on the server that's long after its message holds the flight back" {
   Movements.record = record_of(7, [actual(:on_block, "23:00", issued: "09:00")])
   outcome = reconcile_flight("RG1", [actual(:landed, "11:00")])
-  expect outcome is :conflicting(_, :ahead_of_its_message(:on_block))
+  expect outcome is :conflicting(_, :after_its_message(:on_block))
   expect Movements.post never called
 }
 
@@ -292,7 +292,7 @@ test "a ruling isn't withdrawn if that would bring a conflict back" {
   (messages, conflict): (List<Message>, Conflict) = each(
     ([actual(:landed, "09:55")], :out_of_order(:airborne, :landed)),
     ([actual(:landed, "11:55"), actual(:on_block, "11:45")], :out_of_order(:landed, :on_block)),
-    ([actual(:landed, "23:00", issued: "09:00")], :ahead_of_its_message(:landed)),
+    ([actual(:landed, "23:00", issued: "09:00")], :after_its_message(:landed)),
     ([Message { ..landing(), is_doubtful: true }], :doubtful_day(:landed)),
     ([Message { ..estimate(:landed, "11:00"), is_doubtful: true }], :doubtful_day(:landed)),
     (

@@ -4,7 +4,7 @@ import json
 import time { Timestamp }
 import ./conflicts { Conflict }
 import ./minutes { Minute }
-import ./timeline { Event, Message, Report, Timeline, is_same_time, merge, says_the_same }
+import ./timeline { Event, Message, Report, Timeline, is_equivalent, merge, says_the_same }
 
 pub type Reason = Text
   where not it.is_blank() and not it.chars.any(char => is_line_break(char)),
@@ -60,7 +60,7 @@ pub fn overrule(recorded: Timeline, entered: Entered) -> Timeline {
 fn overrule_report(event: Event, recorded: Timeline, entered: Entered) -> Report? {
   if entered == :withdrawal(event) and recorded.ruling(event) is not none { return none }
   ruling = entered.ruling(event)
-  if ruling is none or is_same_time(ruling, recorded.at(event)) {
+  if ruling is none or is_equivalent(ruling, recorded.at(event)) {
     recorded.at(event)
   } else {
     ruling
@@ -92,7 +92,7 @@ fn only_rulings(base: Timeline) -> Timeline {
 
 // Returns `base` brought up to date by the messages that still count, and any conflict in that.
 pub fn assess(base: Timeline, messages: [Message]) -> (Timeline, Conflict?) {
-  claim (result.1 is none) == is_sound(base, messages)
+  claim (result.1 is none) == can_be_merged(base, messages)
   claim if result.1 is some(conflict) {
     is_found_in(base, messages, result.0, conflict)
   } else {
@@ -121,7 +121,7 @@ pub fn assess(base: Timeline, messages: [Message]) -> (Timeline, Conflict?) {
   }
 
   // With no ruling, the record makes no difference to a conflict within the feed.
-  claim if has_no_ruling(base) and not is_feed_sound(messages) {
+  claim if has_no_ruling(base) and not is_feed_conflict_free(messages) {
     result.0 == merge(Timeline {}, messages)
       and result.1 == conflicts.find(merge(Timeline {}, messages), Timeline {}, messages)
   }
@@ -129,7 +129,7 @@ pub fn assess(base: Timeline, messages: [Message]) -> (Timeline, Conflict?) {
   counted = unruled(base, messages)
 
   proof doubt_comes_first(counted)
-  proof sound_times_are_trusted(base, counted)
+  proof conflict_free_times_are_trusted(base, counted)
   prove every message in counted {
     if is_replaced(message, counted) { is_replaced(message, messages) }
   }
@@ -150,7 +150,7 @@ fn find_feed_conflict(ruled: Timeline, counted: [Message]) -> Conflict? {
   proved require every message in counted { ruled.at(message.event) is none }
 
   spec alone = conflicts.find(merge(Timeline {}, counted), Timeline {}, counted)
-  claim (result is none) == is_feed_sound(counted)
+  claim (result is none) == is_feed_conflict_free(counted)
   claim result == alone or (alone is some(:a_day_apart(_, _)) and ruled != Timeline {})
   claim if result is some(conflict) { is_found_in_feed(ruled, counted, conflict) }
 
@@ -183,16 +183,18 @@ pub fn find_withdrawal_conflict(
 }
 
 // What was entered mustn't undo a ruling that someone else has made since the `first` fetch.
-pub fn find_rival_ruling(first: Timeline, latest: Timeline, entered: Entered) -> Conflict? {
-  claim (result is none) == every event: Event { not has_rival(event, first, latest, entered) }
+pub fn find_ruled_meanwhile(first: Timeline, latest: Timeline, entered: Entered) -> Conflict? {
+  claim (result is none)
+    == every event: Event { not was_ruled_meanwhile(event, first, latest, entered) }
   claim if result is some(conflict) {
-    conflict is :ruled_meanwhile(event) and has_rival(event, first, latest, entered)
+    conflict is :ruled_meanwhile(event) and was_ruled_meanwhile(event, first, latest, entered)
   }
 
   for event in Event.all {
     if entered.ruling(event) is none and entered != :withdrawal(event) { continue }
     ruling = latest.ruling(event) else continue
-    is_known = is_same_time(ruling, first.at(event)) or is_same_time(ruling, entered.ruling(event))
+    is_known =
+      is_equivalent(ruling, first.at(event)) or is_equivalent(ruling, entered.ruling(event))
     if not is_known { return :ruled_meanwhile(event) }
   }
 
@@ -203,7 +205,12 @@ pub fn find_rival_ruling(first: Timeline, latest: Timeline, entered: Entered) ->
 
 // It's one of the command's events, and its ruling is neither the first fetch's nor the one
 // entered.
-pub spec fn has_rival(event: Event, first: Timeline, latest: Timeline, entered: Entered) -> Bool {
+pub spec fn was_ruled_meanwhile(
+  event: Event,
+  first: Timeline,
+  latest: Timeline,
+  entered: Entered,
+) -> Bool {
   (entered.ruling(event) is not none or entered == :withdrawal(event))
     and latest.ruling(event) is not none
     and not says_the_same(latest.ruling(event), first.ruling(event))
@@ -234,13 +241,13 @@ pub spec fn revised(base: Timeline, messages: [Message]) -> Timeline {
 }
 
 // The messages that count conflict neither with each other nor with `base`.
-pub spec fn is_sound(base: Timeline, messages: [Message]) -> Bool {
+pub spec fn can_be_merged(base: Timeline, messages: [Message]) -> Bool {
   counted = unruled(base, messages)
-  is_feed_sound(counted) and conflicts.is_sound(merge(base, counted), base, counted)
+  is_feed_conflict_free(counted) and conflicts.is_conflict_free(merge(base, counted), base, counted)
 }
 
-pub spec fn is_feed_sound(messages: [Message]) -> Bool {
-  conflicts.is_sound(merge(Timeline {}, messages), Timeline {}, messages)
+pub spec fn is_feed_conflict_free(messages: [Message]) -> Bool {
+  conflicts.is_conflict_free(merge(Timeline {}, messages), Timeline {}, messages)
 }
 
 // The conflict is a real one, among the messages that count or else between them and `base`.
@@ -251,7 +258,7 @@ pub spec fn is_found_in(
   conflict: Conflict,
 ) -> Bool {
   counted = unruled(base, messages)
-  if is_feed_sound(counted) {
+  if is_feed_conflict_free(counted) {
     times == merge(base, counted) and conflicts.is_real(conflict, times, base, counted)
   } else {
     times == merge(only_rulings(base), counted)
@@ -299,7 +306,7 @@ pub proof fn rulings_stand(base: Timeline, messages: [Message]) {
 pub proof fn entered_rulings_are_made(recorded: Timeline, entered: Entered, messages: [Message]) {
   spec base = overrule(recorded, entered)
   claim has_entered(revised(base, messages), entered)
-  claim if revised(base, messages).has_same_times(recorded) {
+  claim if revised(base, messages).is_equivalent_to(recorded) {
     base == recorded and has_entered(recorded, entered)
   }
 
@@ -350,9 +357,9 @@ pub proof fn doubt_comes_first(messages: [Message]) {
   }
 }
 
-proof fn sound_times_are_trusted(base: Timeline, messages: [Message]) {
+proof fn conflict_free_times_are_trusted(base: Timeline, messages: [Message]) {
   spec times = merge(base, messages)
-  claim if conflicts.is_sound(times, base, messages) {
+  claim if conflicts.is_conflict_free(times, base, messages) {
     every event: Event {
       times.at(event) == base.at(event) or is_trusted_message(times.at(event), event, messages)
     }

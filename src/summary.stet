@@ -96,7 +96,7 @@ fn Layout.describe(self, conflict: Conflict) -> Text {
     :out_of_order(first, second) => "{second.label} is before {first.label}"
     :a_day_apart(first, second) => "{second.label} is 24 hours or more after {first.label}"
     :disputed(event, other) => "{event.label} was also reported as {other.text_on(@date)}"
-    :ahead_of_its_message(event) => "{event.label} is over 10 minutes after its message was issued"
+    :after_its_message(event) => "{event.label} is over 10 minutes after its message was issued"
     :no_actual_to_follow(event) => "{event.label} has no actual in the feed to replace its ruling"
     :ruled_meanwhile(event) => "{event.label} was ruled on by someone else meanwhile"
   }

@@ -36,9 +36,9 @@ test "each outcome is counted under its own name" {
   (outcome, expected) = each(
     (Outcome.corrected(record), Totals { corrected: 2 }),
     (Outcome.unchanged(record), Totals { unchanged: 2 }),
-    (Outcome.conflicting(Timeline {}, :ahead_of_its_message(:landed)), Totals { conflicting: 2 }),
+    (Outcome.conflicting(Timeline {}, :after_its_message(:landed)), Totals { conflicting: 2 }),
     (
-      Outcome.conflicting_in_doubt(Timeline {}, :ahead_of_its_message(:landed)),
+      Outcome.conflicting_in_doubt(Timeline {}, :after_its_message(:landed)),
       Totals { conflicting: 2 },
     ),
     (

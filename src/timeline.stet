@@ -96,15 +96,16 @@ pub fn Timeline.ruling(self, event: Event) -> Report? {
   if report.reason() is none { none } else { report }
 }
 
-// Returns true if each event has the same kind of report in both, for the same minute, and with the
-// same reason if it's a ruling.
-pub fn Timeline.has_same_times(self, other: Timeline) -> Bool {
+// Returns true if each event's reports in the two are equivalent.
+pub fn Timeline.is_equivalent_to(self, other: Timeline) -> Bool {
   claim result == every event: Event { says_the_same(@at(event), other.at(event)) }
 
-  Event.all.all(event => is_same_time(@at(event), other.at(event)))
+  Event.all.all(event => is_equivalent(@at(event), other.at(event)))
 }
 
-pub fn is_same_time(first: Report?, second: Report?) -> Bool {
+// Two reports are equivalent if they're of one kind, for one minute, and have the same reason if
+// they're rulings. Their seconds, issue times and other fields may differ.
+pub fn is_equivalent(first: Report?, second: Report?) -> Bool {
   claim result == says_the_same(first, second)
 
   first?.kind == second?.kind
