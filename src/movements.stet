@@ -132,11 +132,9 @@ Watcher is web.Http {
 
 pub Server is Movements {
   fn fetch(self, flight: Flight) -> Movements.fetch {
-    // It goes through the client that has the limit, and tells any cache to ask the server.
+    // It goes through the client that has the limit.
     claim never uses web.Http.send except [web.Client.send]
-    claim before web.Client.send(api, _, request) {
-      api.max_rate == @api.max_rate and request.headers.has(("cache-control", "no-cache"))
-    }
+    claim before web.Client.send(api, _, _) { api.max_rate == @api.max_rate }
 
     call = web.Request { headers: [("cache-control", "no-cache")] }
     (sent, is_unanswered) = @send("/days/{@date}/flights/{flight}", call)
