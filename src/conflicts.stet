@@ -2,7 +2,7 @@
 // only actuals conflict, since an estimate that has been overtaken is just out of date.
 import time { Timestamp }
 import ./minutes { Minute }
-import ./timeline { Event, Message, Report, Timeline }
+import ./timeline { Event, Message, Report, Timeline, feed_times, merge }
 
 const max_seconds_after_message = 10 * 60  // This much is allowed, since clocks differ.
 
@@ -25,6 +25,14 @@ pub fn find(merged: Timeline, base: Timeline, messages: [Message]) -> Conflict? 
     else find_disorder(merged)
     else find_dispute(merged, base, messages)
     else find_day_apart(merged)
+}
+
+// Returns the first conflict among the messages alone.
+pub fn find_in_feed(messages: [Message]) -> Conflict? {
+  claim (result is none) == is_feed_conflict_free(messages)
+  claim if result is some(conflict) { is_real_in_feed(conflict, messages) }
+
+  find(feed_times(messages), Timeline {}, messages)
 }
 
 // Messages of one kind that were issued at once are tied. Their times can't break that tie here,
@@ -130,6 +138,14 @@ pub spec fn is_conflict_free(merged: Timeline, base: Timeline, messages: [Messag
     and is_within_a_day(merged)
 }
 
+pub spec fn is_feed_conflict_free(messages: [Message]) -> Bool {
+  is_conflict_free(feed_times(messages), Timeline {}, messages)
+}
+
+pub spec fn is_real_in_feed(conflict: Conflict, messages: [Message]) -> Bool {
+  is_real(conflict, feed_times(messages), Timeline {}, messages)
+}
+
 // The conflict says what's so: it names the right events, and a time that was really reported.
 pub spec fn is_real(
   conflict: Conflict,
@@ -226,6 +242,44 @@ spec fn casts_doubt(message: Message, merged: Timeline) -> Bool {
   message.is_doubtful
     and merged.at(message.event) is some(best)
     and (best.kind, best.issued) == (message.report.kind, message.report.issued)
+}
+
+pub spec fn is_replaced(message: Message, messages: [Message]) -> Bool {
+  messages.any(other => {
+    other.event == message.event
+      and if other.report.kind == message.report.kind {
+        other.report.issued > message.report.issued
+      } else {
+        other.report.kind is :actual
+      }
+  })
+}
+
+pub spec fn is_trusted_message(report: Report?, event: Event, messages: [Message]) -> Bool {
+  messages.any(message => {
+    message.event == event and not message.is_doubtful and report == some(message.report)
+  })
+}
+
+// A doubtful message that hasn't been replaced is reported ahead of any other conflict, and of any
+// later event's.
+pub proof fn doubt_comes_first(messages: [Message]) {
+  spec conflict = find_in_feed(messages)
+  claim every message in messages {
+    if message.is_doubtful and not is_replaced(message, messages) {
+      conflict is some(:doubtful_day(event)) and Int(event) <= Int(message.event)
+    }
+  }
+}
+
+// With no conflict, each time is from `base`, or from a message that isn't doubtful.
+pub proof fn conflict_free_times_are_trusted(base: Timeline, messages: [Message]) {
+  spec times = merge(base, messages)
+  claim if is_conflict_free(times, base, messages) {
+    every event: Event {
+      times.at(event) == base.at(event) or is_trusted_message(times.at(event), event, messages)
+    }
+  }
 }
 
 pub spec fn has_none_after_its_message(merged: Timeline) -> Bool {

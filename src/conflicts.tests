@@ -1,6 +1,5 @@
 import time
 import ./samples { actual, estimate }
-import ./timeline { merge }
 
 fn conflict(messages: [Message], base: Timeline = Timeline {}) -> Conflict? {
   find(merge(base, messages), base, messages)

@@ -1,12 +1,12 @@
 // Brings one flight's record on the movements server up to date with its messages, and with
 // any rulings or withdrawal that the analyst has entered.
 import tasks
-import ./conflicts { Conflict }
+import ./conflicts { Conflict, is_feed_conflict_free }
 import ./movements { Correction, Movements, Record, Trouble }
-import ./rulings {
-  Entered, has_entered, is_feed_conflict_free, is_found_in, overrule, revised, unruled,
+import ./rulings { Entered, has_entered, is_found_in, overrule, revised, unruled }
+import ./timeline {
+  Event, Flight, Message, Report, Timeline, feed_times, keeps_actuals, merge, says_the_same,
 }
-import ./timeline { Event, Flight, Message, Report, Timeline, keeps_actuals, merge, says_the_same }
 
 const max_rounds = 5
 const first_pause = 500ms  // It doubles after each round.
@@ -98,7 +98,7 @@ pub fn reconcile_flight(
   claim before Movements.post(_, correction) {
     last Movements.fetch(flight) returned :found(record) and every event: Event {
       if entered.withdraws(event, record.times) {
-        correction.times.at(event) == merge(Timeline {}, messages).at(event)
+        correction.times.at(event) == feed_times(messages).at(event)
       }
     }
   }
@@ -122,7 +122,7 @@ pub fn reconcile_flight(
       correction.times.at(event) == record.times.at(event)
         or (entered.ruling(event) is not none
           and correction.times.at(event) == entered.ruling(event))
-        or rulings.is_trusted_message(correction.times.at(event), event, messages)
+        or conflicts.is_trusted_message(correction.times.at(event), event, messages)
     }
   }
 
@@ -130,7 +130,7 @@ pub fn reconcile_flight(
   // conflict, and of any later event's.
   claim every message in messages {
     if message.is_doubtful
-        and not rulings.is_replaced(message, messages)
+        and not conflicts.is_replaced(message, messages)
         and entered is :nothing
         and not has_fetched_ruling() {
       result is :conflicting_in_feed(_, :doubtful_day(event), _)
@@ -141,7 +141,7 @@ pub fn reconcile_flight(
 
   // A conflict is only reported if it's a real one, within the feed or with the latest fetch.
   claim if result is :conflicting_in_feed(times, conflict, _) {
-    is_found_in(Timeline {}, messages, times, conflict)
+    times == feed_times(messages) and conflicts.is_real_in_feed(conflict, messages)
   }
 
   claim if result is :conflicting(times, conflict) | :conflicting_in_doubt(times, conflict) {
@@ -166,7 +166,7 @@ pub fn reconcile_flight(
   claim fits_the_replies(result)
   claim Movements.post.calls.size <= 5
 
-  proof rulings.doubt_comes_first(messages)
+  proof conflicts.doubt_comes_first(messages)
   if is_server_down {
     return conflict_in_feed(messages, is_unanswered: false) else :not_tried
   }
@@ -179,12 +179,12 @@ fn conflict_in_feed(messages: [Message], is_unanswered: Bool) -> Outcome? {
   claim (result is none) == is_feed_conflict_free(messages)
   claim if result is some(outcome) {
     outcome is :conflicting_in_feed(times, conflict, _)
-      and times == merge(Timeline {}, messages)
-      and conflicts.find(times, Timeline {}, messages) == some(conflict)
+      and times == feed_times(messages)
+      and conflicts.find_in_feed(messages) == some(conflict)
   }
 
-  (times, conflict) = rulings.assess(Timeline {}, messages)
-  :conflicting_in_feed(times, try conflict, is_unanswered)
+  conflict = try conflicts.find_in_feed(messages)
+  :conflicting_in_feed(feed_times(messages), conflict, is_unanswered)
 }
 
 // Each round starts from a new fetch, so whatever happened to the record meanwhile is merged in.
@@ -342,8 +342,8 @@ fn unanswered(reason: Str) -> Trouble { Trouble { reason, is_unanswered: true } 
 spec fn reports_any_feed_conflict(messages: [Message], outcome: Outcome) -> Bool {
   is_feed_conflict_free(messages)
     or (outcome is :conflicting_in_feed(times, conflict, _) | :conflicting(times, conflict)
-      and times == merge(Timeline {}, messages)
-      and conflicts.find(times, Timeline {}, messages) == some(conflict)
+      and times == feed_times(messages)
+      and conflicts.find_in_feed(messages) == some(conflict)
       and Movements.post never called)
 }
 

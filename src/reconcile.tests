@@ -24,7 +24,7 @@ FakeMovements is Movements {
 with Movements = FakeMovements {}
 
 fn record_of(revision: Int, messages: [Message]) -> Record {
-  Record { revision, times: merge(Timeline {}, messages) }
+  Record { revision, times: feed_times(messages) }
 }
 
 fn expect_posts_to_follow_fetches() {
@@ -77,7 +77,7 @@ test "a conflict in the feed is fetched, and stands if the record has no ruling"
   mended = [actual(:off_block, "09:50", issued: "12:00"), actual(:landed, "11:00")]
   if each(false, true) { Movements.record = record_of(7, mended) }
   expect reconcile_flight("RG1", disorder())
-    == :conflicting(merge(Timeline {}, disorder()), :out_of_order(:off_block, :airborne))
+    == :conflicting(feed_times(disorder()), :out_of_order(:off_block, :airborne))
   expect Movements.fetch.calls.size == 1 and Movements.post never called
 }
 
@@ -89,7 +89,7 @@ test "a conflict in the feed stands if the record can't be fetched, or isn't ask
     (Movements.fetch.timed_out, true, false),
   )
   Movements.fetch.answer_next(answer)
-  times = merge(Timeline {}, disorder())
+  times = feed_times(disorder())
   expect reconcile_flight("RG1", disorder(), is_server_down: is_server_down)
     == :conflicting_in_feed(times, :out_of_order(:off_block, :airborne), is_unanswered)
   expect Movements.fetch.calls.is_empty() == is_server_down and Movements.post never called
@@ -279,7 +279,7 @@ test "a ruling isn't withdrawn in favor of an estimate, or of nothing" {
   var messages: List<Message> = [actual(:airborne, "10:00")]
   if each(false, true) { messages.push(estimate(:landed, "11:00", issued: "23:00")) }
   expect reconcile_flight("RG1", messages, withdrawal)
-    == :conflicting(merge(Timeline {}, messages), :no_actual_to_follow(:landed))
+    == :conflicting(feed_times(messages), :no_actual_to_follow(:landed))
   expect Movements.post never called
 }
 

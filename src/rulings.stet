@@ -2,9 +2,11 @@
 // place of all of its event's messages, until it's withdrawn.
 import json
 import time { Timestamp }
-import ./conflicts { Conflict }
+import ./conflicts { Conflict, is_feed_conflict_free, is_replaced, is_trusted_message }
 import ./minutes { Minute }
-import ./timeline { Event, Message, Report, Timeline, is_equivalent, merge, says_the_same }
+import ./timeline {
+  Event, Message, Report, Timeline, feed_times, is_equivalent, merge, says_the_same,
+}
 
 pub type Reason = Text
   where not it.is_blank() and not it.chars.any(char => is_line_break(char)),
@@ -122,14 +124,13 @@ pub fn assess(base: Timeline, messages: [Message]) -> (Timeline, Conflict?) {
 
   // With no ruling, the record makes no difference to a conflict within the feed.
   claim if has_no_ruling(base) and not is_feed_conflict_free(messages) {
-    result.0 == merge(Timeline {}, messages)
-      and result.1 == conflicts.find(merge(Timeline {}, messages), Timeline {}, messages)
+    result.0 == feed_times(messages) and result.1 == conflicts.find_in_feed(messages)
   }
 
   counted = unruled(base, messages)
 
-  proof doubt_comes_first(counted)
-  proof conflict_free_times_are_trusted(base, counted)
+  proof conflicts.doubt_comes_first(counted)
+  proof conflicts.conflict_free_times_are_trusted(base, counted)
   prove every message in counted {
     if is_replaced(message, counted) { is_replaced(message, messages) }
   }
@@ -149,12 +150,12 @@ pub fn assess(base: Timeline, messages: [Message]) -> (Timeline, Conflict?) {
 fn find_feed_conflict(ruled: Timeline, counted: [Message]) -> Conflict? {
   proved require every message in counted { ruled.at(message.event) is none }
 
-  spec alone = conflicts.find(merge(Timeline {}, counted), Timeline {}, counted)
+  spec alone = conflicts.find_in_feed(counted)
   claim (result is none) == is_feed_conflict_free(counted)
   claim result == alone or (alone is some(:a_day_apart(_, _)) and ruled != Timeline {})
   claim if result is some(conflict) { is_found_in_feed(ruled, counted, conflict) }
 
-  conflict = try conflicts.find(merge(Timeline {}, counted), Timeline {}, counted)
+  conflict = try conflicts.find_in_feed(counted)
   if conflict is not :a_day_apart(_, _) { return conflict }
   conflicts.find(merge(ruled, counted), ruled, counted)
 }
@@ -175,11 +176,7 @@ pub fn find_withdrawal_conflict(
 
   :withdrawal(event) = entered else return none
   if recorded.ruling(event) is none { return none }
-  if merge(Timeline {}, messages).actual(event) is none {
-    :no_actual_to_follow(event)
-  } else {
-    none
-  }
+  if feed_times(messages).actual(event) is none { :no_actual_to_follow(event) } else { none }
 }
 
 // What was entered mustn't undo a ruling that someone else has made since the `first` fetch.
@@ -246,10 +243,6 @@ pub spec fn can_be_merged(base: Timeline, messages: [Message]) -> Bool {
   is_feed_conflict_free(counted) and conflicts.is_conflict_free(merge(base, counted), base, counted)
 }
 
-pub spec fn is_feed_conflict_free(messages: [Message]) -> Bool {
-  conflicts.is_conflict_free(merge(Timeline {}, messages), Timeline {}, messages)
-}
-
 // The conflict is a real one, among the messages that count or else between them and `base`.
 pub spec fn is_found_in(
   base: Timeline,
@@ -269,25 +262,7 @@ pub spec fn is_found_in(
 // A conflict that names a flight's first actual has to take the rulings into account.
 spec fn is_found_in_feed(ruled: Timeline, counted: [Message], conflict: Conflict) -> Bool {
   conflicts.is_real(conflict, merge(ruled, counted), ruled, counted)
-    or (conflict is not :a_day_apart(_, _)
-      and conflicts.is_real(conflict, merge(Timeline {}, counted), Timeline {}, counted))
-}
-
-pub spec fn is_replaced(message: Message, messages: [Message]) -> Bool {
-  messages.any(other => {
-    other.event == message.event
-      and if other.report.kind == message.report.kind {
-        other.report.issued > message.report.issued
-      } else {
-        other.report.kind is :actual
-      }
-  })
-}
-
-pub spec fn is_trusted_message(report: Report?, event: Event, messages: [Message]) -> Bool {
-  messages.any(message => {
-    message.event == event and not message.is_doubtful and report == some(message.report)
-  })
+    or (conflict is not :a_day_apart(_, _) and conflicts.is_real_in_feed(conflict, counted))
 }
 
 // The times have a ruling for each one that was entered, with its minute and its reason, and
@@ -320,9 +295,7 @@ pub proof fn withdrawn_rulings_give_way(recorded: Timeline, entered: Entered, me
   spec counted = unruled(base, messages)
   spec times = merge(base, counted)
   claim every event: Event {
-    if entered.withdraws(event, recorded) {
-      times.at(event) == merge(Timeline {}, messages).at(event)
-    }
+    if entered.withdraws(event, recorded) { times.at(event) == feed_times(messages).at(event) }
   }
 
   claim every event: Event {
@@ -346,22 +319,4 @@ pub proof fn revising_again_changes_nothing(base: Timeline, messages: [Message])
   rulings_stand(base, messages)
   timeline.order_and_repeats_are_ignored(times, unruled(times, messages), counted)
   timeline.merging_again_changes_nothing(base, counted)
-}
-
-pub proof fn doubt_comes_first(messages: [Message]) {
-  spec conflict = conflicts.find(merge(Timeline {}, messages), Timeline {}, messages)
-  claim every message in messages {
-    if message.is_doubtful and not is_replaced(message, messages) {
-      conflict is some(:doubtful_day(event)) and Int(event) <= Int(message.event)
-    }
-  }
-}
-
-proof fn conflict_free_times_are_trusted(base: Timeline, messages: [Message]) {
-  spec times = merge(base, messages)
-  claim if conflicts.is_conflict_free(times, base, messages) {
-    every event: Event {
-      times.at(event) == base.at(event) or is_trusted_message(times.at(event), event, messages)
-    }
-  }
 }

@@ -153,6 +153,13 @@ pub fn merge(base: Timeline, messages: [Message]) -> Timeline {
   }
 }
 
+// Returns what the messages alone say, with no record to go by.
+pub fn feed_times(messages: [Message]) -> Timeline {
+  claim result == merge(Timeline {}, messages)
+
+  merge(Timeline {}, messages)
+}
+
 // ## What's proved
 
 spec fn is_at_least(report: Report, other: Report) -> Bool {
@@ -212,7 +219,7 @@ pub proof fn other_events_are_ignored(
   require every message in counted { messages.has(message) }
   require every message in messages { message.event != event or counted.has(message) }
 
-  claim merge(base, counted).at(event) == merge(Timeline {}, messages).at(event)
+  claim merge(base, counted).at(event) == feed_times(messages).at(event)
 }
 
 // Running again with the same messages finds nothing more to change.
