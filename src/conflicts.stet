@@ -15,6 +15,15 @@ pub type Conflict =
   | no_actual_to_follow(Event)  // Withdrawing its ruling would leave an estimate, or nothing.
   | ruled_meanwhile(Event)      // Someone else ruled on it while the command was under way.
 
+// A local conflict is in the reports of just the events that it names, so it's still there once
+// other events are added. A flight's length is measured from its first actual, which may be any.
+pub fn Conflict.is_local(self) -> Bool {
+  match self {
+    :doubtful_day(_) | :out_of_order(_, _) | :disputed(_, _) | :after_its_message(_) => true
+    :a_day_apart(_, _) | :no_actual_to_follow(_) | :ruled_meanwhile(_) => false
+  }
+}
+
 // Returns the first conflict in `merged`, which was made from `base` and the messages.
 pub fn find(merged: Timeline, base: Timeline, messages: [Message]) -> Conflict? {
   claim (result is none) == is_conflict_free(merged, base, messages)
@@ -144,6 +153,19 @@ pub spec fn is_feed_conflict_free(messages: [Message]) -> Bool {
 
 pub spec fn is_real_in_feed(conflict: Conflict, messages: [Message]) -> Bool {
   is_real(conflict, feed_times(messages), Timeline {}, messages)
+}
+
+// Reports of other events can't settle a conflict within the feed, or change one that's local.
+pub proof fn feed_conflicts_stand(others: Timeline, messages: [Message]) {
+  require every message in messages { others.at(message.event) is none }
+
+  claim if is_conflict_free(merge(others, messages), others, messages) {
+    is_feed_conflict_free(messages)
+  }
+
+  claim if find_in_feed(messages) is some(conflict) and conflict.is_local() {
+    is_real(conflict, merge(others, messages), others, messages)
+  }
 }
 
 // The conflict says what's so: it names the right events, and a time that was really reported.

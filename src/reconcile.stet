@@ -3,10 +3,11 @@
 import tasks
 import ./conflicts { Conflict, is_feed_conflict_free }
 import ./movements { Correction, Movements, Record, Trouble }
-import ./rulings { Entered, has_entered, is_found_in, overrule, revised, unruled }
+import ./rulings { Entered, has_entered, overrule, revised, unruled }
 import ./timeline {
   Event, Flight, Message, Report, Timeline, feed_times, keeps_actuals, merge, says_the_same,
 }
+import ./verdict { Verdict, assess, can_be_merged, is_found_in }
 
 const max_rounds = 5
 const first_pause = 500ms  // It doubles after each round.
@@ -45,7 +46,7 @@ pub fn reconcile_flight(
   // No correction has a conflict of any kind, within the feed or between the feed and the record.
   claim before Movements.post(_, _) {
     last Movements.fetch(flight) returned :found(record)
-      and rulings.can_be_merged(overrule(record.times, entered), messages)
+      and can_be_merged(overrule(record.times, entered), messages)
   }
 
   // Whatever the merge does, the server never loses an actual or gets actuals that are out of
@@ -262,14 +263,13 @@ fn correct_record(flight: Flight, messages: [Message], entered: Entered) -> Outc
     first = first_times else record.times
     first_times = first
     if rulings.find_ruled_meanwhile(first, record.times, entered) is some(conflict) {
-      (theirs, _) = rulings.assess(record.times, messages)
-      return hold_back(theirs, conflict, may_have_posted)
+      return hold_back(assess(record.times, messages).times, conflict, may_have_posted)
     }
 
     // The record may have reports that the feed doesn't, and a correction replaces all its times.
     base = overrule(record.times, entered)
     prove if entered is :nothing { base == record.times }
-    (times, found_conflict) = rulings.assess(base, messages)
+    Verdict { times, conflict: found_conflict } = assess(base, messages)
     obstacle = found_conflict else rulings.find_withdrawal_conflict(record.times, entered, messages)
     if obstacle is some(conflict) { return hold_back(times, conflict, may_have_posted) }
 
@@ -415,7 +415,7 @@ spec fn is_settled(flight: Flight, messages: [Message], entered: Entered, record
   conflicts.is_in_order(record.times)
     and last Movements.fetch(flight) returned :found(fetched)
     and may_be_latest(fetched.revision)
-    and rulings.can_be_merged(overrule(fetched.times, entered), messages)
+    and can_be_merged(overrule(fetched.times, entered), messages)
     and says_all_of(record.times, revised(overrule(fetched.times, entered), messages))
     and has_entered(record.times, entered)
     and is_on_server(flight, record)

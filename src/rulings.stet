@@ -2,7 +2,7 @@
 // place of all of its event's messages, until it's withdrawn.
 import json
 import time { Timestamp }
-import ./conflicts { Conflict, is_feed_conflict_free, is_replaced, is_trusted_message }
+import ./conflicts { Conflict }
 import ./minutes { Minute }
 import ./timeline {
   Event, Message, Report, Timeline, feed_times, is_equivalent, merge, says_the_same,
@@ -81,7 +81,7 @@ pub fn unruled(base: Timeline, messages: [Message]) -> List<Message> {
   messages.filter(message => base.ruling(message.event) is none)
 }
 
-fn only_rulings(base: Timeline) -> Timeline {
+pub fn only_rulings(base: Timeline) -> Timeline {
   claim every event: Event { result.at(event) == base.ruling(event) }
 
   Timeline {
@@ -90,74 +90,6 @@ fn only_rulings(base: Timeline) -> Timeline {
     landed: base.ruling(:landed),
     on_block: base.ruling(:on_block),
   }
-}
-
-// Returns `base` brought up to date by the messages that still count, and any conflict in that.
-pub fn assess(base: Timeline, messages: [Message]) -> (Timeline, Conflict?) {
-  claim (result.1 is none) == can_be_merged(base, messages)
-  claim if result.1 is some(conflict) {
-    is_found_in(base, messages, result.0, conflict)
-  } else {
-    result.0 == revised(base, messages)
-  }
-
-  // No message changes a ruling, or becomes one.
-  claim every event: Event { result.0.ruling(event) == base.ruling(event) }
-
-  // With no conflict, each time is from `base`, or from a message that isn't doubtful.
-  claim if result.1 is none {
-    every event: Event {
-      result.0.at(event) == base.at(event)
-        or is_trusted_message(result.0.at(event), event, messages)
-    }
-  }
-
-  // A doubtful message that neither a ruling nor a better message has replaced is reported ahead of
-  // any other conflict, and of any later event's.
-  claim every message in messages {
-    if message.is_doubtful
-        and base.ruling(message.event) is none
-        and not is_replaced(message, messages) {
-      result.1 is some(:doubtful_day(event)) and Int(event) <= Int(message.event)
-    }
-  }
-
-  // With no ruling, the record makes no difference to a conflict within the feed.
-  claim if has_no_ruling(base) and not is_feed_conflict_free(messages) {
-    result.0 == feed_times(messages) and result.1 == conflicts.find_in_feed(messages)
-  }
-
-  counted = unruled(base, messages)
-
-  proof conflicts.doubt_comes_first(counted)
-  proof conflicts.conflict_free_times_are_trusted(base, counted)
-  prove every message in counted {
-    if is_replaced(message, counted) { is_replaced(message, messages) }
-  }
-
-  // Nothing in a record but a ruling settles a conflict within the feed.
-  ruled = only_rulings(base)
-  if find_feed_conflict(ruled, counted) is some(conflict) {
-    return (merge(ruled, counted), conflict)
-  }
-
-  times = merge(base, counted)
-  (times, conflicts.find(times, base, counted))
-}
-
-// Returns any conflict among the messages that count. A flight's length is measured from its first
-// actual, which may be a ruling, so messages that are a day apart are looked at again with `ruled`.
-fn find_feed_conflict(ruled: Timeline, counted: [Message]) -> Conflict? {
-  proved require every message in counted { ruled.at(message.event) is none }
-
-  spec alone = conflicts.find_in_feed(counted)
-  claim (result is none) == is_feed_conflict_free(counted)
-  claim result == alone or (alone is some(:a_day_apart(_, _)) and ruled != Timeline {})
-  claim if result is some(conflict) { is_found_in_feed(ruled, counted, conflict) }
-
-  conflict = try conflicts.find_in_feed(counted)
-  if conflict is not :a_day_apart(_, _) { return conflict }
-  conflicts.find(merge(ruled, counted), ruled, counted)
 }
 
 // A ruling is an actual, and a correction never drops one or replaces it with an estimate. So it
@@ -235,34 +167,6 @@ pub spec fn has_no_ruling(base: Timeline) -> Bool {
 
 pub spec fn revised(base: Timeline, messages: [Message]) -> Timeline {
   merge(base, unruled(base, messages))
-}
-
-// The messages that count conflict neither with each other nor with `base`.
-pub spec fn can_be_merged(base: Timeline, messages: [Message]) -> Bool {
-  counted = unruled(base, messages)
-  is_feed_conflict_free(counted) and conflicts.is_conflict_free(merge(base, counted), base, counted)
-}
-
-// The conflict is a real one, among the messages that count or else between them and `base`.
-pub spec fn is_found_in(
-  base: Timeline,
-  messages: [Message],
-  times: Timeline,
-  conflict: Conflict,
-) -> Bool {
-  counted = unruled(base, messages)
-  if is_feed_conflict_free(counted) {
-    times == merge(base, counted) and conflicts.is_real(conflict, times, base, counted)
-  } else {
-    times == merge(only_rulings(base), counted)
-      and is_found_in_feed(only_rulings(base), counted, conflict)
-  }
-}
-
-// A conflict that names a flight's first actual has to take the rulings into account.
-spec fn is_found_in_feed(ruled: Timeline, counted: [Message], conflict: Conflict) -> Bool {
-  conflicts.is_real(conflict, merge(ruled, counted), ruled, counted)
-    or (conflict is not :a_day_apart(_, _) and conflicts.is_real_in_feed(conflict, counted))
 }
 
 // The times have a ruling for each one that was entered, with its minute and its reason, and

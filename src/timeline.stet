@@ -155,7 +155,7 @@ pub fn merge(base: Timeline, messages: [Message]) -> Timeline {
 
 // Returns what the messages alone say, with no record to go by.
 pub fn feed_times(messages: [Message]) -> Timeline {
-  claim result == merge(Timeline {}, messages)
+  claim every event: Event { is_best(result.at(event), event, none, messages) }
 
   merge(Timeline {}, messages)
 }
