@@ -12,15 +12,13 @@ pub type Conflict =
   | a_day_apart(Event, Event)   // The first actual, and the first that's 24 hours after it.
   | disputed(Event, Minute)     // An actual with this other time was issued at the same instant.
   | after_its_message(Event)    // Its actual is over ten minutes after it was issued.
-  | no_actual_to_follow(Event)  // Withdrawing its ruling would leave an estimate, or nothing.
-  | ruled_meanwhile(Event)      // Someone else ruled on it while the command was under way.
 
 // A local conflict is in the reports of just the events that it names, so it's still there once
 // other events are added. A flight's length is measured from its first actual, which may be any.
 pub fn Conflict.is_local(self) -> Bool {
   match self {
     :doubtful_day(_) | :out_of_order(_, _) | :disputed(_, _) | :after_its_message(_) => true
-    :a_day_apart(_, _) | :no_actual_to_follow(_) | :ruled_meanwhile(_) => false
+    :a_day_apart(_, _) => false
   }
 }
 
@@ -191,7 +189,6 @@ pub spec fn is_real(
         message => message.event == event and disputes(message.report, merged.at(event), time)
       )
     :after_its_message(event) => is_after_its_message(merged.at(event))
-    :no_actual_to_follow(_) | :ruled_meanwhile(_) => false  // Only what's entered can have these.
   }
 }
 

@@ -135,8 +135,8 @@ const max_unanswered = 3  // Once this many flights in a row go unanswered, the 
 fn went_unanswered(outcome: Outcome) -> Bool {
   match outcome {
     :failed(trouble) | :unconfirmed(trouble) => trouble.is_unanswered
-    :conflicting_in_feed(_, _, is_unanswered) => is_unanswered
-    else => false
+    :conflicting(held) => held.fetch_trouble is some(trouble) and trouble.is_unanswered
+    :corrected(_) | :unchanged(_) | :not_tried => false
   }
 }
 
@@ -293,16 +293,12 @@ spec fn has_unfinished_flight() -> Bool {
 
 spec fn unanswered_flights() -> Int {
   reconcile.reconcile_flight.calls.count(call => {
-    call.result is :conflicting_in_feed(_, _, true)
+    (call.result is :conflicting(held) and held.fetch_trouble?.is_unanswered == true)
       or (call.result is :failed(trouble) | :unconfirmed(trouble) and trouble.is_unanswered)
   })
 }
 
-spec fn has_conflicting_flight() -> Bool {
-  reconcile.reconcile_flight returned :conflicting_in_feed(_, _, _)
-    | :conflicting(_, _)
-    | :conflicting_in_doubt(_, _)
-}
+spec fn has_conflicting_flight() -> Bool { reconcile.reconcile_flight returned :conflicting(_) }
 
 // The table in README.md, for a run that has read the feed.
 spec fn due_exit_code(has_unreadable: Bool) -> Int {

@@ -1,13 +1,13 @@
 // Brings one flight's record on the movements server up to date with its messages, and with
 // any rulings or withdrawal that the analyst has entered.
 import tasks
-import ./conflicts { Conflict, is_feed_conflict_free }
+import ./conflicts { is_feed_conflict_free }
 import ./movements { Correction, Movements, Record, Trouble }
 import ./rulings { Entered, has_entered, overrule, revised, unruled }
 import ./timeline {
   Event, Flight, Message, Report, Timeline, feed_times, keeps_actuals, merge, says_the_same,
 }
-import ./verdict { Verdict, assess, can_be_merged, is_found_in }
+import ./verdict { Objection, Verdict, assess, can_be_merged, is_found_in }
 
 const max_rounds = 5
 const first_pause = 500ms  // It doubles after each round.
@@ -15,12 +15,17 @@ const first_pause = 500ms  // It doubles after each round.
 pub type Outcome =
   | corrected(Record)
   | unchanged(Record)
-  | conflicting_in_feed(Timeline, Conflict, is_unanswered: Bool)  // There's no record to go by.
-  | conflicting(Timeline, Conflict)  // in spite of any rulings in the record, or with the record
-  | conflicting_in_doubt(Timeline, Conflict)  // An earlier correction may have been taken.
-  | failed(Trouble)  // The record is as it was.
+  | conflicting(HeldBack)
+  | failed(Trouble)       // The record is as it was.
   | unconfirmed(Trouble)  // A correction was posted, and may or may not have been taken.
-  | not_tried  // The server had stopped answering.
+  | not_tried             // The server had stopped answering.
+
+pub data HeldBack {
+  times: Timeline,
+  objection: Objection,
+  is_in_doubt: Bool = false,       // An earlier correction may have been taken.
+  fetch_trouble: Trouble? = none,  // why the record couldn't be fetched, if it couldn't
+}
 
 pub fn reconcile_flight(
   flight: Flight,
@@ -134,20 +139,13 @@ pub fn reconcile_flight(
         and not conflicts.is_replaced(message, messages)
         and entered is :nothing
         and not has_fetched_ruling() {
-      result is :conflicting_in_feed(_, :doubtful_day(event), _)
-          | :conflicting(_, :doubtful_day(event))
+      result is :conflicting(HeldBack { objection: :conflict(:doubtful_day(event)), .. })
         and Int(event) <= Int(message.event)
     }
   }
 
   // A conflict is only reported if it's a real one, within the feed or with the latest fetch.
-  claim if result is :conflicting_in_feed(times, conflict, _) {
-    times == feed_times(messages) and conflicts.is_real_in_feed(conflict, messages)
-  }
-
-  claim if result is :conflicting(times, conflict) | :conflicting_in_doubt(times, conflict) {
-    is_found_in_fetch(flight, messages, entered, times, conflict)
-  }
+  claim if result is :conflicting(held) { is_justified(flight, messages, entered, held) }
 
   // A server that's down isn't asked, and that's the only reason not to try a flight with no
   // conflict.
@@ -169,23 +167,21 @@ pub fn reconcile_flight(
 
   proof conflicts.doubt_comes_first(messages)
   if is_server_down {
-    return conflict_in_feed(messages, is_unanswered: false) else :not_tried
+    return conflict_in_feed(messages, fetch_trouble: none) else :not_tried
   }
 
   correct_record(flight, messages, entered)
 }
 
 // A conflict within the feed stands until a record has been fetched, whose rulings may settle it.
-fn conflict_in_feed(messages: [Message], is_unanswered: Bool) -> Outcome? {
+fn conflict_in_feed(messages: [Message], fetch_trouble: Trouble?) -> Outcome? {
   claim (result is none) == is_feed_conflict_free(messages)
   claim if result is some(outcome) {
-    outcome is :conflicting_in_feed(times, conflict, _)
-      and times == feed_times(messages)
-      and conflicts.find_in_feed(messages) == some(conflict)
+    outcome is :conflicting(held) and is_feeds_own(messages, held) and not held.is_in_doubt
   }
 
-  conflict = try conflicts.find_in_feed(messages)
-  :conflicting_in_feed(feed_times(messages), conflict, is_unanswered)
+  objection = Objection.conflict(try conflicts.find_in_feed(messages))
+  :conflicting(HeldBack { times: feed_times(messages), objection, fetch_trouble })
 }
 
 // Each round starts from a new fetch, so whatever happened to the record meanwhile is merged in.
@@ -194,10 +190,7 @@ fn correct_record(flight: Flight, messages: [Message], entered: Entered) -> Outc
     is_settled(flight, messages, entered, record)
   }
 
-  claim if result is :conflicting(times, conflict) | :conflicting_in_doubt(times, conflict) {
-    is_found_in_fetch(flight, messages, entered, times, conflict)
-  }
-
+  claim if result is :conflicting(held) { is_justified(flight, messages, entered, held) }
   claim fits_the_replies(result)
   claim result is not :not_tried
   claim Movements.fetch called
@@ -243,7 +236,7 @@ fn correct_record(flight: Flight, messages: [Message], entered: Entered) -> Outc
       // An analyst who has entered a ruling or a withdrawal has to be told why it wasn't made.
       if round == 0
           and entered is :nothing
-          and conflict_in_feed(messages, trouble.is_unanswered) is some(outcome) {
+          and conflict_in_feed(messages, trouble) is some(outcome) {
         return outcome
       }
 
@@ -262,16 +255,22 @@ fn correct_record(flight: Flight, messages: [Message], entered: Entered) -> Outc
 
     first = first_times else record.times
     first_times = first
-    if rulings.find_ruled_meanwhile(first, record.times, entered) is some(conflict) {
-      return hold_back(assess(record.times, messages).times, conflict, may_have_posted)
+    if rulings.find_ruled_meanwhile(first, record.times, entered) is some(event) {
+      return hold_back(
+        assess(record.times, messages).times,
+        :ruled_meanwhile(event),
+        may_have_posted,
+      )
     }
 
     // The record may have reports that the feed doesn't, and a correction replaces all its times.
     base = overrule(record.times, entered)
     prove if entered is :nothing { base == record.times }
-    Verdict { times, conflict: found_conflict } = assess(base, messages)
-    obstacle = found_conflict else rulings.find_withdrawal_conflict(record.times, entered, messages)
-    if obstacle is some(conflict) { return hold_back(times, conflict, may_have_posted) }
+    Verdict { times, conflict } = assess(base, messages)
+    if conflict is some(found) { return hold_back(times, :conflict(found), may_have_posted) }
+    if rulings.find_no_actual_to_follow(record.times, entered, messages) is some(event) {
+      return hold_back(times, :no_actual_to_follow(event), may_have_posted)
+    }
 
     prove only_later_actuals_overrule(base, times) by {
       undisputed_actuals_stand(base, unruled(base, messages))
@@ -318,12 +317,8 @@ pub fn fetch_record(flight: Flight) -> Record {
   }
 }
 
-fn hold_back(times: Timeline, conflict: Conflict, may_have_posted: Bool) -> Outcome {
-  if may_have_posted {
-    :conflicting_in_doubt(times, conflict)
-  } else {
-    :conflicting(times, conflict)
-  }
+fn hold_back(times: Timeline, objection: Objection, is_in_doubt: Bool) -> Outcome {
+  :conflicting(HeldBack { times, objection, is_in_doubt })
 }
 
 fn give_up(trouble: Trouble, may_have_posted: Bool) -> Outcome {
@@ -341,10 +336,16 @@ fn unanswered(reason: Str) -> Trouble { Trouble { reason, is_unanswered: true } 
 // If the messages conflict, the outcome has their own times and conflict, and nothing was posted.
 spec fn reports_any_feed_conflict(messages: [Message], outcome: Outcome) -> Bool {
   is_feed_conflict_free(messages)
-    or (outcome is :conflicting_in_feed(times, conflict, _) | :conflicting(times, conflict)
-      and times == feed_times(messages)
-      and conflicts.find_in_feed(messages) == some(conflict)
+    or (outcome is :conflicting(held)
+      and is_feeds_own(messages, held)
       and Movements.post never called)
+}
+
+spec fn is_feeds_own(messages: [Message], held: HeldBack) -> Bool {
+  held.times == feed_times(messages)
+    and held.objection is :conflict(conflict)
+    and conflicts.find_in_feed(messages) == some(conflict)
+    and conflicts.is_real_in_feed(conflict, messages)
 }
 
 spec fn has_fetched_ruling() -> Bool {
@@ -389,24 +390,27 @@ proof fn undisputed_actuals_stand(base: Timeline, messages: [Message]) {
   claim only_later_actuals_overrule(base, merge(base, messages))
 }
 
-spec fn is_found_in_fetch(
+// The objection is true of the latest fetch, or of the feed alone if no record was fetched.
+spec fn is_justified(
   flight: Flight,
   messages: [Message],
   entered: Entered,
-  times: Timeline,
-  conflict: Conflict,
+  held: HeldBack,
 ) -> Bool {
-  last Movements.fetch(flight) returned :found(record)
-    and if conflict is :no_actual_to_follow(event) {
-      rulings.would_lose_actual(event, record.times, entered, messages)
-        and times == revised(overrule(record.times, entered), messages)
-    } else if conflict is :ruled_meanwhile(event) {
-      first_fetched() is some(first)
+  if Movements.fetch returned :found(_) {
+    last Movements.fetch(flight) returned :found(record) and match held.objection {
+      :conflict(conflict) =>
+        is_found_in(overrule(record.times, entered), messages, held.times, conflict)
+      :no_actual_to_follow(event) => rulings.would_lose_actual(
+        event, record.times, entered, messages,
+      ) and held.times == revised(overrule(record.times, entered), messages)
+      :ruled_meanwhile(event) => first_fetched() is some(first)
         and rulings.was_ruled_meanwhile(event, first, record.times, entered)
-        and times.ruling(event) == record.times.ruling(event)
-    } else {
-      is_found_in(overrule(record.times, entered), messages, times, conflict)
+        and held.times.ruling(event) == record.times.ruling(event)
     }
+  } else {
+    is_feeds_own(messages, held)
+  }
 }
 
 // The messages don't conflict with the latest fetch, and this record, which the server has, says
@@ -435,10 +439,10 @@ spec fn is_on_server(flight: Flight, record: Record) -> Bool {
 spec fn fits_the_replies(outcome: Outcome) -> Bool {
   match outcome {
     :corrected(_) => was_accepted() or is_in_doubt()
-    :unchanged(_) | :conflicting_in_feed(_, _, _) | :conflicting(_, _) | :not_tried =>
-      not was_accepted() and not is_in_doubt()
+    :unchanged(_) | :not_tried => not was_accepted() and not is_in_doubt()
+    :conflicting(held) => not was_accepted() and held.is_in_doubt == is_in_doubt()
     :failed(_) => not was_accepted() and not is_in_doubt() and had_trouble()
-    :unconfirmed(_) | :conflicting_in_doubt(_, _) => not was_accepted() and is_in_doubt()
+    :unconfirmed(_) => not was_accepted() and is_in_doubt()
   }
 }
 

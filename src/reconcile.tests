@@ -2,6 +2,7 @@ import client
 import fake_net
 import json
 import time
+import ./conflicts { Conflict }
 import ./feed
 import ./samples { actual, estimate, ruling }
 import ./scripted { Exchange, Reply, with_replies }
@@ -25,6 +26,12 @@ with Movements = FakeMovements {}
 
 fn record_of(revision: Int, messages: [Message]) -> Record {
   Record { revision, times: feed_times(messages) }
+}
+
+// The flight has to be held back for this reason, with its record in hand.
+fn expect_held_back(outcome: Outcome, objection: Objection, is_in_doubt: Bool = false) {
+  expect outcome is :conflicting(held)
+    and held == HeldBack { times: held.times, objection, is_in_doubt }
 }
 
 fn expect_posts_to_follow_fetches() {
@@ -71,27 +78,29 @@ test "the server's actuals survive a feed that only has estimates" {
   expect Movements.record == record_of(8, on_record[..] + [landing])
 }
 
+const disordered = Objection.conflict(:out_of_order(:off_block, :airborne))
+
 fn disorder() -> List<Message> { [actual(:off_block, "10:10"), actual(:airborne, "10:00")] }
 
 test "a conflict in the feed is fetched, and stands if the record has no ruling" {
   mended = [actual(:off_block, "09:50", issued: "12:00"), actual(:landed, "11:00")]
   if each(false, true) { Movements.record = record_of(7, mended) }
   expect reconcile_flight("RG1", disorder())
-    == :conflicting(feed_times(disorder()), :out_of_order(:off_block, :airborne))
+    == :conflicting(HeldBack { times: feed_times(disorder()), objection: disordered })
   expect Movements.fetch.calls.size == 1 and Movements.post never called
 }
 
 test "a conflict in the feed stands if the record can't be fetched, or isn't asked for" {
   Movements.record.times.off_block = ruling("09:50", "tower log")
-  (answer, is_server_down, is_unanswered) = each(
-    (Movements.fetch.failed(Trouble { reason: "404" }), false, false),
-    (Movements.fetch.timed_out, false, true),
-    (Movements.fetch.timed_out, true, false),
+  (answer, is_server_down, fetch_trouble): (Movements.fetch, Bool, Trouble?) = each(
+    (:failed(Trouble { reason: "404" }), false, Trouble { reason: "can't fetch its record: 404" }),
+    (:timed_out, false, Trouble { reason: "can't fetch its record", is_unanswered: true }),
+    (:timed_out, true, none),
   )
   Movements.fetch.answer_next(answer)
   times = feed_times(disorder())
   expect reconcile_flight("RG1", disorder(), is_server_down: is_server_down)
-    == :conflicting_in_feed(times, :out_of_order(:off_block, :airborne), is_unanswered)
+    == :conflicting(HeldBack { times, objection: disordered, fetch_trouble })
   expect Movements.fetch.calls.is_empty() == is_server_down and Movements.post never called
 }
 
@@ -115,7 +124,7 @@ test "once a ruling has settled a conflict, a fetch that fails isn't reported as
 test "a conflict with the server's record isn't posted" {
   Movements.record = record_of(7, [actual(:off_block, "10:10")])
   outcome = reconcile_flight("RG1", [actual(:airborne, "10:00")])
-  expect outcome is :conflicting(_, :out_of_order(:off_block, :airborne))
+  expect_held_back(outcome, disordered)
   expect Movements.post never called
 }
 
@@ -124,15 +133,15 @@ test "an actual on the server that disputes the feed's isn't posted over, or tak
   late = actual(:landed, "11:05", issued: "11:10")
   (on_record, in_feed) = each((early, late), (late, early))
   Movements.record = record_of(7, [on_record])
-  expect reconcile_flight("RG1", [in_feed]) is :conflicting(_, :disputed(:landed, time))
-    and time == early.report.minute()
+  outcome = reconcile_flight("RG1", [in_feed])
+  expect_held_back(outcome, :conflict(:disputed(:landed, early.report.minute())))
   expect Movements.post never called
 }
 
 test "an actual on the server that's long after its message holds the flight back" {
   Movements.record = record_of(7, [actual(:on_block, "23:00", issued: "09:00")])
   outcome = reconcile_flight("RG1", [actual(:landed, "11:00")])
-  expect outcome is :conflicting(_, :after_its_message(:on_block))
+  expect_held_back(outcome, :conflict(:after_its_message(:on_block)))
   expect Movements.post never called
 }
 
@@ -219,8 +228,7 @@ test "a ruling isn't posted if the flight still has a conflict" {
     Timeline { landed: ruling("11:00", "tower log") },
     Timeline { off_block: ruling("09:50", "tower log"), airborne: ruling("09:49", "tower log") },
   )
-  expect reconcile_flight("RG1", disorder(), :rulings(entered))
-    is :conflicting(_, :out_of_order(:off_block, :airborne))
+  expect_held_back(reconcile_flight("RG1", disorder(), :rulings(entered)), disordered)
   expect Movements.post never called
 }
 
@@ -278,8 +286,11 @@ test "a ruling isn't withdrawn in favor of an estimate, or of nothing" {
   Movements.record.times.landed = ruling("11:40", "wrong flight")
   var messages: List<Message> = [actual(:airborne, "10:00")]
   if each(false, true) { messages.push(estimate(:landed, "11:00", issued: "23:00")) }
-  expect reconcile_flight("RG1", messages, withdrawal)
-    == :conflicting(feed_times(messages), :no_actual_to_follow(:landed))
+  expect reconcile_flight("RG1", messages, withdrawal) == :conflicting(HeldBack {
+    times: feed_times(messages),
+    objection: :no_actual_to_follow(:landed),
+  })
+
   expect Movements.post never called
 }
 
@@ -300,8 +311,7 @@ test "a ruling isn't withdrawn if that would bring a conflict back" {
       :disputed(:landed, landing().report.minute()),
     ),
   )
-  expect reconcile_flight("RG1", messages, withdrawal) is :conflicting(_, reported)
-    and reported == conflict
+  expect_held_back(reconcile_flight("RG1", messages, withdrawal), :conflict(conflict))
   expect Movements.post never called
 }
 
@@ -309,8 +319,8 @@ test "a withdrawal that's held back after a lost reply says that a correction ma
   Movements.record = Record { revision: 3, times: Timeline { landed: ruling("11:40", "new") } }
   Movements.fetch.answer_next(:found(record_of(1, [])))
   Movements.post.answer_next(:timed_out)
-  expect reconcile_flight("RG1", [estimate(:landed, "11:00")], withdrawal)
-    is :conflicting_in_doubt(_, :ruled_meanwhile(:landed))
+  outcome = reconcile_flight("RG1", [estimate(:landed, "11:00")], withdrawal)
+  expect_held_back(outcome, :ruled_meanwhile(:landed), is_in_doubt: true)
 }
 
 test "a withdrawal has failed without the record, even if the feed has a conflict" {
@@ -338,7 +348,7 @@ test "a ruling is someone else's if its minute or its reason is new, or there wa
 
   latest = Timeline { landed: ruling("11:40", "old") }
   expect overtaken(first, latest, each(landed_commands()))
-    == :conflicting(latest, :ruled_meanwhile(:landed))
+    == :conflicting(HeldBack { times: latest, objection: :ruled_meanwhile(:landed) })
   expect Movements.post.calls.size == 1
 }
 
@@ -466,13 +476,13 @@ test "a record that keeps changing is given up on" {
 
 test "a newer revision that conflicts stops the correction" {
   exchange = reconcile_landing([found(3, []), outdated, found(4, [actual(:airborne, "11:30")])])
-  expect exchange.result is :conflicting(_, :out_of_order(:airborne, :landed))
+  expect_held_back(exchange.result, :conflict(:out_of_order(:airborne, :landed)))
 }
 
 test "a conflict that turns up after a lost reply is reported, and nothing more is posted" {
   newer = found(5, [landing(), actual(:airborne, "11:30")])
   exchange = reconcile_landing([found(3, []), :hang_up, newer])
-  expect exchange.result is :conflicting_in_doubt(_, :out_of_order(:airborne, :landed))
+  expect_held_back(exchange.result, :conflict(:out_of_order(:airborne, :landed)), is_in_doubt: true)
 }
 
 test "a conflict's line says so if a correction may have been taken before it turned up" {

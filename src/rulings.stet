@@ -2,7 +2,6 @@
 // place of all of its event's messages, until it's withdrawn.
 import json
 import time { Timestamp }
-import ./conflicts { Conflict }
 import ./minutes { Minute }
 import ./timeline {
   Event, Message, Report, Timeline, feed_times, is_equivalent, merge, says_the_same,
@@ -92,39 +91,34 @@ pub fn only_rulings(base: Timeline) -> Timeline {
   }
 }
 
-// A ruling is an actual, and a correction never drops one or replaces it with an estimate. So it
-// can only be withdrawn if the feed has an actual to take its place.
-pub fn find_withdrawal_conflict(
+// A ruling is an actual, and a correction never drops one or replaces it with an estimate. So this
+// returns the event that's being withdrawn if the feed has no actual to take its ruling's place.
+pub fn find_no_actual_to_follow(
   recorded: Timeline,
   entered: Entered,
   messages: [Message],
-) -> Conflict? {
+) -> Event? {
   claim (result is none)
     == every event: Event { not would_lose_actual(event, recorded, entered, messages) }
-  claim if result is some(conflict) {
-    conflict is :no_actual_to_follow(event)
-      and would_lose_actual(event, recorded, entered, messages)
-  }
+  claim if result is some(event) { would_lose_actual(event, recorded, entered, messages) }
 
   :withdrawal(event) = entered else return none
   if recorded.ruling(event) is none { return none }
-  if feed_times(messages).actual(event) is none { :no_actual_to_follow(event) } else { none }
+  if feed_times(messages).actual(event) is none { event } else { none }
 }
 
-// What was entered mustn't undo a ruling that someone else has made since the `first` fetch.
-pub fn find_ruled_meanwhile(first: Timeline, latest: Timeline, entered: Entered) -> Conflict? {
+// Returns the first of the command's events that someone else has ruled on since the `first` fetch.
+pub fn find_ruled_meanwhile(first: Timeline, latest: Timeline, entered: Entered) -> Event? {
   claim (result is none)
     == every event: Event { not was_ruled_meanwhile(event, first, latest, entered) }
-  claim if result is some(conflict) {
-    conflict is :ruled_meanwhile(event) and was_ruled_meanwhile(event, first, latest, entered)
-  }
+  claim if result is some(event) { was_ruled_meanwhile(event, first, latest, entered) }
 
   for event in Event.all {
     if entered.ruling(event) is none and entered != :withdrawal(event) { continue }
     ruling = latest.ruling(event) else continue
     is_known =
       is_equivalent(ruling, first.at(event)) or is_equivalent(ruling, entered.ruling(event))
-    if not is_known { return :ruled_meanwhile(event) }
+    if not is_known { return event }
   }
 
   none

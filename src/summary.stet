@@ -3,6 +3,7 @@ import time
 import ./conflicts { Conflict }
 import ./reconcile { Outcome }
 import ./timeline { Event, Flight, Report, Timeline }
+import ./verdict { Objection }
 
 pub data Totals {
   corrected: Int = 0,
@@ -17,8 +18,7 @@ pub fn Totals.add(edit self, outcome: Outcome) {
   match outcome {
     :corrected(_) => @corrected += 1
     :unchanged(_) => @unchanged += 1
-    :conflicting_in_feed(_, _, _) | :conflicting(_, _) | :conflicting_in_doubt(_, _) =>
-      @conflicting += 1
+    :conflicting(_) => @conflicting += 1
     :failed(_) | :not_tried => @failed += 1
     :unconfirmed(_) => @unconfirmed += 1
   }
@@ -56,25 +56,25 @@ pub fn Layout.heading(self) -> Text {
 }
 
 pub fn Layout.line(self, flight: Flight, outcome: Outcome) -> Text {
-  (times, verdict) = match outcome {
+  (times, remark) = match outcome {
     :corrected(record) => (some(record.times), "corrected, now revision {record.revision}")
     :unchanged(record) => (some(record.times), "unchanged at revision {record.revision}")
-    :conflicting_in_feed(merged, conflict, _) | :conflicting(merged, conflict) =>
-      (some(merged), "CONFLICT: {@describe(conflict)}")
-    :conflicting_in_doubt(merged, conflict) =>
-      (some(merged), "CONFLICT: {@describe(conflict)}; an earlier correction may have been taken")
+    :conflicting(held) => {
+      doubt = if held.is_in_doubt { "; an earlier correction may have been taken" } else { "" }
+      (some(held.times), "CONFLICT: {@describe(held.objection)}{doubt}")
+    }
     :failed(trouble) => (none, "FAILED: {trouble.reason}")
     :not_tried => (none, "FAILED: not tried, since the server isn't answering")
     :unconfirmed(trouble) =>
       (none, "UNCONFIRMED: the correction may have been taken: {trouble.reason}")
   }
 
-  @row(flight, Event.all.map(event => times.map(known => @cell_at(known, event)) else ""), verdict)
+  @row(flight, Event.all.map(event => times.map(known => @cell_at(known, event)) else ""), remark)
 }
 
-fn Layout.row(self, flight: Str, cells: [Text], verdict: Str) -> Text {
+fn Layout.row(self, flight: Str, cells: [Text], remark: Str) -> Text {
   times = cells.map(text => text.pad_end(time_width)).join("  ")
-  "{flight.pad_end(@flight_width)}  {times}  {verdict}"
+  "{flight.pad_end(@flight_width)}  {times}  {remark}"
 }
 
 fn Layout.cell_at(self, times: Timeline, event: Event) -> Text {
@@ -90,14 +90,20 @@ pub fn cell(date: time.Date, report: Report) -> Text {
   }
 }
 
-fn Layout.describe(self, conflict: Conflict) -> Text {
+fn Layout.describe(self, objection: Objection) -> Text {
+  match objection {
+    :conflict(conflict) => @describe_conflict(conflict)
+    :no_actual_to_follow(event) => "{event.label} has no actual in the feed to replace its ruling"
+    :ruled_meanwhile(event) => "{event.label} was ruled on by someone else meanwhile"
+  }
+}
+
+fn Layout.describe_conflict(self, conflict: Conflict) -> Text {
   match conflict {
     :doubtful_day(event) => "{event.label} may be on the wrong day"
     :out_of_order(first, second) => "{second.label} is before {first.label}"
     :a_day_apart(first, second) => "{second.label} is 24 hours or more after {first.label}"
     :disputed(event, other) => "{event.label} was also reported as {other.text_on(@date)}"
     :after_its_message(event) => "{event.label} is over 10 minutes after its message was issued"
-    :no_actual_to_follow(event) => "{event.label} has no actual in the feed to replace its ruling"
-    :ruled_meanwhile(event) => "{event.label} was ruled on by someone else meanwhile"
   }
 }

@@ -1,9 +1,11 @@
 import ./movements { Record, Trouble }
+import ./reconcile { HeldBack }
 import ./samples { actual }
 
 fn line_on(date: Str, conflict: Conflict) -> Text {
   layout = Layout.new(time.Date.parse(date) else panic("that's a date"), ["RG1"])
-  layout.line("RG1", :conflicting(Timeline { landed: actual(:landed, "09:05").report }, conflict))
+  times = Timeline { landed: actual(:landed, "09:05").report }
+  layout.line("RG1", :conflicting(HeldBack { times, objection: :conflict(conflict) }))
 }
 
 test "a time on another day says how many days away it is" {
@@ -33,16 +35,14 @@ test "the totals count each flight once, and only mention trouble if there was s
 
 test "each outcome is counted under its own name" {
   record = Record { revision: 1, times: Timeline {} }
+  held = HeldBack { times: Timeline {}, objection: :conflict(:after_its_message(:landed)) }
   (outcome, expected) = each(
     (Outcome.corrected(record), Totals { corrected: 2 }),
     (Outcome.unchanged(record), Totals { unchanged: 2 }),
-    (Outcome.conflicting(Timeline {}, :after_its_message(:landed)), Totals { conflicting: 2 }),
+    (Outcome.conflicting(held), Totals { conflicting: 2 }),
+    (Outcome.conflicting(HeldBack { ..held, is_in_doubt: true }), Totals { conflicting: 2 }),
     (
-      Outcome.conflicting_in_doubt(Timeline {}, :after_its_message(:landed)),
-      Totals { conflicting: 2 },
-    ),
-    (
-      Outcome.conflicting_in_feed(Timeline {}, :doubtful_day(:landed), false),
+      Outcome.conflicting(HeldBack { ..held, fetch_trouble: Trouble { reason: "down" } }),
       Totals { conflicting: 2 },
     ),
     (Outcome.not_tried, Totals { failed: 2 }),
