@@ -2,12 +2,11 @@
 // any rulings or withdrawal that the analyst has entered.
 import tasks
 import ./conflicts { is_feed_conflict_free }
+import ./decision { Objection, decide }
 import ./movements { Correction, Movements, Record, Trouble }
-import ./rulings { Entered, has_entered, overrule, revised, unruled }
-import ./timeline {
-  Event, Flight, Message, Report, Timeline, feed_times, keeps_actuals, merge, says_the_same,
-}
-import ./verdict { Objection, Verdict, assess, can_be_merged, is_found_in }
+import ./rulings { Entered, has_entered, overrule, revised }
+import ./timeline { Flight, Message, Timeline, feed_times }
+import ./verdict { can_be_merged }
 
 const max_rounds = 5
 const first_pause = 500ms  // It doubles after each round.
@@ -33,13 +32,16 @@ pub fn reconcile_flight(
   entered: Entered = :nothing,
   is_server_down: Bool = false,
 ) -> Outcome {
-  // A correction is for this flight, and is its latest fetch brought up to date by what was
-  // entered, and then by the messages of the events that have no ruling.
+  // ## Requests
+
+  // A correction is for this flight, names the revision of its latest fetch, and is just what
+  // `decide` makes of that fetch. So all of `decide`'s claims hold of every correction.
   claim before Movements.post(posted, correction) {
     posted == flight
       and last Movements.fetch(flight) returned :found(record)
       and correction.supersedes == record.revision
-      and correction.times == revised(overrule(record.times, entered), messages)
+      and first_fetched() is some(first)
+      and decide(first, record.times, messages, entered) == :correct_to(correction.times)
   }
 
   // Each correction has a fetch of its own, and never names a revision that's known to be stale.
@@ -48,89 +50,26 @@ pub fn reconcile_flight(
       and may_be_latest(correction.supersedes)
   }
 
-  // No correction has a conflict of any kind, within the feed or between the feed and the record.
-  claim before Movements.post(_, _) {
-    last Movements.fetch(flight) returned :found(record)
-      and can_be_merged(overrule(record.times, entered), messages)
+  claim Movements.post.calls.size <= 5
+
+  // A server that's down isn't asked, and that's the only reason not to try a flight whose messages
+  // have no conflict.
+  claim (result is :not_tried) == (is_server_down and is_feed_conflict_free(messages))
+  claim if is_server_down {
+    Movements.fetch never called and Movements.post never called
+  } else {
+    Movements.fetch called
   }
 
-  // Whatever the merge does, the server never loses an actual or gets actuals that are out of
-  // order, and an actual's time is only changed by the analyst, or by one that was issued after it.
-  claim before Movements.post(_, correction) {
-    conflicts.is_in_order(correction.times)
-      and last Movements.fetch(flight) returned :found(record)
-      and (every event: Event {
-        record.times.actual(event) is none or correction.times.actual(event) is not none
-      })
-      and keeps_actuals(overrule(record.times, entered), correction.times)
-      and only_later_actuals_overrule(overrule(record.times, entered), correction.times)
-      and correction.times.other_events == record.times.other_events
-  }
+  // ## Conflicts
 
-  // Wherever its actuals came from, no flight is posted as having taken a day. Since they're in
-  // order too, `conflicts.no_actual_is_a_day_out_alone` holds of every correction.
-  claim before Movements.post(_, correction) { conflicts.is_within_a_day(correction.times) }
-
-  // No actual is posted that's over ten minutes after it was issued, whether it's a message, a
-  // ruling or a report that's only being sent back.
-  claim before Movements.post(_, correction) {
-    conflicts.has_none_after_its_message(correction.times)
-  }
-
-  // Whatever the messages say, a ruling goes back as it came, and no message becomes one. The only
-  // exceptions are an event that the analyst has just ruled on, which gets that ruling, and one
-  // whose ruling is being withdrawn, which gets none.
-  claim before Movements.post(_, correction) {
-    last Movements.fetch(flight) returned :found(record)
-      and has_entered(correction.times, entered)
-      and every event: Event {
-        if entered.ruling(event) is none and entered != :withdrawal(event) {
-          correction.times.ruling(event) == record.times.ruling(event)
-        }
-      }
-  }
-
-  // Whatever was entered, and however many rounds it takes, a correction only changes or removes a
-  // ruling that the first fetch showed.
-  claim before Movements.post(_, correction) {
-    last Movements.fetch(flight) returned :found(record) and every event: Event {
-      record.times.ruling(event) is none
-        or correction.times.at(event) == record.times.at(event)
-        or was_in_first_fetch(event, record.times.ruling(event))
-    }
-  }
-
-  // Nothing is left of a ruling that's withdrawn. Its event gets the best of its messages.
-  claim before Movements.post(_, correction) {
-    last Movements.fetch(flight) returned :found(record) and every event: Event {
-      if entered.withdraws(event, record.times) {
-        correction.times.at(event) == feed_times(messages).at(event)
-      }
-    }
-  }
-
-  // A record that's already right isn't posted to, so a duplicate or a second run changes nothing.
-  claim before Movements.post(_, correction) {
-    last Movements.fetch(flight) returned :found(record)
-      and not (correction.times.is_equivalent_to(record.times)
-        and conflicts.is_in_order(record.times))
-  }
+  // A conflict is only reported if it's a real one, within the feed or with the latest fetch.
+  claim if result is :conflicting(held) { is_justified(flight, messages, entered, held) }
 
   // With no ruling, messages that conflict are reported as a conflict, and nothing is posted.
   claim entered is not :nothing
     or has_fetched_ruling()
     or reports_any_feed_conflict(messages, result)
-
-  // Each time that's posted was already in the record, or has just been entered, or is from a
-  // message that isn't doubtful.
-  claim before Movements.post(_, correction) {
-    last Movements.fetch(flight) returned :found(record) and every event: Event {
-      correction.times.at(event) == record.times.at(event)
-        or (entered.ruling(event) is not none
-          and correction.times.at(event) == entered.ruling(event))
-        or conflicts.is_trusted_message(correction.times.at(event), event, messages)
-    }
-  }
 
   // With no ruling, a doubtful message that hasn't been replaced is reported ahead of any other
   // conflict, and of any later event's.
@@ -144,17 +83,7 @@ pub fn reconcile_flight(
     }
   }
 
-  // A conflict is only reported if it's a real one, within the feed or with the latest fetch.
-  claim if result is :conflicting(held) { is_justified(flight, messages, entered, held) }
-
-  // A server that's down isn't asked, and that's the only reason not to try a flight with no
-  // conflict.
-  claim (result is :not_tried) == (is_server_down and is_feed_conflict_free(messages))
-  claim if is_server_down {
-    Movements.fetch never called and Movements.post never called
-  } else {
-    Movements.fetch called
-  }
+  // ## Other outcomes
 
   // A flight only counts as merged if the server accepted its times, or showed that it has them.
   claim if result is :corrected(record) | :unchanged(record) {
@@ -163,7 +92,6 @@ pub fn reconcile_flight(
 
   // The outcome is true to what became of the corrections.
   claim fits_the_replies(result)
-  claim Movements.post.calls.size <= 5
 
   proof conflicts.doubt_comes_first(messages)
   if is_server_down {
@@ -255,33 +183,11 @@ fn correct_record(flight: Flight, messages: [Message], entered: Entered) -> Outc
 
     first = first_times else record.times
     first_times = first
-    if rulings.find_ruled_meanwhile(first, record.times, entered) is some(event) {
-      return hold_back(
-        assess(record.times, messages).times,
-        :ruled_meanwhile(event),
-        may_have_posted,
-      )
-    }
-
-    // The record may have reports that the feed doesn't, and a correction replaces all its times.
-    base = overrule(record.times, entered)
-    prove if entered is :nothing { base == record.times }
-    Verdict { times, conflict } = assess(base, messages)
-    if conflict is some(found) { return hold_back(times, :conflict(found), may_have_posted) }
-    if rulings.find_no_actual_to_follow(record.times, entered, messages) is some(event) {
-      return hold_back(times, :no_actual_to_follow(event), may_have_posted)
-    }
-
-    prove only_later_actuals_overrule(base, times) by {
-      undisputed_actuals_stand(base, unruled(base, messages))
-    }
-
-    proof rulings.entered_rulings_are_made(record.times, entered, messages)
-    proof rulings.withdrawn_rulings_give_way(record.times, entered, messages)
-
-    // A record that has the right minutes can still be out of order by its seconds.
-    if times.is_equivalent_to(record.times) and conflicts.find_disorder(record.times) is none {
-      return if may_have_posted { :corrected(record) } else { :unchanged(record) }
+    times = match decide(first, record.times, messages, entered) {
+      :correct_to(due) => due
+      :leave_alone => return if may_have_posted { :corrected(record) } else { :unchanged(record) }
+      :hold_back(merged, objection) =>
+        return :conflicting(HeldBack { times: merged, objection, is_in_doubt: may_have_posted })
     }
 
     match Movements.post(flight, Correction { supersedes: record.revision, times }) {
@@ -317,10 +223,6 @@ pub fn fetch_record(flight: Flight) -> Record {
   }
 }
 
-fn hold_back(times: Timeline, objection: Objection, is_in_doubt: Bool) -> Outcome {
-  :conflicting(HeldBack { times, objection, is_in_doubt })
-}
-
 fn give_up(trouble: Trouble, may_have_posted: Bool) -> Outcome {
   if may_have_posted { :unconfirmed(trouble) } else { :failed(trouble) }
 }
@@ -354,10 +256,6 @@ spec fn has_fetched_ruling() -> Bool {
   }
 }
 
-spec fn was_in_first_fetch(event: Event, ruling: Report?) -> Bool {
-  first_fetched() is some(first) and says_the_same(first.ruling(event), ruling)
-}
-
 spec fn first_fetched() -> Timeline? {
   if Movements.fetch.calls.size > 0 and Movements.fetch.calls[0].result is :found(record) {
     record.times
@@ -376,21 +274,7 @@ spec fn may_be_latest(revision: Int) -> Bool {
     })
 }
 
-spec fn only_later_actuals_overrule(earlier: Timeline, later: Timeline) -> Bool {
-  every event: Event {
-    if earlier.at(event) is some(was) and was.kind is :actual and later.at(event) is some(now) {
-      now.time == was.time or now.issued > was.issued
-    }
-  }
-}
-
-proof fn undisputed_actuals_stand(base: Timeline, messages: [Message]) {
-  require conflicts.is_conflict_free(merge(base, messages), base, messages)
-
-  claim only_later_actuals_overrule(base, merge(base, messages))
-}
-
-// The objection is true of the latest fetch, or of the feed alone if no record was fetched.
+// The objection is what `decide` makes of the latest fetch, or the feed's own if there was none.
 spec fn is_justified(
   flight: Flight,
   messages: [Message],
@@ -398,16 +282,9 @@ spec fn is_justified(
   held: HeldBack,
 ) -> Bool {
   if Movements.fetch returned :found(_) {
-    last Movements.fetch(flight) returned :found(record) and match held.objection {
-      :conflict(conflict) =>
-        is_found_in(overrule(record.times, entered), messages, held.times, conflict)
-      :no_actual_to_follow(event) => rulings.would_lose_actual(
-        event, record.times, entered, messages,
-      ) and held.times == revised(overrule(record.times, entered), messages)
-      :ruled_meanwhile(event) => first_fetched() is some(first)
-        and rulings.was_ruled_meanwhile(event, first, record.times, entered)
-        and held.times.ruling(event) == record.times.ruling(event)
-    }
+    last Movements.fetch(flight) returned :found(record)
+      and first_fetched() is some(first)
+      and decide(first, record.times, messages, entered) == :hold_back(held.times, held.objection)
   } else {
     is_feeds_own(messages, held)
   }

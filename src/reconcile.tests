@@ -7,7 +7,7 @@ import ./feed
 import ./samples { actual, estimate, ruling }
 import ./scripted { Exchange, Reply, with_replies }
 import ./summary
-import ./timeline { Kind, Report }
+import ./timeline { Event, Kind, Report }
 
 // A server that has one flight, and behaves.
 shared type FakeMovements { record: Record = Record { revision: 1, times: Timeline {} } }

@@ -1,9 +1,9 @@
 // What the analyst reads: a line for each flight, and the totals.
 import time
 import ./conflicts { Conflict }
+import ./decision { Objection }
 import ./reconcile { Outcome }
 import ./timeline { Event, Flight, Report, Timeline }
-import ./verdict { Objection }
 
 pub data Totals {
   corrected: Int = 0,

@@ -5,12 +5,6 @@ import ./timeline { Event, Message, Timeline, feed_times, merge }
 
 pub data Verdict { times: Timeline, conflict: Conflict? = none }
 
-// Why a flight is held back. The analyst reads each of these as a CONFLICT.
-pub type Objection =
-  | conflict(Conflict)
-  | no_actual_to_follow(Event)  // Withdrawing its ruling would leave an estimate, or nothing.
-  | ruled_meanwhile(Event)      // Someone else ruled on it while the command was under way.
-
 // Returns `base` brought up to date by the messages that still count, and any conflict in that.
 pub fn assess(base: Timeline, messages: [Message]) -> Verdict {
   claim (result.conflict is none) == can_be_merged(base, messages)
