@@ -8,8 +8,8 @@ import ./rulings { Entered, has_entered, overrule, revised }
 import ./timeline { Flight, Message, Timeline, feed_times }
 import ./verdict { can_be_merged }
 
-const max_rounds = 5
-const first_pause = 500ms  // It doubles after each round.
+// There are up to five rounds, and these are the pauses between them.
+const pauses = [500ms, 1s, 2s, 4s]
 
 pub type Outcome =
   | corrected(Record)
@@ -126,93 +126,91 @@ fn correct_record(flight: Flight, messages: [Message], entered: Entered) -> Outc
     or has_fetched_ruling()
     or reports_any_feed_conflict(messages, result)
 
-  var first_times: Timeline? = none
-  var newest_revision: Int? = none
-  var is_newest_rejected = false
-  var may_have_posted = false
-  var problem = Trouble { reason: "" }
-  for round in 0..max_rounds {
-    invariant if round == 0 {
-      Movements.fetch never called
-        and first_times is none
-        and newest_revision is none
-        and not may_have_posted
-    } else {
-      Movements.fetch called and first_times is not none and first_times == first_fetched()
-    }
+  first = fetch_record(flight) catch trouble {
+    // An analyst who has entered a ruling or a withdrawal has to be told why it wasn't made.
+    if entered is not :nothing { return :failed(trouble) }
+    return conflict_in_feed(messages, trouble) else :failed(trouble)
+  }
 
-    invariant every Movements.fetch(_) returned answer {
-      if answer is :found(seen) { newest_revision is some(newest) and seen.revision <= newest }
-    }
+  job = Job { flight, messages, entered, first: first.times }
+  var setback = match job.act_on(first, is_in_doubt: false) {
+    :finished(outcome) => return outcome
+    :set_back(next) => next
+  }
 
-    invariant every Movements.post(_, correction) returned answer {
-      if answer is :outdated {
-        newest_revision is some(newest)
-          and (correction.supersedes < newest
-            or (correction.supersedes == newest and is_newest_rejected))
-      }
-    }
+  for pause in pauses {
+    invariant first_fetched() == some(job.first)
+    invariant setback.fits_the_calls()
+    invariant is_feed_conflict_free(messages) or entered is not :nothing or has_fetched_ruling()
 
-    invariant round == 0
-      or is_feed_conflict_free(messages)
-      or entered is not :nothing
-      or has_fetched_ruling()
-
-    if round > 0 and tasks.sleep(first_pause * (1 << (round - 1))) is not :woke { break }
-
-    record = fetch_record(flight) catch trouble {
-      // An analyst who has entered a ruling or a withdrawal has to be told why it wasn't made.
-      if round == 0
-          and entered is :nothing
-          and conflict_in_feed(messages, trouble) is some(outcome) {
-        return outcome
-      }
-
-      return give_up(trouble, may_have_posted)
-    }
-
-    problem.is_unanswered = false  // This fetch is now the last request, even if it's ignored.
-
-    // A cache or a replica can still give out a revision that's known not to be the latest.
-    if newest_revision is some(newest) {
-      if record.revision < newest or (record.revision == newest and is_newest_rejected) { continue }
-    }
-
-    newest_revision = record.revision
-    is_newest_rejected = false
-
-    first = first_times else record.times
-    first_times = first
-    times = match decide(first, record.times, messages, entered) {
-      :correct_to(due) => due
-      :leave_alone => return if may_have_posted { :corrected(record) } else { :unchanged(record) }
-      :hold_back(merged, objection) =>
-        return :conflicting(HeldBack { times: merged, objection, is_in_doubt: may_have_posted })
-    }
-
-    match Movements.post(flight, Correction { supersedes: record.revision, times }) {
-      :accepted(revision) => return :corrected(Record { revision, times })
-      :refused(trouble) =>
-        return give_up(explained("the correction was refused", trouble), may_have_posted)
-      :outdated => {
-        is_newest_rejected = true
-        problem = Trouble {
-          reason: "the server says that revision {record.revision} is out of date",
-        }
-      }
-      :busy(trouble) => problem = explained("the correction wasn't taken", trouble)
-      :in_doubt(trouble) => {
-        may_have_posted = true
-        problem = trouble
-      }
-      :timed_out | :canceled | :malformed => {
-        may_have_posted = true
-        problem = unanswered("there was no answer")
-      }
+    if tasks.sleep(pause) is not :woke { break }
+    setback = match job.try_again(setback) {
+      :finished(outcome) => return outcome
+      :set_back(next) => next
     }
   }
 
-  give_up(problem, may_have_posted)
+  give_up(setback.trouble, setback.is_in_doubt)
+}
+
+// What stays the same in every round. `first` is what the first fetch showed.
+data Job { flight: Flight, messages: [Message], entered: Entered, first: Timeline }
+
+type Round = finished(Outcome) | set_back(Setback)
+
+// Where things stand after a round that calls for another.
+data Setback {
+  trouble: Trouble,
+  revision: Int,              // the newest that's been fetched, which the last correction named
+  is_rejected: Bool = false,  // The server has said that this revision is out of date.
+  is_in_doubt: Bool,          // One of the corrections so far may have been taken.
+}
+
+// A cache or a replica can still give out a revision that's known not to be the latest.
+fn Setback.shows_stale(self, revision: Int) -> Bool {
+  revision < @revision or (revision == @revision and @is_rejected)
+}
+
+fn Job.try_again(self, setback: Setback) -> Round {
+  record = fetch_record(@flight) catch trouble {
+    return :finished(give_up(trouble, setback.is_in_doubt))
+  }
+
+  if not setback.shows_stale(record.revision) { return @act_on(record, setback.is_in_doubt) }
+
+  // Nothing has been learned, except that the server is answering.
+  :set_back(Setback { ..setback, trouble: Trouble { reason: setback.trouble.reason } })
+}
+
+fn Job.act_on(self, record: Record, is_in_doubt: Bool) -> Round {
+  match decide(@first, record.times, @messages, @entered) {
+    :correct_to(times) =>
+      post_correction(@flight, Correction { supersedes: record.revision, times }, is_in_doubt)
+    :leave_alone => :finished(if is_in_doubt { :corrected(record) } else { :unchanged(record) })
+    :hold_back(times, objection) =>
+      :finished(:conflicting(HeldBack { times, objection, is_in_doubt }))
+  }
+}
+
+fn post_correction(flight: Flight, correction: Correction, is_in_doubt: Bool) -> Round {
+  revision = correction.supersedes
+  match Movements.post(flight, correction) {
+    :accepted(new_revision) =>
+      :finished(:corrected(Record { revision: new_revision, times: correction.times }))
+    :refused(trouble) =>
+      :finished(give_up(explained("the correction was refused", trouble), is_in_doubt))
+    :outdated => {
+      trouble = Trouble { reason: "the server says that revision {revision} is out of date" }
+      :set_back(Setback { trouble, revision, is_rejected: true, is_in_doubt })
+    }
+    :busy(cause) => {
+      trouble = explained("the correction wasn't taken", cause)
+      :set_back(Setback { trouble, revision, is_in_doubt })
+    }
+    :in_doubt(trouble) => :set_back(Setback { trouble, revision, is_in_doubt: true })
+    :timed_out | :canceled | :malformed =>
+      :set_back(Setback { trouble: unanswered("there was no answer"), revision, is_in_doubt: true })
+  }
 }
 
 pub fn fetch_record(flight: Flight) -> Record {
@@ -223,8 +221,8 @@ pub fn fetch_record(flight: Flight) -> Record {
   }
 }
 
-fn give_up(trouble: Trouble, may_have_posted: Bool) -> Outcome {
-  if may_have_posted { :unconfirmed(trouble) } else { :failed(trouble) }
+fn give_up(trouble: Trouble, is_in_doubt: Bool) -> Outcome {
+  if is_in_doubt { :unconfirmed(trouble) } else { :failed(trouble) }
 }
 
 fn explained(context: Str, trouble: Trouble) -> Trouble {
@@ -262,6 +260,21 @@ spec fn first_fetched() -> Timeline? {
   } else {
     none
   }
+}
+
+// The setback sums up the requests so far.
+spec fn Setback.fits_the_calls(self) -> Bool {
+  Movements.post called
+    and not was_accepted()
+    and @is_in_doubt == has_post_in_doubt()
+    and (every Movements.fetch(_) returned answer {
+      if answer is :found(seen) { seen.revision <= @revision }
+    })
+    and (every Movements.post(_, correction) returned answer {
+      if answer is :outdated {
+        correction.supersedes < @revision or (correction.supersedes == @revision and @is_rejected)
+      }
+    })
 }
 
 // No fetch has shown a later revision, and neither this one nor a later one has been rejected.
@@ -315,18 +328,18 @@ spec fn is_on_server(flight: Flight, record: Record) -> Bool {
 
 spec fn fits_the_replies(outcome: Outcome) -> Bool {
   match outcome {
-    :corrected(_) => was_accepted() or is_in_doubt()
-    :unchanged(_) | :not_tried => not was_accepted() and not is_in_doubt()
-    :conflicting(held) => not was_accepted() and held.is_in_doubt == is_in_doubt()
-    :failed(_) => not was_accepted() and not is_in_doubt() and had_trouble()
-    :unconfirmed(_) => not was_accepted() and is_in_doubt()
+    :corrected(_) => was_accepted() or has_post_in_doubt()
+    :unchanged(_) | :not_tried => not was_accepted() and not has_post_in_doubt()
+    :conflicting(held) => not was_accepted() and held.is_in_doubt == has_post_in_doubt()
+    :failed(_) => not was_accepted() and not has_post_in_doubt() and had_trouble()
+    :unconfirmed(_) => not was_accepted() and has_post_in_doubt()
   }
 }
 
 spec fn was_accepted() -> Bool { Movements.post returned :accepted(_) }
 
 // A correction had no answer that says whether it was taken.
-spec fn is_in_doubt() -> Bool {
+spec fn has_post_in_doubt() -> Bool {
   any Movements.post(_, _) returned answer {
     answer is not :accepted(_) | :outdated | :busy(_) | :refused(_)
   }
