@@ -9,18 +9,17 @@ import cli
 import client
 import error
 import io
-import rate_limit
 import settings
 import time
 import web
+import ./command_line { Invocation, Options }
 import ./evidence
 import ./feed
-import ./minutes { Minute }
 import ./movements { Movements }
 import ./reconcile { Outcome }
-import ./rulings { Entered, Reason }
+import ./rulings { Entered }
 import ./summary { Layout, Totals }
-import ./timeline { Event, Flight, Report, Timeline }
+import ./timeline { Flight, Timeline }
 
 // Every correction goes through the function that has the claims about them.
 claim never uses Movements.post except [reconcile.reconcile_flight]
@@ -32,85 +31,6 @@ claim never uses web.Http.send except [feed.fetch_day, Movements.fetch, Movement
 claim never uses web.Http.send except [web.Client.request, web.Client.send]
 claim before web.Client.request(_, _, call) { gets_past_caches(call) }
 claim before web.Client.send(_, _, call) { gets_past_caches(call) }
-
-// Reconciles a day's flight movements. Set FEED_URL and MOVEMENTS_URL to the two servers.
-data Options {
-  date: time.Date,             // the day of the flights, such as 2027-03-01
-  show: Flight?,               // list this flight's messages and record, and post nothing
-  settle: Flight?,             // rule on this flight's times, and reconcile it alone
-  off_block: Text?,            // the time to rule, in UTC, such as 23:40, 00:02+1 or 23:58-1
-  airborne: Text?,             // the same, for airborne
-  landed: Text?,               // the same, for landed
-  on_block: Text?,             // the same, for on-block
-  why: Reason?,                // the reason for the ruling
-  withdraw: Flight?,           // take back one of this flight's rulings, and reconcile it alone
-  event: Text?,                // the ruling's event: off-block, airborne, landed or on-block
-  requests: RequestCount = 5,  // the most requests to send the movements server in one period
-  per: Period = 1s,            // the length of that period
-}
-
-// These are the ranges that a rate limiter takes.
-type RequestCount = Int where 1 <= it <= 0x7fff_ffff
-type Period = Duration where 0s < it <= 24h * 366, "must be more than 0s, and at most a year"
-
-Options is cli.Cli {
-  date as "DATE",
-  show as "--show FLIGHT",
-  settle as "--settle FLIGHT",
-  off_block as "--off-block TIME",
-  airborne as "--airborne TIME",
-  landed as "--landed TIME",
-  on_block as "--on-block TIME",
-  why as "--why REASON",
-  withdraw as "--withdraw FLIGHT",
-  event as "--event EVENT"
-}
-
-// Returns the rulings or the withdrawal on the command line.
-fn Options.entered(self, now: Moment) -> Entered fails cli.Error {
-  claim if succeeds { @asks_for(result) }
-
-  has_time = (@off_block else @airborne else @landed else @on_block) is not none
-  if @withdraw is not none {
-    if (@show else @settle) is not none or has_time or @why is not none {
-      fail misuse("--withdraw can't be used with --show, --settle, a time or --why")
-    }
-
-    label = @event else fail misuse("--withdraw needs --event")
-    event = Event.all.first_where(known => known.label == label)
-      else fail misuse("--event has to be off-block, airborne, landed or on-block")
-    return :withdrawal(event)
-  }
-
-  if @event is not none { fail misuse("--event needs --withdraw") }
-  if @settle is none {
-    if has_time or @why is not none { fail misuse("a time or a reason needs --settle") }
-    return :nothing
-  }
-
-  if @show is not none { fail misuse("--settle can't be used with --show") }
-  if not has_time {
-    fail misuse("--settle needs --off-block, --airborne, --landed or --on-block")
-  }
-
-  reason = @why else fail misuse("--settle needs --why")
-  :rulings(Timeline {
-    off_block: @ruling(:off_block, @off_block, reason, now),
-    airborne: @ruling(:airborne, @airborne, reason, now),
-    landed: @ruling(:landed, @landed, reason, now),
-    on_block: @ruling(:on_block, @on_block, reason, now),
-  })
-}
-
-fn Options.ruling(self, event: Event, written: Text?, reason: Reason, now: Moment) -> Report? {
-  minute = Minute.read_on(@date, try written)
-    else fail misuse("--{event.label} has to be a time such as 23:40, 00:02+1 or 23:58-1")
-  report =
-    rulings.make(minute, reason, now) else fail misuse("--{event.label} is still in the future")
-  report
-}
-
-fn misuse(message: LogLine) -> cli.Error { cli.invalid("reconcile", message) }
 
 table Exit     | code: u8 {
   reconciled   | 0
@@ -207,67 +127,66 @@ fn reconcile_day(date: time.Date, day: feed.Day, entered: Entered) -> Totals {
   totals
 }
 
-fn run(options: Options, entered: Entered) -> u8 {
-  proved require options.asks_for(entered)
-
+fn run(invocation: Invocation) -> u8 {
+  // The flights that the command covers are all reconciled, and decide the exit code.
   claim after feed.fetch_day(_, _) returned day {
-    if options.show is none and options.settle is none and options.withdraw is none {
+    if invocation.command is :whole_day {
       (every flight, _ in day.flights { reconcile.reconcile_flight(flight) called })
         and result == due_exit_code(has_unreadable: not day.unreadable.is_empty())
     }
   }
 
   claim after feed.fetch_day(_, _) returned day {
-    if (options.settle else options.withdraw) is some(flight) {
+    if invocation.command is :enter(flight, _) {
       reconcile.reconcile_flight(flight) called
         and result == due_exit_code(has_unreadable: day.has_unreadable(flight))
     }
   }
 
+  claim feed.fetch_day returned _ or result is 2 | 3
+
   // `--show` changes nothing, `--settle` and `--withdraw` change no other flight, and nothing else
   // makes a ruling or withdraws one.
   claim before reconcile.reconcile_flight(flight, _, given, _) {
-    options.show is none and given == entered and match given {
-      :nothing => options.settle is none and options.withdraw is none
-      :rulings(_) => options.settle == flight and options.withdraw is none
-      :withdrawal(event) =>
-        options.withdraw == flight and options.names(event) and options.settle is none
+    match invocation.command {
+      :whole_day => given is :nothing
+      :show(_) => false
+      :enter(named, entered) => flight == named and given == entered
     }
   }
 
-  claim feed.fetch_day returned _ or result is 2 | 3
-
-  claim before movements.Server.new(_, date, limit) {
-    date == options.date and limit.n == options.requests and limit.per == options.per
+  claim before movements.Server.new(_, day, limit) {
+    day == invocation.date and limit == invocation.max_rate
   }
 
+  Invocation { command, date, max_rate } = invocation
   (feed_site, movements_site) = configured_sites() catch e {
     return io.report(Exit.bad_setting.code, "reconcile: {e}")
   }
 
-  day = feed.fetch_day(feed_site, options.date) catch e {
+  day = feed.fetch_day(feed_site, date) catch e {
     return io.report(Exit.incomplete.code, "reconcile: can't read the feed: {e}")
   }
 
-  max_rate = rate_limit.WindowLimit { n: options.requests, per: options.per }
-  with Movements = movements.Server.new(movements_site, options.date, max_rate) {
-    if options.show is some(flight) { return show_flight(options.date, day, flight).code }
-    chosen = if (options.settle else options.withdraw) is some(flight) {
-      day.only(flight)
-    } else {
-      day
+  with Movements = movements.Server.new(movements_site, date, max_rate) {
+    exit = match command {
+      :whole_day => exit_for(reconcile_day(date, day, :nothing))
+      :show(flight) => show_flight(date, day, flight)
+      :enter(flight, entered) => exit_for(reconcile_day(date, day.only(flight), entered))
     }
 
-    exit_for(reconcile_day(options.date, chosen, entered)).code
+    exit.code
   }
 }
 
 fn main() -> u8 {
+  claim before run(given) { Options.invocation returned given }
+
   options = cli.read<Options>("reconcile", reject_repeats: true) catch e { return cli.report(e) }
-  entered = options.entered(Clock.now()) catch e { return cli.report(e) }
+  invocation = options.invocation(Clock.now()) catch e { return cli.report(e) }
 
   // A call that fails is reported on its flight's line, so the client needn't log it too.
-  with Http = client.new_pool(quiet: true) { run(options, entered) }
+  with Http = client.new_pool(quiet: true) { run(invocation) }
 }
 
 // ## What's proved
@@ -275,17 +194,6 @@ fn main() -> u8 {
 spec fn gets_past_caches(call: web.Request) -> Bool {
   call.method == "POST" or call.headers.has(("cache-control", "no-cache"))
 }
-
-spec fn Options.asks_for(self, entered: Entered) -> Bool {
-  match entered {
-    :nothing => @settle is none and @withdraw is none
-    :rulings(times) =>
-      times != Timeline {} and @settle is not none and (@show else @withdraw) is none
-    :withdrawal(event) => @names(event) and @withdraw is not none and (@show else @settle) is none
-  }
-}
-
-spec fn Options.names(self, event: Event) -> Bool { @event is some(label) and label == event.label }
 
 spec fn has_unfinished_flight() -> Bool {
   reconcile.reconcile_flight returned :failed(_) | :unconfirmed(_) | :not_tried
