@@ -1,4 +1,5 @@
 // The feed server, which has every movement message for a day's flights.
+import io
 import json { Json }
 import system
 import time
@@ -21,6 +22,10 @@ pub fn Day.only(self, flight: Flight) -> Day {
   var day = Day { unreadable: @unreadable.filter(message => message.flight == flight) }
   day.flights[flight] = @flights.get(flight) else []
   day
+}
+
+pub fn Day.report_unreadable(self) {
+  for message in @unreadable { io.print_error("reconcile: left out {message.problem}") }
 }
 
 data FeedMessage is Json {

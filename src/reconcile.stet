@@ -114,6 +114,7 @@ fn conflict_in_feed(messages: [Message], fetch_trouble: Trouble?) -> Outcome? {
 
 // Each round starts from a new fetch, so whatever happened to the record meanwhile is merged in.
 fn correct_record(flight: Flight, messages: [Message], entered: Entered) -> Outcome {
+  // These are what the proof of `reconcile_flight` needs to know about the rounds.
   claim if result is :corrected(record) | :unchanged(record) {
     is_settled(flight, messages, entered, record)
   }
