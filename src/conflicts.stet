@@ -83,7 +83,7 @@ pub fn find_disorder(merged: Timeline) -> Conflict? {
   none
 }
 
-// An actual for a time that hadn't yet come is wrong, even if it came as a timestamp.
+// An actual that's well after its own message can't be right, even if it came as a timestamp.
 fn find_after_its_message(merged: Timeline) -> Conflict? {
   claim (result is none) == has_none_after_its_message(merged)
 
@@ -153,19 +153,6 @@ pub spec fn is_real_in_feed(conflict: Conflict, messages: [Message]) -> Bool {
   is_real(conflict, feed_times(messages), Timeline {}, messages)
 }
 
-// Reports of other events can't settle a conflict within the feed, or change one that's local.
-pub proof fn feed_conflicts_stand(others: Timeline, messages: [Message]) {
-  require every message in messages { others.at(message.event) is none }
-
-  claim if is_conflict_free(merge(others, messages), others, messages) {
-    is_feed_conflict_free(messages)
-  }
-
-  claim if find_in_feed(messages) is some(conflict) and conflict.is_local() {
-    is_real(conflict, merge(others, messages), others, messages)
-  }
-}
-
 // The conflict says what's so: it names the right events, and a time that was really reported.
 pub spec fn is_real(
   conflict: Conflict,
@@ -201,10 +188,6 @@ spec fn happens_before(first: Event, second: Event) -> Bool {
   }
 }
 
-spec fn disputes(other: Report?, chosen: Report?, time: Minute) -> Bool {
-  other is some(report) and report.minute() == time and not may_coexist(chosen, other)
-}
-
 // The actuals that are present keep the order off-block, airborne, landed, on-block.
 pub spec fn is_in_order(merged: Timeline) -> Bool {
   may_precede(merged.off_block, merged.airborne)
@@ -234,25 +217,6 @@ spec fn is_a_day_after(merged: Timeline, first: Event, second: Event) -> Bool {
     and Int(b.minute()) - Int(a.minute()) >= 1440
 }
 
-// Take any two events of a flight that really took under 24 hours. If their actuals are out by
-// whole days, it's by the same number, so one can't be right while the other is a day out.
-pub proof fn no_actual_is_a_day_out_alone(
-  times: Timeline,
-  first: Event,
-  second: Event,
-  true_first: Minute,
-  true_second: Minute,
-) {
-  require is_in_order(times) and is_within_a_day(times)
-  require happens_before(first, second) and 0 <= Int(true_second) - Int(true_first) < 1440
-
-  claim if times.actual(first) is some(a) and times.actual(second) is some(b) {
-    first_error = Int(a.minute()) - Int(true_first)
-    second_error = Int(b.minute()) - Int(true_second)
-    if first_error % 1440 == 0 and second_error % 1440 == 0 { first_error == second_error }
-  }
-}
-
 spec fn has_no_doubtful_day(merged: Timeline, messages: [Message]) -> Bool {
   every message in messages { not casts_doubt(message, merged) }
 }
@@ -280,6 +244,38 @@ pub spec fn is_trusted_message(report: Report?, event: Event, messages: [Message
   })
 }
 
+pub spec fn has_none_after_its_message(merged: Timeline) -> Bool {
+  every event: Event { not is_after_its_message(merged.at(event)) }
+}
+
+// It hadn't happened by the time that it was issued, even allowing ten minutes.
+spec fn is_after_its_message(chosen: Report?) -> Bool {
+  chosen is some(report)
+    and report.kind is :actual
+    and nanos_of(report.time) > nanos_of(report.issued) + 10 * 60 * 1_000_000_000
+}
+
+spec fn nanos_of(instant: Timestamp) -> Int {
+  instant.to_parts().0 * 1_000_000_000 + instant.to_parts().1
+}
+
+spec fn is_undisputed(merged: Timeline, base: Timeline, messages: [Message]) -> Bool {
+  (every event: Event { may_coexist(merged.at(event), base.at(event)) })
+    and (every message in messages { may_coexist(merged.at(message.event), message.report) })
+}
+
+spec fn disputes(other: Report?, chosen: Report?, time: Minute) -> Bool {
+  other is some(report) and report.minute() == time and not may_coexist(chosen, other)
+}
+
+spec fn may_coexist(first: Report?, second: Report?) -> Bool {
+  if first is some(a) and second is some(b) and a.kind is :actual and b.kind is :actual {
+    a.issued != b.issued or a.minute() == b.minute()
+  }
+}
+
+// ## What follows from that
+
 // A doubtful message that hasn't been replaced is reported ahead of any other conflict, and of any
 // later event's.
 pub proof fn doubt_comes_first(messages: [Message]) {
@@ -301,28 +297,34 @@ pub proof fn conflict_free_times_are_trusted(base: Timeline, messages: [Message]
   }
 }
 
-pub spec fn has_none_after_its_message(merged: Timeline) -> Bool {
-  every event: Event { not is_after_its_message(merged.at(event)) }
+// Take any two events of a flight that really took under 24 hours. If their actuals are out by
+// whole days, it's by the same number, so one can't be right while the other is a day out.
+pub proof fn no_actual_is_a_day_out_alone(
+  times: Timeline,
+  first: Event,
+  second: Event,
+  true_first: Minute,
+  true_second: Minute,
+) {
+  require is_in_order(times) and is_within_a_day(times)
+  require happens_before(first, second) and 0 <= Int(true_second) - Int(true_first) < 1440
+
+  claim if times.actual(first) is some(a) and times.actual(second) is some(b) {
+    first_error = Int(a.minute()) - Int(true_first)
+    second_error = Int(b.minute()) - Int(true_second)
+    if first_error % 1440 == 0 and second_error % 1440 == 0 { first_error == second_error }
+  }
 }
 
-// It hadn't happened by the time that it was issued, even allowing ten minutes.
-spec fn is_after_its_message(chosen: Report?) -> Bool {
-  chosen is some(report)
-    and report.kind is :actual
-    and nanos_of(report.time) > nanos_of(report.issued) + 10 * 60 * 1_000_000_000
-}
+// Reports of other events can't settle a conflict within the feed, or change one that's local.
+pub proof fn feed_conflicts_stand(others: Timeline, messages: [Message]) {
+  require every message in messages { others.at(message.event) is none }
 
-spec fn nanos_of(instant: Timestamp) -> Int {
-  instant.to_parts().0 * 1_000_000_000 + instant.to_parts().1
-}
+  claim if is_conflict_free(merge(others, messages), others, messages) {
+    is_feed_conflict_free(messages)
+  }
 
-spec fn is_undisputed(merged: Timeline, base: Timeline, messages: [Message]) -> Bool {
-  (every event: Event { may_coexist(merged.at(event), base.at(event)) })
-    and (every message in messages { may_coexist(merged.at(message.event), message.report) })
-}
-
-spec fn may_coexist(first: Report?, second: Report?) -> Bool {
-  if first is some(a) and second is some(b) and a.kind is :actual and b.kind is :actual {
-    a.issued != b.issued or a.minute() == b.minute()
+  claim if find_in_feed(messages) is some(conflict) and conflict.is_local() {
+    is_real(conflict, merge(others, messages), others, messages)
   }
 }

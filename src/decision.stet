@@ -1,5 +1,4 @@
-// Decides what to do with a record that has just been fetched: correct it, leave it or hold it
-// back.
+// Decides whether a record that has just been fetched is corrected, left alone or held back.
 import ./conflicts { Conflict, is_trusted_message }
 import ./rulings { Entered, has_entered, overrule, revised, unruled }
 import ./timeline { Event, Message, Timeline, feed_times, keeps_actuals, merge, says_the_same }
@@ -63,8 +62,7 @@ pub fn decide(
     }
   }
 
-  // Whatever was entered, a correction only changes or removes a ruling that the first fetch
-  // showed.
+  // A correction only changes or removes a ruling that the first fetch showed.
   claim if result is :correct_to(times) {
     every event: Event {
       recorded.ruling(event) is none
@@ -82,8 +80,7 @@ pub fn decide(
 
   // ## Conflicts
 
-  // A conflict of any kind holds the flight back, within the feed or between the feed and the
-  // record.
+  // Any conflict holds the flight back, whether it's within the feed or with the record.
   claim result is :hold_back(_, _) or can_be_merged(overruled, messages)
 
   // That goes for a correction's actuals wherever they came from, even a report that's only being
