@@ -39,8 +39,8 @@ A ruling or a withdrawal is a correction like any other, so these hold for every
 
 13. A flight is only reported as corrected if the server has taken its times. It's only reported as
     failed, unchanged or a plain conflict if none of its corrections can have been taken.
-14. `--withdraw` only reports a flight as corrected or unchanged if the record as last fetched has no
-    ruling on that event, or the server has taken a correction that removes it.
+14. `--withdraw` only reports a flight as corrected or unchanged if the record as last fetched has
+    no ruling on that event, or the server has taken a correction that removes it.
 15. In a run over the day, every flight that has a readable message gets one line. One that wasn't
     tried is never counted as merged.
 

@@ -1,21 +1,43 @@
 # Flight movement reconciler
 
-Reads a day's movement messages from a feed server, merges them into one timeline for each flight,
-and posts corrections to a movements server. A flight whose actual times conflict, or that has a
-time on a doubtful day, is reported, and isn't posted. It's safe to stop it, or to run it again.
+This command is for an airport's operations analyst, who ends each shift by checking that every
+flight's record has the right off-block, airborne, landed and on-block times. Those times come from
+a *feed server* as messages, first as estimates and then as actuals, and some come late or twice.
+The command merges them into one timeline for each flight, and corrects that flight's record on a
+*movements server*. If a flight's times can't be trusted, it reports a conflict and posts nothing
+for that flight. It's safe to stop it, or to run it again.
+
+## Try it
+
+You need Stet and Python 3, but neither server. `demo/reconcile` runs the real program against small
+stand-ins for both, which have two flights. At the top of the checkout, build the program:
 
     stet build
-    FEED_URL=http://localhost:8001 MOVEMENTS_URL=http://localhost:8002 tmp/main 2027-03-01
+
+Then reconcile the day:
 
 ```
+$ demo/reconcile 2025-03-01
 flight  off-block  airborne   landed     on-block   result
 RG1     23:41      00:02+1    ~00:55+1   -          corrected, now revision 2
-RG2     23:50      23:45      -          -          CONFLICT: airborne is before off-block
+RG2     10:50      10:15      12:15      -          CONFLICT: off-block is over 10 minutes after its message was issued
 2 flights: 1 merged (1 corrected, 0 unchanged), 1 conflicting
 ```
 
-Times are whole minutes in UTC. `~` marks an estimate, `*` a ruling, and `+1` the next day. It sends
-the movements server at most 5 requests a second. For another limit, add `--requests 60 --per 1m`.
+RG1's record has been corrected, and RG2 needs a look. Times are whole minutes in UTC. `~` marks an
+estimate, `+1` the next day, and `*` a time that an analyst has entered.
+
+The examples below carry on from this one. The demo keeps its records in tmp/demo-records.json, so
+delete that file to start again.
+
+## Running it on your own servers
+
+Give the two servers' addresses, and the day of the flights:
+
+    FEED_URL=https://feed.example MOVEMENTS_URL=https://movements.example tmp/main DATE
+
+It takes the same options as `demo/reconcile`. It sends the movements server at most 5 requests a
+second. For another limit, add something like `--requests 60 --per 1m`.
 
 | Exit code | Meaning |
 |-|-|
@@ -28,45 +50,37 @@ If its output can't be written, it stops with 101, or with 141 for a closed pipe
 
 ## Settling a conflict
 
-A *ruling* is a time that an analyst enters and the movements server keeps. Say that a run reports
-this:
-
-```
-$ tmp/main 2026-12-01
-flight  off-block  airborne   landed     on-block   result
-RG2     10:50      10:15      -          -          CONFLICT: off-block is over 10 minutes after its message was issued
-1 flight: 0 merged (0 corrected, 0 unchanged), 1 conflicting
-```
-
-`--show` lists the flight's distinct messages and what its record has, and posts nothing. Each line
+`--show` lists a flight's distinct messages and what its record has, and posts nothing. Each line
 has the event, the time, when it was issued, and its source: `feed`, `feed, doubtful`, `record` or
 `ruling: REASON`. It exits with 0, or with 3 if the feed or the record can't be read.
 
 ```
-$ tmp/main 2026-12-01 --show RG2
-off-block  ~10:00     2026-12-01T09:00:00Z  feed
-off-block  10:50      2026-12-01T10:06:00Z  feed
-airborne   10:15      2026-12-01T10:16:00Z  feed
+$ demo/reconcile 2025-03-01 --show RG2
+off-block  ~10:00     2025-03-01T09:00:00Z  feed
+off-block  10:50      2025-03-01T10:06:00Z  feed
+airborne   10:15      2025-03-01T10:16:00Z  feed
+landed     12:15      2025-03-01T12:16:00Z  feed
 ```
 
 An off-block of 10:50 that was issued at 10:06 is mistyped, and the tower log says 10:05. `--settle`
-rules on that, and reconciles that flight alone:
+enters that time as a *ruling*, which the movements server keeps, and reconciles that flight alone:
 
 ```
-$ tmp/main 2026-12-01 --settle RG2 --off-block 10:05 --why "tower log"
+$ demo/reconcile 2025-03-01 --settle RG2 --off-block 10:05 --why "tower log"
 flight  off-block  airborne   landed     on-block   result
-RG2     *10:05     10:15      -          -          corrected, now revision 2
+RG2     *10:05     10:15      12:15      -          corrected, now revision 2
 1 flight: 1 merged (1 corrected, 0 unchanged), 0 conflicting
 ```
 
 From then on, in anyone's run, the ruling takes the place of all of the off-block messages, however
-late they were issued. The flight's other times go through again:
+late they were issued. The flight's other events follow the feed as usual:
 
 ```
-$ tmp/main 2026-12-01
+$ demo/reconcile 2025-03-01
 flight  off-block  airborne   landed     on-block   result
-RG2     *10:05     10:15      12:15      -          corrected, now revision 3
-1 flight: 1 merged (1 corrected, 0 unchanged), 0 conflicting
+RG1     23:41      00:02+1    ~00:55+1   -          unchanged at revision 2
+RG2     *10:05     10:15      12:15      -          unchanged at revision 2
+2 flights: 2 merged (0 corrected, 2 unchanged), 0 conflicting
 ```
 
 - `--airborne`, `--landed` and `--on-block` may be given too, or instead. Times are in UTC, as the
@@ -76,17 +90,17 @@ RG2     *10:05     10:15      12:15      -          corrected, now revision 3
   events that are wrong in one command.
 - A ruling replaces whatever the record has for its event. It stays until an analyst rules on that
   event again, or withdraws it.
-- Both options work for a flight that the feed doesn't have, and report only the unreadable messages
-  that name their flight.
+- `--show` and `--settle` work for a flight that the feed doesn't have, and report only the
+  unreadable messages that name their flight.
 
 ## Withdrawing a ruling
 
 Say that this ruling was meant for RG3:
 
 ```
-$ tmp/main 2026-12-01 --settle RG2 --landed 11:40 --why "tower log"
+$ demo/reconcile 2025-03-01 --settle RG2 --landed 11:40 --why "tower log"
 flight  off-block  airborne   landed     on-block   result
-RG2     *10:05     10:15      *11:40     -          corrected, now revision 4
+RG2     *10:05     10:15      *11:40     -          corrected, now revision 3
 1 flight: 1 merged (1 corrected, 0 unchanged), 0 conflicting
 ```
 
@@ -94,9 +108,9 @@ RG2     *10:05     10:15      *11:40     -          corrected, now revision 4
 record, and the event follows its messages again, whenever they were issued:
 
 ```
-$ tmp/main 2026-12-01 --withdraw RG2 --event landed
+$ demo/reconcile 2025-03-01 --withdraw RG2 --event landed
 flight  off-block  airborne   landed     on-block   result
-RG2     *10:05     10:15      12:15      -          corrected, now revision 5
+RG2     *10:05     10:15      12:15      -          corrected, now revision 4
 1 flight: 1 merged (1 corrected, 0 unchanged), 0 conflicting
 ```
 
@@ -106,8 +120,9 @@ RG2     *10:05     10:15      12:15      -          corrected, now revision 5
 - If the flight would then have a conflict, nothing is posted, and the ruling stays. So RG2's
   off-block ruling can't be withdrawn until the feed has corrected its 10:50.
 - The same goes if the feed has only estimates for the event, or nothing, since an actual is never
-  dropped or replaced by an estimate:
-  `CONFLICT: landed has no actual in the feed to replace its ruling`.
+  dropped or replaced by an estimate. The line then says
+  `CONFLICT: landed has no actual in the feed to replace its ruling`. So a ruling on an event that
+  never happened can't be taken back.
 
 ## When a colleague rules meanwhile
 
@@ -132,6 +147,10 @@ can look 4 hours early.
 `CONFLICT: off-block is over 10 minutes after its message was issued`, which is reported ahead of a
 conflict in order.
 
+**Actuals have to agree.** If two are out of order, the line says something like
+`CONFLICT: airborne is before off-block`. If two for one event were issued at the same instant, and
+are for different minutes, they're *disputed*: `CONFLICT: landed was also reported as 12:15`.
+
 **No flight takes a day.** Actuals that are in order, but 24 hours or more apart in whole minutes,
 are a conflict. Rulings count, and estimates don't. The line names the first actual, and the first
 that's so far after it: `CONFLICT: airborne is 24 hours or more after off-block`. A lone actual, or
@@ -149,7 +168,7 @@ or as a conflict within the feed, with their last request getting no reply, or a
 504. Any other result breaks the row. Conflicts within the feed are still reported after that, and
 the other flights read `FAILED: not tried, since the server isn't answering`.
 
-These are as they're meant to be, too:
+These other limits are intended too:
 - The servers' APIs are the ones below, with no sign-in.
 - The pacing allows a tenth of the period, up to a second, for delays on the way. A slower request
   can still lead to a 429.
@@ -159,8 +178,8 @@ These are as they're meant to be, too:
   corrected an actual, the old actual is posted. A feed that isn't JSON in UTF-8 is refused whole.
 - Nothing in a record but a ruling settles a conflict within the feed. So if the record can't be
   fetched, a conflict that was settled is reported again.
-- A record's other events, such as `deicing`, are kept and not checked, so a correction can leave
-  one out of order with the four.
+- A record's other events, such as `deicing`, are sent back as they came, and aren't printed or
+  checked. So a correction can leave one out of order with the four.
 
 ## The servers
 
@@ -189,98 +208,62 @@ An actual there that has text in a field `ruling` is a ruling, and that text is 
 
 ## What's proved
 
-Here "the record" is the one that was last fetched, which may not be the server's latest. See
-[where the proofs stop](#where-the-proofs-stop).
+Stet's prover has checked these guarantees for every input. Here "the record" is the one that the
+program last fetched.
 
-**Times**
-- Just the texts 0000 to 2359 are read as HHMM. Each becomes exactly that minute on the reference's
-  date in UTC, or on the next day if it would be more than twelve hours before the reference.
-- A message gets that minute, or the one that its timestamp falls in, and is filed under its own
-  flight. If it has neither, it's left out as unreadable.
-- An HHMM message is doubtful just if it's placed more than 6 hours before its reference, or 18
-  hours or more after it. If its true time was within that range, it's either placed on the right
-  day and trusted, or on the wrong day and doubtful.
+1. **An actual is never lost.** No correction drops one of the record's actuals or replaces it with
+   an estimate. Only an analyst, or an actual that was issued later, changes its time.
+2. **A flight with a conflict isn't posted,** or counted as merged. So no correction has actuals
+   that are out of order, 24 hours apart, or over ten minutes after they were issued. A conflict
+   that's reported is a real one, though a ruling may have settled it if the record wasn't fetched.
+3. **Late and repeated messages do no harm.** Neither their order nor their duplicates change a
+   flight's timeline, and nothing is posted to a record that's already right.
+4. **An HHMM time is read exactly,** and placed as "Limits" says. If it was really from 6 hours
+   before its reference to under 18 hours after it, it's either placed on the right day or marked as
+   doubtful. A doubtful message is never posted.
+5. **No correction is made blind.** Each follows its own fetch of that flight, and names that
+   revision, which is never one that's known to be out of date.
+6. **A ruling stays until an analyst changes it.** No message replaces one or becomes one, and a
+   command only changes or removes a ruling that its first fetch showed.
+7. **A flight's result is true.** It's only `corrected` or `unchanged` if the server accepted its
+   times or the record has them, including any ruling or withdrawal that you entered. It's only
+   `FAILED` if none of its corrections can have been taken.
 
-**Merging and conflicts**
-- A merge picks each event's best report, and never replaces an actual with an estimate. Its result
-  doesn't depend on the messages' order or on duplicates.
-- An event's messages are ignored while it has a ruling.
-- A flight isn't posted, or counted as corrected or unchanged, if its best actuals are out of order,
-  24 hours or more apart, disputed (two times issued at once), or over ten minutes after they were
-  issued. That goes for the messages alone, and for the messages merged with the record and the
-  rulings.
+These are proved too:
+- In a run over the day, every flight that has a readable message gets a result, and the exit code
+  is the one in the table. No flight is left untried until three have gone unanswered.
+- `--show` posts nothing, and `--settle` and `--withdraw` reconcile no other flight.
+- A withdrawn ruling is replaced by its event's best message, which is always an actual.
 - If a flight really took under 24 hours, in whole minutes, it's never posted with one actual right
   and another out by whole days.
-- Each time that's posted is from the record, a new ruling, or a message that isn't doubtful.
-- In a run over the day, a flight with no ruling is always reported as a conflict if its messages
-  have one. If an event's best message is doubtful, the first such event is the one that's named.
-- A conflict that's reported is a real one, with the right events and time. If the record wasn't
-  fetched, a ruling in it may already have settled that conflict.
+- The movements server is only called through a client that has your limit, and every fetch from
+  either server says `cache-control: no-cache`.
 
-**Corrections**
-- Each follows its own fetch of that flight, and names that fetch's revision. That's never a
-  revision that has been rejected, or is older than another that was fetched.
-- Each has the record's times, with the analyst's new rulings or withdrawal applied, and then the
-  messages merged in. Events under other names are kept as they were read.
-- None has actuals out of order, drops one of the record's actuals or replaces it with an estimate.
-  An actual's time is only changed by a new ruling, a withdrawal, or an actual that was issued later.
-- None is posted if the record is already right, including its rulings and their reasons.
+`stet prove --list-claims` prints the exact claims, along with some finer ones.
 
-**Rulings**
-- A correction sends back each of the record's rulings as it was read, unless the analyst has just
-  ruled on that event, or is withdrawing its ruling. No message becomes a ruling.
-- A correction only changes or removes a ruling if the command's first fetch showed one on that
-  event with the same minute and reason. If a line says that someone else ruled meanwhile, the
-  record has a ruling on one of the command's events that's neither that one nor the one being
-  entered.
-- A new ruling is posted with its minute and reason. A withdrawn one is replaced by just what its
-  event's best message says, and that's always an actual.
-- With `--settle`, a flight only counts as corrected or unchanged if the new rulings are in the
-  record, or in a correction that the server accepted. With `--withdraw`, it only does if that
-  record or correction has no ruling on the event.
-- A withdrawal is only held back for lack of an actual if the event has a ruling, and none of its
-  readable messages is an actual.
-- `--show` posts nothing, and `--settle` and `--withdraw` reconcile no other flight. Only `--settle`
-  makes a ruling, and only `--withdraw` withdraws one.
+## What's only tested
 
-**Results**
-- A flight only counts as corrected or unchanged if the server accepted its times, or the record
-  already has them. A reply only counts as accepting them if it names a later revision.
-- `FAILED` and unchanged mean that every try at a correction, if there was one, was either not sent
-  or answered with a refusal. `UNCONFIRMED` means that one had no clear answer. If a conflict turns
-  up after such a try, its line says that an earlier correction may have been taken.
-- A flight that's tried is only given up on if a fetch failed or a correction wasn't accepted.
-- No flight is left untried until three have gone unanswered. One that isn't tried makes no request,
-  and only those that were corrected or unchanged are counted as merged.
-- In a run over the day, every flight that has a readable message gets a result. One that has only
-  unreadable messages gets none. With `--settle` or `--withdraw`, the named flight gets a result.
-- Those runs' exit code is the one in the table. If the feed hasn't been read, it's 2 or 3.
-- The movements server is only called through a client that has the analyst's limit.
-- Each fetch, of the feed or of a record, says `cache-control: no-cache`.
+The proofs start from the messages and records as they were read, and end at the decision to post or
+print. These jobs around them are only tested:
+- Reading and writing JSON is tested. That includes going through all of the feed's messages,
+  handing them on, telling which of a record's reports are rulings, and getting a record's exact
+  times and unknown parts into a correction.
+- Reading the command line is tested, and so is turning its times into rulings.
+- The requests' addresses and bodies are tested, and so is which replies count as a record, an
+  acceptance, a 409 or no answer.
+- Keeping to the limit is tested, even through errors and lost replies. So are trying again, the
+  waits and their notices, and stopping just after three unanswered flights in a row.
+- The printed lines and totals are tested, and so is passing the exit code back.
 
-### Where the proofs stop
+The tests use fake servers that cache, go stale, lose replies and limit requests.
+`stet test --scripts` also runs this page's examples, and 5,000 flights, through the built program.
 
-These are only tested:
-- reading and writing JSON, which includes going through all of the feed's messages, and getting
-  a record's exact times and its unknown parts into a correction's body
-- that the messages which were read from the feed are the ones handed on to be reconciled
-- which of a record's reports count as rulings, and turning the options into rulings, which includes
-  refusing a time that's malformed or in the future
-- the requests' addresses and bodies, and which replies count as a record, an acceptance or a 409
-- that it tries again after some failures, how long it waits, and that it announces a long wait
-- which requests count as unanswered, and that it stops asking just after three such flights in a
-  row
-- that the client keeps to its limit, even through errors, 409s, 429s and lost replies
-- the printed lines and totals, including those of `--show`, reading the command line, and that
-  `main` returns the exit code
+## What depends on the server
 
-The tests use fake servers that cache, go stale, lose replies and limit requests, and one runs 5,000
-flights through the built program.
-
-The rest depends on the server. Only it can know that a fetched revision is still the latest. Its 409
-stops a correction that's based on an old one, but **nothing checks a fetch that leads to no
-correction**. So if a cache or a replica gives out an old revision, a flight can be reported as
-unchanged when it's out of date, and `--withdraw` can exit 0 while the ruling is still on the server.
+Only the movements server can know that a fetched revision is still the latest. Its 409 stops a
+correction that's based on an old one, but **nothing checks a fetch that leads to no correction**.
+So if a cache or a replica gives out an old revision, a flight can be reported as unchanged when
+it's out of date, and `--withdraw` can exit 0 while the ruling is still on the server.
 
 A refusal, which is nearly any 4xx, or a 503 or 507 with Retry-After, is taken to mean that nothing
 was changed. Requests are counted as they're sent, so an uneven network can bunch them up at the
